@@ -1,0 +1,20 @@
+# Notes
+
+## Open questions about the spec
+- **What is an event time?** The spec names no unit. A time is any Int, in whichever unit the
+  archive uses, so nanoseconds fit. A filter doesn't record the unit.
+- **What if a range's instants come latest first?** It means the same range. Calling it empty would
+  make a caller's slip hide tremors.
+- **Is "around two bytes each" for any events?** It's taken to be for catalogs that look like real
+  ones, both saved and in memory. No trie of bytes can keep to it for events that all come in
+  near-identical pairs.
+
+## Rules that must always hold
+1. A range that contains a tremor is never called empty, even if the tremor is exactly on an
+   endpoint.
+2. A filter that's saved and reloaded gives the same answers.
+3. Bad input never becomes a filter that hides tremors: times that are out of order are refused, and
+   so is a saved filter that's damaged or cut short.
+4. False alarms are rare enough that most files stay unopened, measured against a plain sorted list.
+5. Ten million events cost around two bytes each, and building their filter and asking it a million
+   questions takes seconds at most.
