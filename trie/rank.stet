@@ -1,0 +1,38 @@
+// Rank: how many ones come before a position, in constant time.
+import ./bits { Bits }
+
+// A count from the start of a block has to fit in a u16.
+const block_words = 1024
+
+// The counts add a quarter to the size of the bits.
+pub type Ranked {
+  pub readonly bits: Bits,
+  pub readonly ones: Size,
+  before_block: List<Size>,
+  before_word: List<u16>,  // These start again at each block.
+}
+
+pub simd fn Ranked.new(take bits: Bits) -> Ranked {
+  var before_block = List<Size>(), before_word = List.filled(bits.words.size, u16(0))
+  var ones = 0, block_start = 0
+  for index, word in bits.words {
+    if index % block_words == 0 {
+      before_block.push(ones)
+      block_start = ones
+    }
+
+    before_word[index] = u16(ones - block_start)
+    ones += word.count_ones()
+  }
+
+  Ranked { bits, ones, before_block, before_word }
+}
+
+// Returns the number of ones before `at`.
+pub inline fn Ranked.rank(self, at: Int) -> Int {
+  require 0 <= at <= @bits.size
+
+  index = at >> 6
+  lower_bits = @bits.words[index] & ((u64(1) << (at & 63)) - 1)
+  @before_block[index / block_words] + Int(@before_word[index]) + lower_bits.count_ones()
+}
