@@ -1,0 +1,34 @@
+fn expect_selects(flags: [Bool]) {
+  var bits = Bits.zeros(0), positions = List<Int>()
+  for at, flag in flags {
+    bits.push(flag)
+    if flag { positions.push(at) }
+  }
+
+  selectable = Selectable.new(bits)
+  expect selectable.ones == positions.size
+  for n, position in positions {
+    expect selectable.select(n) == position
+    expect selectable.next_one(position) == (positions.get(n + 1) else flags.size)
+  }
+}
+
+test "select agrees with a list of positions" (pattern: List<Bool>) {
+  expect_selects(pattern.repeat(30))
+}
+
+test "select is right for ones that are packed tight or words apart" {
+  period = each(1, 2, 63, 64, 65, 256)
+  size = each(1, 64, 65, 16_384, 16_400)
+  expect_selects(List.filled_by(size, at => at % period == 0))
+}
+
+test "each one of a word is found" (word: u64) {
+  var n = 0
+  for bit in 0..64 {
+    if (word >> bit) & 1 == 1 {
+      expect select_in_word(word, n) == bit
+      n += 1
+    }
+  }
+}
