@@ -1,0 +1,19 @@
+fn trie_of_keys(keys: [u64]) -> Trie { trie_of(keys.size, index => keys[index]) }
+
+fn flags_of(bits: Bits) -> List<Int> { List.filled_by(bits.size, at => Int(bits.has(at))) }
+
+test "a trie, worked by hand" {
+  // The paths are 01, 02 10 05, 02 10 06, 02 20, 03 00 and 03 01.
+  trie = trie_of_keys([0x01_7777, 0x02_1005, 0x02_1006, 0x02_1006, 0x02_2099, 0x03_00ff, 0x03_0100])
+  expect trie.levels.map(level => level.shift) == [16, 8, 0]
+  expect trie.levels.map(level => level.labels.labels().list())
+    == [[0x01, 0x02, 0x03], [0x10, 0x20, 0x00, 0x01], [0x05, 0x06]]
+  expect trie.levels.map(level => flags_of(level.labels.starts.bits))
+    == [[1, 0, 0], [1, 0, 1, 0], [1, 0]]
+  expect trie.levels.map(level => flags_of(level.has_child.bits))
+    == [[0, 1, 1], [1, 0, 0, 0], [0, 0]]
+}
+
+test "a level that no path reaches is left out" {
+  expect trie_of_keys([0, 1 << 40]).levels.size == 1
+}
