@@ -1,0 +1,43 @@
+import tremor
+import ./model
+import ./samples { Gaps }
+
+fn expect_right_answers(times: [Int]) {
+  filter = tremor.build(times)
+  stretches = model.stretches_of(times)
+  samples.each_range(samples.critical_instants(times, stretches), (from, to) => {
+    answer = filter.might_hold(from, to)
+    expect answer or not model.list_holds(times, from, to)
+    expect answer == model.touches(stretches, from, to)
+  })
+}
+
+test "a range that holds a tremor is never called empty" (times: List<Int>, from: Int, to: Int) {
+  filter = tremor.build(times.sorted())
+  for time in times {
+    expect filter.might_hold(time, time)
+    expect filter.might_hold(from, time) and filter.might_hold(time, to)
+    expect filter.might_hold(min(from, time), max(to, time))
+  }
+}
+
+test "a few events get the model's answers" (first: Int, gaps: Gaps) {
+  expect_right_answers(samples.times_from(first, gaps))
+}
+
+test "thousands of events get the model's answers" {
+  scale = each(1, 5, 8, 12, 27, 50)
+  expect_right_answers(samples.bursts(scale, 3000, scale))
+}
+
+test "every set of some awkward times gets the model's answers" {
+  awkward = [Int.min_value(), Int.min_value() + 1, -256, -1, 0, 255, 256, 65_535, Int.max_value()]
+  for chosen in 0..1 << awkward.size {
+    var times = List<Int>()
+    for index, time in awkward {
+      if (chosen >> index) & 1 == 1 { times.push(time) }
+    }
+
+    expect_right_answers(times)
+  }
+}

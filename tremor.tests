@@ -1,0 +1,30 @@
+test "a tremor on either endpoint counts" {
+  filter = build([100, 150, 200])
+  expect filter.might_hold(150, 160) and filter.might_hold(140, 150)
+  expect not filter.might_hold(101, 149) and not filter.might_hold(151, 199)
+}
+
+test "a range's instants can come in either order" {
+  filter = build([100, 150, 200])
+  expect filter.might_hold(160, 140) and not filter.might_hold(149, 101)
+}
+
+test "a file with no events holds nothing" {
+  expect not build([]).might_hold(Int.min_value(), Int.max_value())
+}
+
+test "there are no false alarms before the first event or after the last" {
+  filter = build([1 << 60, (1 << 60) + (1 << 40)])
+  expect not filter.might_hold(0, (1 << 60) - 1)
+  expect not filter.might_hold((1 << 60) + (1 << 40) + 1, Int.max_value())
+}
+
+test "times may repeat" {
+  filter = build([7, 7, 7])
+  expect filter.might_hold(7, 7) and not filter.might_hold(8, 9)
+}
+
+test "times that are out of order are refused" {
+  expect build([1, 5, 5, 4, 2]) fails OutOfOrder { index: 3 }
+  expect "{OutOfOrder { index: 3 }}" == "the time at index 3 is earlier than the one before it"
+}
