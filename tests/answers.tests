@@ -30,6 +30,12 @@ test "thousands of events get the model's answers" {
   expect_right_answers(samples.bursts(scale, 3000, scale))
 }
 
+// These fill their top levels, which makes those dense.
+test "evenly busy files get the model's answers" {
+  gap = each(1, 3, 1000, 5000, 1 << 48)
+  expect_right_answers(List.filled_by(6000, index => (index - 3000) * gap + (index * index) % gap))
+}
+
 test "every set of some awkward times gets the model's answers" {
   awkward = [Int.min_value(), Int.min_value() + 1, -256, -1, 0, 255, 256, 65_535, Int.max_value()]
   for chosen in 0..1 << awkward.size {

@@ -16,6 +16,14 @@ pub inline fn Bits.has(self, at: Int) -> Bool {
   (@words[at >> 6] >> (at & 63)) & 1 == 1
 }
 
+pub inline fn Bits.set(edit self, at: Int) {
+  require 0 <= at < @size
+
+  @words[at >> 6] |= u64(1) << (at & 63)
+}
+
+pub simd fn Bits.count_ones(self) -> Size { @words.sum(word => word.count_ones()) }
+
 pub inline fn Bits.push(edit self, bit: Bool) {
   @words[@size >> 6] |= u64(Int(bit)) << (@size & 63)
   @size += 1

@@ -1,6 +1,7 @@
 // Builds every level of a trie in one pass over its keys.
 import ./bits { Bits }
-import ./level { Level, Shift, label_of }
+import ./dense { Dense }
+import ./level { Labels, Level, Shift, label_of }
 import ./rank { Ranked }
 import ./sparse { Sparse }
 import ./trie { Trie, root_shift }
@@ -34,13 +35,7 @@ pub simd fn trie_of(count: Size, key_at: fn(Int) -> u64) -> Trie {
 
   add_path(edit drafts, key, fork_before, fork_before)
 
-  var levels = List<Level>()
-  for draft in take drafts {
-    if draft.labels.is_empty() { break }
-    levels.push(finish(draft))
-  }
-
-  Trie { levels }
+  finish(drafts, count)
 }
 
 inline fn add_path(edit drafts: [Draft], key: u64, fork: Int, leaf: Int) {
@@ -52,7 +47,30 @@ inline fn add_path(edit drafts: [Draft], key: u64, fork: Int, leaf: Int) {
   }
 }
 
-fn finish(take draft: Draft) -> Level {
-  Draft { shift, labels, starts, has_child } = take draft
-  Level { shift, labels: Sparse.new(labels, starts), has_child: Ranked.new(has_child) }
+// Levels are dense from the root down, until the first that isn't worth it.
+fn finish(take drafts: List<Draft>, key_count: Size) -> Trie {
+  var levels = List<Level>(), is_dense = true
+  for draft in take drafts {
+    Draft { shift, labels, starts, has_child } = take draft
+    if labels.is_empty() { break }
+    node_count = starts.count_ones()
+    is_dense = is_dense and is_worth_bitmaps(node_count, labels.size, key_count)
+    stored: Labels = if is_dense {
+      :dense(Dense.of(labels, starts, node_count))
+    } else {
+      :sparse(Sparse.new(labels, starts))
+    }
+
+    levels.push(Level { shift, labels: stored, has_child: Ranked.new(has_child) })
+  }
+
+  Trie { levels }
+}
+
+// Bitmaps are quicker to search, so they may take a sixteenth of a bit more for each key. That also
+// keeps a thin root, such as one stray time makes, from turning the busy levels below it sparse.
+fn is_worth_bitmaps(node_count: Size, edge_count: Size, key_count: Size) -> Bool {
+  dense_bits = 320 * node_count                  // A bitmap and its rank counts.
+  sparse_bits = 9 * edge_count + 2 * node_count  // Labels, their marks, and select's samples.
+  dense_bits <= sparse_bits + key_count / 16
 }

@@ -1,16 +1,19 @@
 // One level of the trie, which branches on one byte of a key. Its nodes, edges and leaves are each
 // numbered from 0, in the order of their keys. There are no pointers, since the nth edge that has a
 // child leads to the nth node of the next level.
+import ./dense { Dense }
 import ./rank { Ranked }
 import ./sparse { Sparse }
 
 // How many of a key's bits come after a level's byte.
 pub type Shift = Int where 0 <= it <= 56
 
-pub data Level { shift: Shift, labels: Sparse, has_child: Ranked }
+pub type Labels = dense(Dense) | sparse(Sparse)
+
+pub data Level { shift: Shift, labels: Labels, has_child: Ranked }
 
 // A node's edges are those in `start..end`.
-pub data Node { start: Int, end: Int }
+pub data Node { number: Int, start: Int, end: Int }
 
 // Where a key's byte belongs among a node's edges. The edges before `edge` have lower labels.
 pub data Spot { edge: Int, is_match: Bool }
@@ -24,12 +27,21 @@ pub inline fn Spot.next(self) -> Int { @edge + Int(@is_match) }
 pub inline fn label_of(key: u64, shift: Shift) -> u8 { u8.wrap(key >> shift) }
 
 pub inline fn Level.node(self, number: Int) -> Node {
-  (start, end) = @labels.edges_of(number)
-  Node { start, end }
+  (start, end) = match @labels {
+    :dense(dense) => dense.edges_of(number)
+    :sparse(sparse) => sparse.edges_of(number)
+  }
+
+  Node { number, start, end }
 }
 
 pub inline fn Level.seek(self, node: Node, key: u64) -> Spot {
-  (edge, is_match) = @labels.seek(node.start, node.end, label_of(key, @shift))
+  label = label_of(key, @shift)
+  (edge, is_match) = match @labels {
+    :dense(dense) => dense.seek(node.number, label)
+    :sparse(sparse) => sparse.seek(node.start, node.end, label)
+  }
+
   Spot { edge, is_match }
 }
 
