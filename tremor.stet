@@ -12,6 +12,12 @@ pub type Filter { events: Events? }
 // The first and last times are kept exactly, so there are no false alarms outside a file's span.
 data Events { first: Int, last: Int, trie: Trie }
 
+// How many bits of each time are kept past the byte where it's cut off. Each costs up to a bit for
+// every event, and about halves the false alarms. At 56 nothing is cut off, so there are none.
+pub type ExtraBits = Int where 0 <= it <= 56
+
+pub const default_extra_bits: ExtraBits = 4
+
 // The time at `index` is earlier than the one before it.
 pub data OutOfOrder { index: Size }
 
@@ -22,7 +28,7 @@ OutOfOrder is Shown {
 }
 
 // Builds the filter for a file's event times, which have to be in order and may repeat.
-pub fn build(times: [Int]) -> Filter fails OutOfOrder {
+pub fn build(times: [Int], extra_bits: ExtraBits = default_extra_bits) -> Filter fails OutOfOrder {
   claim fails == any index in 1..times.size { times[index] < times[index - 1] }
   tested claim if succeeds {
     every time in times { result.might_hold(time, time) }
@@ -34,7 +40,7 @@ pub fn build(times: [Int]) -> Filter fails OutOfOrder {
 
   if times.is_empty() { return Filter { events: none } }
   first = times[0]
-  trie = trie_of(times.size, index => key_of(times[index], first))
+  trie = trie_of(times.size, extra_bits, index => key_of(times[index], first))
   Filter { events: Events { first, last: times[times.size - 1], trie } }
 }
 

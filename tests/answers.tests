@@ -1,10 +1,10 @@
-import tremor
+import tremor { ExtraBits }
 import ./model
 import ./samples { Gaps }
 
-fn expect_right_answers(times: [Int]) {
-  filter = tremor.build(times)
-  stretches = model.stretches_of(times)
+fn expect_right_answers(times: [Int], extra_bits: ExtraBits) {
+  filter = tremor.build(times, extra_bits)
+  stretches = model.stretches_of(times, extra_bits)
   samples.each_range(samples.critical_instants(times, stretches), (from, to) => {
     answer = filter.might_hold(from, to)
     expect answer or not model.list_holds(times, from, to)
@@ -12,8 +12,13 @@ fn expect_right_answers(times: [Int]) {
   })
 }
 
-test "a range that holds a tremor is never called empty" (times: List<Int>, from: Int, to: Int) {
-  filter = tremor.build(times.sorted())
+test "a range that holds a tremor is never called empty" (
+  times: List<Int>,
+  extra_bits: ExtraBits,
+  from: Int,
+  to: Int,
+) {
+  filter = tremor.build(times.sorted(), extra_bits)
   for time in times {
     expect filter.might_hold(time, time)
     expect filter.might_hold(from, time) and filter.might_hold(time, to)
@@ -21,29 +26,39 @@ test "a range that holds a tremor is never called empty" (times: List<Int>, from
   }
 }
 
-test "a few events get the model's answers" (first: Int, gaps: Gaps) {
-  expect_right_answers(samples.times_from(first, gaps))
+test "a few events get the model's answers" (first: Int, gaps: Gaps, extra_bits: ExtraBits) {
+  expect_right_answers(samples.times_from(first, gaps), extra_bits)
 }
 
 test "thousands of events get the model's answers" {
   scale = each(1, 5, 8, 12, 27, 50)
-  expect_right_answers(samples.bursts(scale, 3000, scale))
+  expect_right_answers(samples.bursts(scale, 3000, scale), each(0, 4, 11))
 }
 
 // These fill their top levels, which makes those dense.
 test "evenly busy files get the model's answers" {
   gap = each(1, 3, 1000, 5000, 1 << 48)
-  expect_right_answers(List.filled_by(6000, index => (index - 3000) * gap + (index * index) % gap))
+  times = List.filled_by(6000, index => (index - 3000) * gap + (index * index) % gap)
+  expect_right_answers(times, each(0, 5))
 }
 
 test "every set of some awkward times gets the model's answers" {
   awkward = [Int.min_value(), Int.min_value() + 1, -256, -1, 0, 255, 256, 65_535, Int.max_value()]
+  extra_bits = each(0, 4, 56)
   for chosen in 0..1 << awkward.size {
     var times = List<Int>()
     for index, time in awkward {
       if (chosen >> index) & 1 == 1 { times.push(time) }
     }
 
-    expect_right_answers(times)
+    expect_right_answers(times, extra_bits)
   }
+}
+
+test "with every bit kept, there are no false alarms" (first: Int, gaps: Gaps) {
+  times = samples.times_from(first, gaps)
+  filter = tremor.build(times, 56)
+  samples.each_range(samples.critical_instants(times, []), (from, to) => {
+    expect filter.might_hold(from, to) == model.list_holds(times, from, to)
+  })
 }

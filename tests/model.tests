@@ -7,9 +7,9 @@ pub fn list_holds(times: [Int], from: Int, to: Int) -> Bool {
 
 pub data Stretch { from: Int, to: Int }
 
-// Returns the times that each event's cut-off byte string could stand for, in order. The filter
-// should raise an alarm for exactly the ranges that touch one of these.
-pub fn stretches_of(times: [Int]) -> List<Stretch> {
+// Returns the times that each event's cut-off byte string and extra bits could stand for, in order.
+// The filter should raise an alarm for exactly the ranges that touch one of these.
+pub fn stretches_of(times: [Int], extra_bits: Int) -> List<Stretch> {
   if times.is_empty() { return [] }
   first = i128(times[0])
   last = i128(times[times.size - 1])
@@ -28,7 +28,7 @@ pub fn stretches_of(times: [Int]) -> List<Stretch> {
       }
     }
 
-    lost_bits = 8 * (key_size - shared - 1)
+    lost_bits = max(8 * (key_size - shared - 1) - extra_bits, 0)
     length = i128(1) << lost_bits
     from = first + offsets[index] / length * length
     Stretch { from: Int(from), to: Int(min(from + length - 1, last)) }

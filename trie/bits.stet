@@ -1,5 +1,7 @@
 // A growing row of bits, packed into words with the lowest bit first.
 
+pub type Width = Int where 0 <= it < 64
+
 // There's always a word for the position just past the end, and its unused bits are zero.
 pub type Bits { pub readonly words: List<u64>, pub readonly size: Size }
   where words.size == size / 64 + 1
@@ -29,3 +31,24 @@ pub inline fn Bits.push(edit self, bit: Bool) {
   @size += 1
   if @size & 63 == 0 { @words.push(0) }
 }
+
+// Returns the number that's held in `width` bits from `at`.
+pub inline fn Bits.field(self, at: Int, width: Width) -> u64 {
+  require 0 <= at <= @size - width
+
+  offset = at & 63
+  var value = @words[at >> 6] >> offset
+  if offset + width > 64 { value |= @words[(at >> 6) + 1] <<% (64 - offset) }
+  low_bits(value, width)
+}
+
+pub inline fn Bits.push_field(edit self, value: u64, width: Width) {
+  require value >> width == 0
+
+  offset = @size & 63
+  @words[@size >> 6] |= value <<% offset
+  @size += width
+  if offset + width >= 64 { @words.push(value >> (64 - offset)) }
+}
+
+pub inline fn low_bits(word: u64, width: Width) -> u64 { word & ((u64(1) << width) - 1) }

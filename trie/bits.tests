@@ -9,3 +9,14 @@ test "bits read back as they were pushed" (pattern: List<Bool>) {
   bits = bits_of(flags)
   expect List.filled_by(bits.size, at => bits.has(at)) == flags
 }
+
+test "fields of any width read back as they were pushed" (fields: List<(u64, Width)>) {
+  var bits = Bits.zeros(0), at = 0
+  for (word, width) in fields { bits.push_field(low_bits(word, width), width) }
+  for (word, width) in fields {
+    expect bits.field(at, width) == word % (u64(1) << width)
+    at += width
+  }
+
+  expect bits.size == at
+}

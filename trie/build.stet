@@ -1,25 +1,26 @@
 // Builds every level of a trie in one pass over its keys.
 import ./bits { Bits }
 import ./dense { Dense }
-import ./level { Labels, Level, Shift, label_of }
+import ./level { Cut, Labels, Level }
 import ./rank { Ranked }
 import ./sparse { Sparse }
 import ./trie { Trie, root_shift }
 
 // A level that's still being written.
 data Draft {
-  shift: Shift,
+  cut: Cut,
   labels: List<u8> = [],
   starts: Bits = Bits.zeros(0),
   has_child: Bits = Bits.zeros(0),
+  extras: Bits = Bits.zeros(0),
 }
 
 // The keys have to be in order, and may repeat.
-pub simd fn trie_of(count: Size, key_at: fn(Int) -> u64) -> Trie {
+pub simd fn trie_of(count: Size, extra_bits: Size, key_at: fn(Int) -> u64) -> Trie {
   require count > 0
 
   top = root_shift(key_at(count - 1))
-  var drafts = List.filled_by(top / 8 + 1, depth => Draft { shift: top - 8 * depth })
+  var drafts = List.filled_by(top / 8 + 1, depth => Draft { cut: Cut(top - 8 * depth, extra_bits) })
 
   // A key's path leaves that of the key before at one depth, and that of the key after at another.
   // It needs new edges from the first of those, and is cut off at the deeper one.
@@ -42,16 +43,19 @@ inline fn add_path(edit drafts: [Draft], key: u64, fork: Int, leaf: Int) {
   for depth in fork..=leaf {
     edit draft = drafts[depth]
     draft.starts.push(depth > fork or draft.labels.is_empty())
-    draft.labels.push(label_of(key, draft.shift))
+    draft.labels.push(draft.cut.label_of(key))
     draft.has_child.push(depth < leaf)
   }
+
+  edit last = drafts[leaf]
+  last.extras.push_field(last.cut.extra_of(key), last.cut.extra)
 }
 
 // Levels are dense from the root down, until the first that isn't worth it.
 fn finish(take drafts: List<Draft>, key_count: Size) -> Trie {
   var levels = List<Level>(), is_dense = true
   for draft in take drafts {
-    Draft { shift, labels, starts, has_child } = take draft
+    Draft { cut, labels, starts, has_child, extras } = take draft
     if labels.is_empty() { break }
     node_count = starts.count_ones()
     is_dense = is_dense and is_worth_bitmaps(node_count, labels.size, key_count)
@@ -61,7 +65,7 @@ fn finish(take drafts: List<Draft>, key_count: Size) -> Trie {
       :sparse(Sparse.new(labels, starts))
     }
 
-    levels.push(Level { shift, labels: stored, has_child: Ranked.new(has_child) })
+    levels.push(Level { cut, labels: stored, has_child: Ranked.new(has_child), extras })
   }
 
   Trie { levels }

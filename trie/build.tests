@@ -1,4 +1,4 @@
-fn trie_of_keys(keys: [u64]) -> Trie { trie_of(keys.size, index => keys[index]) }
+fn trie_of_keys(keys: [u64]) -> Trie { trie_of(keys.size, 0, index => keys[index]) }
 
 fn flags_of(bits: Bits) -> List<Int> { List.filled_by(bits.size, at => Int(bits.has(at))) }
 
@@ -14,7 +14,7 @@ fn dense_levels(keys: [u64]) -> List<Bool> {
 test "a trie, worked by hand" {
   // The paths are 01, 02 10 05, 02 10 06, 02 20, 03 00 and 03 01.
   trie = trie_of_keys([0x01_7777, 0x02_1005, 0x02_1006, 0x02_1006, 0x02_2099, 0x03_00ff, 0x03_0100])
-  expect trie.levels.map(level => level.shift) == [16, 8, 0]
+  expect trie.levels.map(level => level.cut.shift) == [16, 8, 0]
   expect trie.levels.map(level => sparse_of(level).labels().list())
     == [[0x01, 0x02, 0x03], [0x10, 0x20, 0x00, 0x01], [0x05, 0x06]]
   expect trie.levels.map(level => flags_of(sparse_of(level).starts.bits))

@@ -1,6 +1,7 @@
 // One level of the trie, which branches on one byte of a key. Its nodes, edges and leaves are each
 // numbered from 0, in the order of their keys. There are no pointers, since the nth edge that has a
 // child leads to the nth node of the next level.
+import ./bits { Bits, low_bits }
 import ./dense { Dense }
 import ./rank { Ranked }
 import ./sparse { Sparse }
@@ -8,9 +9,12 @@ import ./sparse { Sparse }
 // How many of a key's bits come after a level's byte.
 pub type Shift = Int where 0 <= it <= 56
 
+// Which of a key's bits a level keeps: its byte, and for a leaf, the `extra` bits after that.
+pub data Cut { shift: Shift, extra: Shift } where extra <= shift
+
 pub type Labels = dense(Dense) | sparse(Sparse)
 
-pub data Level { shift: Shift, labels: Labels, has_child: Ranked }
+pub data Level { cut: Cut, labels: Labels, has_child: Ranked, extras: Bits }
 
 // A node's edges are those in `start..end`.
 pub data Node { number: Int, start: Int, end: Int }
@@ -24,7 +28,14 @@ pub type Target = child(Int) | leaf(Int)
 // Returns the first edge with a higher label.
 pub inline fn Spot.next(self) -> Int { @edge + Int(@is_match) }
 
-pub inline fn label_of(key: u64, shift: Shift) -> u8 { u8.wrap(key >> shift) }
+// A deep level keeps fewer extra bits than were asked for, if its keys have no more.
+pub fn Cut.new(shift: Shift, extra_bits: Size) -> Cut {
+  Cut { shift, extra: min(extra_bits, shift) }
+}
+
+pub inline fn Cut.label_of(self, key: u64) -> u8 { u8.wrap(key >> @shift) }
+
+pub inline fn Cut.extra_of(self, key: u64) -> u64 { low_bits(key >> (@shift - @extra), @extra) }
 
 pub inline fn Level.node(self, number: Int) -> Node {
   (start, end) = match @labels {
@@ -36,7 +47,7 @@ pub inline fn Level.node(self, number: Int) -> Node {
 }
 
 pub inline fn Level.seek(self, node: Node, key: u64) -> Spot {
-  label = label_of(key, @shift)
+  label = @cut.label_of(key)
   (edge, is_match) = match @labels {
     :dense(dense) => dense.seek(node.number, label)
     :sparse(sparse) => sparse.seek(node.start, node.end, label)
@@ -48,4 +59,8 @@ pub inline fn Level.seek(self, node: Node, key: u64) -> Spot {
 pub inline fn Level.follow(self, edge: Int) -> Target {
   children_before = @has_child.rank(edge)
   if @has_child.bits.has(edge) { :child(children_before) } else { :leaf(edge - children_before) }
+}
+
+pub inline fn Level.extra_at(self, leaf: Int) -> u64 {
+  @extras.field(leaf * @cut.extra, @cut.extra)
 }

@@ -1,5 +1,5 @@
 // Rank: how many ones come before a position, in constant time.
-import ./bits { Bits }
+import ./bits { Bits, low_bits }
 
 // A count from the start of a block has to fit in a u16.
 const block_words = 1024
@@ -33,6 +33,6 @@ pub inline fn Ranked.rank(self, at: Int) -> Int {
   require 0 <= at <= @bits.size
 
   index = at >> 6
-  lower_bits = @bits.words[index] & ((u64(1) << (at & 63)) - 1)
+  lower_bits = low_bits(@bits.words[index], at & 63)
   @before_block[index / block_words] + Int(@before_word[index]) + lower_bits.count_ones()
 }

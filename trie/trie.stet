@@ -1,6 +1,7 @@
 // A trie of keys, each written highest byte first and cut off once it differs from its neighbours.
-// A leaf stands for every key that begins with its bytes, which is where false alarms come from.
-import ./level { Level, Shift, label_of }
+// A leaf keeps a few extra bits of what was cut off. It stands for every key that begins with its
+// bytes and those bits, which is where false alarms come from.
+import ./level { Level, Shift }
 
 pub data Trie { levels: List<Level> }
 
@@ -18,7 +19,7 @@ pub simd fn Trie.overlaps(self, low: u64, high: u64) -> Bool {
   for depth, level in @levels {
     node = level.node(number)
     from = level.seek(node, low)
-    if label_of(low, level.shift) != label_of(high, level.shift) {
+    if level.cut.label_of(low) != level.cut.label_of(high) {
       to = level.seek(node, high)
       return from.next() < to.edge
         or (from.is_match and @has_at_least(depth, from.edge, low))
@@ -28,7 +29,8 @@ pub simd fn Trie.overlaps(self, low: u64, high: u64) -> Bool {
     if not from.is_match { return false }
     match level.follow(from.edge) {
       :child(child) => number = child
-      :leaf(_) => return true
+      :leaf(leaf) =>
+        return level.cut.extra_of(low) <= level.extra_at(leaf) <= level.cut.extra_of(high)
     }
   }
 
@@ -39,11 +41,13 @@ pub simd fn Trie.overlaps(self, low: u64, high: u64) -> Bool {
 inline fn Trie.has_at_least(self, first_depth: Int, first_edge: Int, low: u64) -> Bool {
   var edge = first_edge
   for depth in first_depth..@levels.size {
-    match @levels[depth].follow(edge) {
-      :leaf(_) => return true
+    level = @levels[depth]
+    match level.follow(edge) {
+      :leaf(leaf) => return level.extra_at(leaf) >= level.cut.extra_of(low)
       :child(number) => {
-        node = @levels[depth + 1].node(number)
-        spot = @levels[depth + 1].seek(node, low)
+        below = @levels[depth + 1]
+        node = below.node(number)
+        spot = below.seek(node, low)
         if spot.next() < node.end { return true }
         if not spot.is_match { return false }
         edge = spot.edge
@@ -58,11 +62,13 @@ inline fn Trie.has_at_least(self, first_depth: Int, first_edge: Int, low: u64) -
 inline fn Trie.has_at_most(self, first_depth: Int, first_edge: Int, high: u64) -> Bool {
   var edge = first_edge
   for depth in first_depth..@levels.size {
-    match @levels[depth].follow(edge) {
-      :leaf(_) => return true
+    level = @levels[depth]
+    match level.follow(edge) {
+      :leaf(leaf) => return level.extra_at(leaf) <= level.cut.extra_of(high)
       :child(number) => {
-        node = @levels[depth + 1].node(number)
-        spot = @levels[depth + 1].seek(node, high)
+        below = @levels[depth + 1]
+        node = below.node(number)
+        spot = below.seek(node, high)
         if spot.edge > node.start { return true }
         if not spot.is_match { return false }
         edge = spot.edge

@@ -2,7 +2,7 @@ import ./build
 
 test "a leaf stands for the keys that begin with its bytes, and no others" {
   keys: List<u64> = [0x01_7777, 0x02_1005, 0x02_1006, 0x02_2099, 0x04_00ff, 0x04_0100]
-  trie = build.trie_of(keys.size, index => keys[index])
+  trie = build.trie_of(keys.size, 0, index => keys[index])
   for key in keys { expect trie.overlaps(key, key) }
 
   expect trie.overlaps(0, 0x01_0000) and not trie.overlaps(0, 0x00_ffff)
@@ -10,4 +10,12 @@ test "a leaf stands for the keys that begin with its bytes, and no others" {
   expect trie.overlaps(0x02_1007, 0x02_2000) and not trie.overlaps(0x02_1007, 0x02_1fff)
   expect trie.overlaps(0x02_2100, 0x04_0000) and not trie.overlaps(0x02_2100, 0x03_ffff)
   expect trie.overlaps(0x02_0f00, 0x02_1100) and trie.overlaps(0x00_0000, 0x03_0000)
+}
+
+test "extra bits narrow what a leaf stands for" {
+  keys: List<u64> = [0x01_7777, 0x02_10a5, 0x02_2099]
+  trie = build.trie_of(keys.size, 4, index => keys[index])
+  expect trie.overlaps(0, 0x01_7000) and not trie.overlaps(0, 0x01_6fff)
+  expect trie.overlaps(0x01_7fff, 0x02_109f) and not trie.overlaps(0x01_8000, 0x02_109f)
+  expect trie.overlaps(0x02_10af, 0x02_10b0) and not trie.overlaps(0x02_10b0, 0x02_208f)
 }
