@@ -1,11 +1,27 @@
 // A small filter that says whether a file of event times certainly has none in a range.
 //
 // A time is any Int, such as nanoseconds since 1970. Ask a filter in the unit that it was built in.
+//
+// A saved filter is these parts, with numbers written lowest byte first:
+//
+//   4 bytes   "TRMR"
+//   1 byte    the format's version, which is 1
+//   the rest  if there are any events, the first and last times in 8 bytes each, and then the trie,
+//             which trie/saved.stet describes
+//   4 bytes   the CRC-32 of all that comes before
 
 pub module
 
+import crc
+import cursor
 import ./trie/build { trie_of }
+import ./trie/saved { Malformed, read_trie, write_trie }
 import ./trie/trie { Trie }
+
+const magic = "TRMR"
+const format_version: u8 = 1
+const header_size = 5
+const checksum_size = 4
 
 pub type Filter { events: Events? }
 
@@ -24,6 +40,20 @@ pub data OutOfOrder { index: Size }
 OutOfOrder is Shown {
   fn text(self) -> Text {
     "the time at index {@index} is earlier than the one before it"
+  }
+}
+
+pub type LoadError = not_a_filter | unknown_version(u8) | damaged | malformed
+
+LoadError is Shown {
+  fn text(self) -> Text {
+    match self {
+      :not_a_filter => "this isn't a saved tremor filter"
+      :unknown_version(version) =>
+        "the filter is in format {version}, which this version can't read"
+      :damaged => "the filter is damaged or cut short"
+      :malformed => "the filter's checksum is right, but its parts don't fit together"
+    }
   }
 }
 
@@ -53,6 +83,45 @@ pub fn Filter.might_hold(self, from: Int, to: Int) -> Bool {
   if late < events.first or early > events.last { return false }
   if early <= events.first or late >= events.last { return true }
   events.trie.overlaps(key_of(early, events.first), key_of(late, events.first))
+}
+
+// Returns the filter as bytes that `load` reads, on any machine.
+pub fn Filter.save(self) -> List<u8> {
+  var out = copy magic.bytes
+  out.push(format_version)
+  if @events is some(events) {
+    out.put_le64(u64.wrap(events.first))
+    out.put_le64(u64.wrap(events.last))
+    write_trie(events.trie, edit out)
+  }
+
+  out.put_le32(crc.crc32(0, out))
+  out
+}
+
+// Reads what `save` returned. A damaged filter could hide tremors, so it's refused. Its file then
+// has to be opened, or its filter built again.
+pub fn load(saved: [u8]) -> Filter fails LoadError {
+  if not saved.starts_with(magic) { fail :not_a_filter }
+  if saved.size < header_size + checksum_size { fail :damaged }
+  version = saved[magic.size]
+  if version != format_version { fail :unknown_version(version) }
+  end = saved.size - checksum_size
+  if crc.crc32(0, saved[..end]) != saved.load_le32(end) { fail :damaged }
+
+  if end == header_size { return Filter { events: none } }
+  events = read_events(saved[header_size..end]) catch _ { fail :malformed }
+  Filter { events }
+}
+
+fn read_events(bytes: [u8]) -> Events {
+  var input = cursor.new(bytes)
+  first = Int.wrap(input.le64())
+  last = Int.wrap(input.le64())
+  if last < first { fail Malformed {} }
+  trie = read_trie(edit input, key_of(last, first))
+  if not input.is_at_end() { fail Malformed {} }
+  Events { first, last, trie }
 }
 
 // A key is the time since the file's first event, so no level is spent on what all its times share.

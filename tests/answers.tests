@@ -4,11 +4,13 @@ import ./samples { Gaps }
 
 fn expect_right_answers(times: [Int], extra_bits: ExtraBits) {
   filter = tremor.build(times, extra_bits)
+  reloaded = tremor.load(filter.save())
   stretches = model.stretches_of(times, extra_bits)
   samples.each_range(samples.critical_instants(times, stretches), (from, to) => {
     answer = filter.might_hold(from, to)
     expect answer or not model.list_holds(times, from, to)
     expect answer == model.touches(stretches, from, to)
+    expect reloaded.might_hold(from, to) == answer
   })
 }
 

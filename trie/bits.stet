@@ -51,4 +51,20 @@ pub inline fn Bits.push_field(edit self, value: u64, width: Width) {
   if offset + width >= 64 { @words.push(value >> (64 - offset)) }
 }
 
+// Appends the bits, padded with zeros to a whole byte.
+pub fn Bits.write(self, edit out: List<u8>) {
+  end = out.size + @size.ceil_div(8)
+  for word in @words { out.put_le64(word) }
+  out.truncate(end)
+}
+
+// Undoes `write`. Returns none if the padding isn't zero, since rank and select would count it.
+pub fn Bits.from_bytes(bytes: [u8], size: Size) -> Bits? {
+  require bytes.size == size.ceil_div(8)
+
+  words = List.filled_by(size / 64 + 1, index => bytes[8 * index..].load_le64_padded())
+  if words[size / 64] >> (size & 63) != 0 { return none }
+  Bits { words, size }
+}
+
 pub inline fn low_bits(word: u64, width: Width) -> u64 { word & ((u64(1) << width) - 1) }

@@ -20,3 +20,12 @@ test "fields of any width read back as they were pushed" (fields: List<(u64, Wid
 
   expect bits.size == at
 }
+
+test "bits survive a trip through bytes" (pattern: List<Bool>) {
+  bits = bits_of(pattern.repeat(each(1, 8, 64)))
+  var bytes = List<u8>()
+  bits.write(edit bytes)
+  expect Bits.from_bytes(bytes, bits.size) == bits
+}
+
+expect Bits.from_bytes([0b1000], 3) is none

@@ -37,6 +37,13 @@ pub inline fn Cut.label_of(self, key: u64) -> u8 { u8.wrap(key >> @shift) }
 
 pub inline fn Cut.extra_of(self, key: u64) -> u64 { low_bits(key >> (@shift - @extra), @extra) }
 
+pub fn Labels.edge_count(self) -> Size {
+  match self {
+    :dense(dense) => dense.bitmaps.ones
+    :sparse(sparse) => sparse.starts.bits.size
+  }
+}
+
 pub inline fn Level.node(self, number: Int) -> Node {
   (start, end) = match @labels {
     :dense(dense) => dense.edges_of(number)

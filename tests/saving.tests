@@ -1,0 +1,102 @@
+import crc
+import tremor { ExtraBits }
+import ./samples { Gaps }
+
+// The keys are 00 00, 00 35 and 02 ab.
+const three_times = [1000, 1000 + 0x35, 1000 + 0x2ab]
+const three_span: List<u8> = [0xe8, 3, 0, 0, 0, 0, 0, 0, 0x93, 6, 0, 0, 0, 0, 0, 0]
+
+const three_trie: List<u8> = [
+  4,                               // Extra bits.
+  2, 0x00, 0x02, 0b01, 0b01, 0xa,  // Two labels in one node, of which the first has a child.
+  2, 0x00, 0x35, 0b01, 0b00,       // Two leaves, whose keys have no more bits.
+]
+
+// These make a dense root, and sparse levels below it.
+fn mixed_times() -> List<Int> {
+  (List.filled_by(60, index => index * 250_007) + [1, 700, 250_008]).sorted()
+}
+
+fn with_checksum(bytes: [u8]) -> List<u8> { concat([bytes, crc.crc32(0, bytes).le_bytes()]) }
+
+fn saved_with(span: [u8], trie: [u8]) -> List<u8> {
+  with_checksum(concat(["TRMR", [u8(1)], span, trie]))
+}
+
+test "the format, worked by hand" {
+  expect tremor.build(three_times).save() == saved_with(three_span, three_trie)
+  expect tremor.build([]).save() == saved_with([], [])
+}
+
+test "a dense level's format, worked by hand" {
+  times = List.filled_by(64, index => 4 * index)
+  span = concat([u64(0).le_bytes(), u64(252).le_bytes()])
+  trie = concat([[u8(0), 0], List.filled(32, u8(0b0001_0001)), List.filled(8, u8(0))])
+  expect tremor.build(times).save() == saved_with(span, trie)
+}
+
+test "a reloaded filter saves the same bytes" (first: Int, gaps: Gaps, extra_bits: ExtraBits) {
+  saved = tremor.build(samples.times_from(first, gaps), extra_bits).save()
+  expect tremor.load(saved).save() == saved
+}
+
+test "a filter with any bit flipped, cut short or added to is refused" {
+  saved = tremor.build(mixed_times()).save()
+  for bit in 0..8 * saved.size {
+    var damaged = copy saved
+    damaged[bit / 8] ^= u8(1) << (bit % 8)
+    expect tremor.load(damaged) fails _
+  }
+
+  for size in 0..saved.size { expect tremor.load(saved[..size]) fails _ }
+  expect tremor.load(saved + [0]) fails :damaged
+}
+
+test "a refusal says what's wrong" {
+  expect tremor.load("time,magnitude") fails :not_a_filter
+  expect tremor.load(with_checksum(concat(["TRMR", [u8(2)]]))) fails :unknown_version(2)
+  expect tremor.load(saved_with(three_span, three_trie)[..20]) fails :damaged
+  expect "{tremor.LoadError.damaged}" == "the filter is damaged or cut short"
+}
+
+test "parts that don't fit together are refused, even with the right checksum" {
+  (at, byte) = each(
+    (0, 9),      // More extra bits than a key has.
+    (1, 127),    // More labels than there are bytes.
+    (4, 0b11),   // Two roots.
+    (4, 0b10),   // An edge before the first node.
+    (5, 0b11),   // A child with no node.
+    (6, 0x1a),   // Padding that isn't zero.
+    (11, 0b01),  // A path that's longer than a key.
+  )
+
+  var trie = copy three_trie
+  trie[at] = u8(byte)
+  expect tremor.load(saved_with(three_span, trie)) fails :malformed
+}
+
+test "a backward span, a missing part or a spare byte is refused" {
+  backward = concat([three_span[8..], three_span[..8]])
+  expect tremor.load(saved_with(backward, three_trie)) fails :malformed
+  expect tremor.load(saved_with(three_span, [])) fails :malformed
+  expect tremor.load(saved_with(three_span, three_trie + [0])) fails :malformed
+}
+
+test "a forged filter is refused, or can be asked without a panic" {
+  times = mixed_times()
+  saved = tremor.build(times).save()
+  instants = samples.critical_instants(times[..8], [])
+  var accepted = 0
+  for bit in 0..8 * (saved.size - 4) {
+    var bytes = copy saved[..saved.size - 4]
+    bytes[bit / 8] ^= u8(1) << (bit % 8)
+    forged = with_checksum(bytes)
+    filter = tremor.load(forged) catch _ { continue }
+    accepted += 1
+    expect filter.save() == forged
+    samples.each_range(instants, (from, to) => { _ = filter.might_hold(from, to) })
+    for time in times { _ = filter.might_hold(time, time) }
+  }
+
+  expect accepted > 0
+}

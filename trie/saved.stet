@@ -1,0 +1,88 @@
+// A trie as bytes:
+//
+//   1 byte    how many extra bits a leaf of the root keeps, from which the other levels' follow
+//   levels    from the root down, ending with the first that has no children
+//
+// The root has one node, and each other level has a node for each child of the one above. A level
+// is:
+//
+//   varint    its number of edges if it's sparse, or 0 if it's dense
+//   labels    if sparse, a byte for each edge and then a row that marks each node's first edge, or
+//             if dense, a row of 256 bits for each node
+//   a row     a bit for each edge, set if it has a child
+//   a row     each leaf's extra bits
+//
+// A row of bits is written lowest first, and padded with zeros to a whole byte. The counts for rank
+// and select aren't saved, since they're quick to work out again.
+import cursor { Cursor }
+import leb128
+import ./bits { Bits }
+import ./dense { Dense, node_bits }
+import ./level { Cut, Labels, Level, Shift }
+import ./rank { Ranked }
+import ./sparse { Sparse }
+import ./trie { Trie, root_shift }
+
+// The bytes don't describe a trie that can be searched.
+pub data Malformed {}
+
+pub fn write_trie(trie: Trie, edit out: List<u8>) {
+  out.push(u8(trie.levels[0].cut.extra))
+  for level in trie.levels {
+    match level.labels {
+      :dense(dense) => {
+        leb128.put(edit out, 0)
+        dense.bitmaps.bits.write(edit out)
+      }
+      :sparse(sparse) => {
+        cursor.put_length_prefixed(edit out, sparse.labels())
+        sparse.starts.bits.write(edit out)
+      }
+    }
+
+    level.has_child.bits.write(edit out)
+    level.extras.write(edit out)
+  }
+}
+
+// Checks all that a search relies on to stay in bounds: every child has a node, every leaf has its
+// extra bits, and no path is longer than a key.
+pub fn read_trie(edit input: Cursor, largest_key: u64) -> Trie {
+  extra_bits = input.u8()
+  var levels = List<Level>(), shift = root_shift(largest_key), node_count: Size = 1
+  if extra_bits > shift { fail Malformed {} }
+  loop {
+    decreases shift
+
+    level = read_level(edit input, Cut(shift, extra_bits), node_count)
+    node_count = level.has_child.ones
+    levels.push(level)
+    if node_count == 0 { return Trie { levels } }
+    shift = Shift.of(shift - 8) else fail Malformed {}
+  }
+}
+
+fn read_level(edit input: Cursor, cut: Cut, node_count: Size) -> Level {
+  labels = read_labels(edit input, node_count)
+  edge_count = labels.edge_count()
+  has_child = Ranked.new(read_row(edit input, edge_count))
+  extras = read_row(edit input, (edge_count - has_child.ones) * cut.extra)
+  Level { cut, labels, has_child, extras }
+}
+
+fn read_labels(edit input: Cursor, node_count: Size) -> Labels {
+  labels = input.length_prefixed()
+  if labels.is_empty() {
+    return :dense(Dense { bitmaps: Ranked.new(read_row(edit input, node_count * node_bits)) })
+  }
+
+  starts = read_row(edit input, labels.size)
+  if not starts.has(0) or starts.count_ones() != node_count { fail Malformed {} }
+  :sparse(Sparse.new(labels.list(), starts))
+}
+
+// Nothing is allocated until the input is known to have that many bits.
+fn read_row(edit input: Cursor, size: Int) -> Bits {
+  bytes = input.bytes(size.ceil_div(8))
+  Bits.from_bytes(bytes, size) else fail Malformed {}
+}
