@@ -85,6 +85,13 @@ pub fn Filter.might_hold(self, from: Int, to: Int) -> Bool {
   events.trie.overlaps(key_of(early, events.first), key_of(late, events.first))
 }
 
+// Returns how many bytes the trie takes in memory. That leaves out a few hundred bytes of
+// bookkeeping for each of its levels, of which there are at most eight.
+pub fn Filter.memory_size(self) -> Int {
+  events = @events else return 0
+  events.trie.levels.sum(level => level.memory_size())
+}
+
 // Returns the filter as bytes that `load` reads, on any machine.
 pub fn Filter.save(self) -> List<u8> {
   var out = copy magic.bytes

@@ -28,3 +28,11 @@ test "times that are out of order are refused" {
   expect build([1, 5, 5, 4, 2]) fails OutOfOrder { index: 3 }
   expect "{OutOfOrder { index: 3 }}" == "the time at index 3 is earlier than the one before it"
 }
+
+test "a filter's size in memory is little more than its saved size" {
+  filter = build(List.filled_by(20_000, index => index * index * 977))
+  saved_size = filter.save().size
+  expect saved_size < filter.memory_size() < saved_size * 11 / 10
+  expect load(filter.save()).memory_size() == filter.memory_size()
+  expect build([]).memory_size() == 0
+}

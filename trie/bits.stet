@@ -51,6 +51,10 @@ pub inline fn Bits.push_field(edit self, value: u64, width: Width) {
   if offset + width >= 64 { @words.push(value >> (64 - offset)) }
 }
 
+pub fn Bits.shrink_to_fit(edit self) { @words.shrink_to_fit() }
+
+pub fn Bits.memory_size(self) -> Int { 8 * @words.size }
+
 // Appends the bits, padded with zeros to a whole byte.
 pub fn Bits.write(self, edit out: List<u8>) {
   end = out.size + @size.ceil_div(8)

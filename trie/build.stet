@@ -54,6 +54,7 @@ inline fn add_path(edit drafts: [Draft], key: u64, fork: Int, leaf: Int) {
 // Levels are dense from the root down, until the first that isn't worth it.
 fn finish(take drafts: List<Draft>, key_count: Size) -> Trie {
   var levels = List<Level>(), is_dense = true
+  for edit draft in drafts { draft.extras.shrink_to_fit() }
   for draft in take drafts {
     Draft { cut, labels, starts, has_child, extras } = take draft
     if labels.is_empty() { break }

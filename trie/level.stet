@@ -44,6 +44,15 @@ pub fn Labels.edge_count(self) -> Size {
   }
 }
 
+pub fn Level.memory_size(self) -> Int {
+  labels_size = match @labels {
+    :dense(dense) => dense.bitmaps.memory_size()
+    :sparse(sparse) => sparse.memory_size()
+  }
+
+  labels_size + @has_child.memory_size() + @extras.memory_size()
+}
+
 pub inline fn Level.node(self, number: Int) -> Node {
   (start, end) = match @labels {
     :dense(dense) => dense.edges_of(number)

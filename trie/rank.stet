@@ -25,6 +25,8 @@ pub simd fn Ranked.new(take bits: Bits) -> Ranked {
     ones += word.count_ones()
   }
 
+  bits.shrink_to_fit()
+  before_block.shrink_to_fit()
   Ranked { bits, ones, before_block, before_word }
 }
 
@@ -35,4 +37,8 @@ pub inline fn Ranked.rank(self, at: Int) -> Int {
   index = at >> 6
   lower_bits = low_bits(@bits.words[index], at & 63)
   @before_block[index / block_words] + Int(@before_word[index]) + lower_bits.count_ones()
+}
+
+pub fn Ranked.memory_size(self) -> Int {
+  @bits.memory_size() + 8 * @before_block.size + 2 * @before_word.size
 }

@@ -21,8 +21,12 @@ pub simd fn Selectable.new(take bits: Bits) -> Selectable {
     ones = ones_after
   }
 
+  bits.shrink_to_fit()
+  samples.shrink_to_fit()
   Selectable { bits, ones, samples }
 }
+
+pub fn Selectable.memory_size(self) -> Int { @bits.memory_size() + 8 * @samples.size }
 
 // Returns the position of the nth one, counting from 0.
 pub inline fn Selectable.select(self, n: Int) -> Int {

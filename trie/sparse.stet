@@ -14,8 +14,11 @@ pub fn Sparse.new(take labels: List<u8>, take starts: Bits) -> Sparse {
   require labels.size == starts.size
 
   labels.grow_by(lanes, 0)
+  labels.shrink_to_fit()
   Sparse { padded_labels: labels, starts: Selectable.new(starts) }
 }
+
+pub fn Sparse.memory_size(self) -> Int { @padded_labels.size + @starts.memory_size() }
 
 pub fn Sparse.labels(self) -> [u8] { @padded_labels[..@starts.bits.size] }
 
