@@ -18,6 +18,8 @@ pub inline fn Bits.has(self, at: Int) -> Bool {
   (@words[at >> 6] >> (at & 63)) & 1 == 1
 }
 
+pub inline fn Bits.prefetch(self, at: Int) { @words.prefetch(at >> 6) }
+
 pub inline fn Bits.set(edit self, at: Int) {
   require 0 <= at < @size
 

@@ -56,7 +56,16 @@ pub fn Level.memory_size(self) -> Int {
 pub inline fn Level.node(self, number: Int) -> Node {
   (start, end) = match @labels {
     :dense(dense) => dense.edges_of(number)
-    :sparse(sparse) => sparse.edges_of(number)
+    :sparse(sparse) => {
+      // A large level's time goes on cache misses, each of which would wait for the one before.
+      // Guessing where the node is lets them overlap.
+      guess = sparse.starts.estimate(number)
+      sparse.prefetch(guess)
+      @has_child.prefetch(guess)
+      edges = sparse.edges_of(number)
+      @extras.prefetch((edges.0 - @has_child.rank(edges.0)) * @cut.extra)
+      edges
+    }
   }
 
   Node { number, start, end }

@@ -39,6 +39,12 @@ pub inline fn Ranked.rank(self, at: Int) -> Int {
   @before_block[index / block_words] + Int(@before_word[index]) + lower_bits.count_ones()
 }
 
+// Starts fetching what `rank(at)` will read.
+pub inline fn Ranked.prefetch(self, at: Int) {
+  @bits.prefetch(at)
+  @before_word.prefetch(at >> 6)
+}
+
 pub fn Ranked.memory_size(self) -> Int {
   @bits.memory_size() + 8 * @before_block.size + 2 * @before_word.size
 }

@@ -21,6 +21,7 @@ pub simd fn Selectable.new(take bits: Bits) -> Selectable {
     ones = ones_after
   }
 
+  samples.push(bits.size)  // `estimate` reads the sample after the one that `select` does.
   bits.shrink_to_fit()
   samples.shrink_to_fit()
   Selectable { bits, ones, samples }
@@ -42,6 +43,15 @@ pub inline fn Selectable.select(self, n: Int) -> Int {
   }
 
   index * 64 + select_in_word(word, to_skip)
+}
+
+// Returns roughly where the nth one is, without reading the bits.
+pub inline fn Selectable.estimate(self, n: Int) -> Int {
+  require 0 <= n < @ones
+
+  before = @samples[n / ones_per_sample]
+  after = @samples[n / ones_per_sample + 1]
+  before + (after - before) * (n % ones_per_sample) / ones_per_sample
 }
 
 // Returns the position of the first one after `at`, or the size if there's none.

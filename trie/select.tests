@@ -32,3 +32,10 @@ test "each one of a word is found" (word: u64) {
     }
   }
 }
+
+test "an estimate is exact for evenly spaced ones" {
+  var bits = Bits.zeros(0)
+  for at in 0..640 { bits.push(at % 10 == 0) }
+  selectable = Selectable.new(bits)
+  for n in 0..64 { expect selectable.estimate(n) == 10 * n }
+}

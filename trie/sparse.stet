@@ -22,6 +22,12 @@ pub fn Sparse.memory_size(self) -> Int { @padded_labels.size + @starts.memory_si
 
 pub fn Sparse.labels(self) -> [u8] { @padded_labels[..@starts.bits.size] }
 
+// Starts fetching the labels around an edge.
+pub inline fn Sparse.prefetch(self, edge: Int) {
+  @padded_labels.prefetch(edge - lanes / 2)
+  @padded_labels.prefetch(edge + lanes + lanes / 2)
+}
+
 // Returns a node's first edge, and the edge after its last.
 pub inline fn Sparse.edges_of(self, node: Int) -> (Int, Int) {
   start = @starts.select(node)
