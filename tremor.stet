@@ -109,6 +109,8 @@ pub fn Filter.save(self) -> List<u8> {
 // Reads what `save` returned. A damaged filter could hide tremors, so it's refused. Its file then
 // has to be opened, or its filter built again.
 pub fn load(saved: [u8]) -> Filter fails LoadError {
+  claim if succeeds { has_right_checksum(saved) }
+
   if not saved.starts_with(magic) { fail :not_a_filter }
   if saved.size < header_size + checksum_size { fail :damaged }
   version = saved[magic.size]
@@ -119,6 +121,10 @@ pub fn load(saved: [u8]) -> Filter fails LoadError {
   if end == header_size { return Filter { events: none } }
   events = read_events(saved[header_size..end]) catch _ { fail :malformed }
   Filter { events }
+}
+
+internal spec fn has_right_checksum(saved: [u8]) -> Bool {
+  saved.size >= 4 and crc.crc32_of(0, saved[..saved.size - 4]) == saved.load_le32(saved.size - 4)
 }
 
 fn read_events(bytes: [u8]) -> Events {

@@ -1,0 +1,25 @@
+// Laws about several calls. This file is only here for its proofs, and users can't import it.
+import crc
+import ./tremor { ExtraBits, build, has_right_checksum }
+
+// A range that's wholly outside a file's events is called empty, and one that holds its first or
+// last event isn't.
+pub fn is_exact_at_the_ends(times: [Int], extra_bits: ExtraBits, from: Int, to: Int) -> Bool {
+  require from <= to
+  claim if succeeds { result }
+
+  answer = build(times, extra_bits).might_hold(from, to)
+  if times.is_empty() { return not answer }
+  first = times[0]
+  last = times[times.size - 1]
+  if to < first or from > last { return not answer }
+  answer or not (from <= first <= to or from <= last <= to)
+}
+
+// Whatever `load` accepts, it refuses once any one byte is changed.
+pub proof fn one_bad_byte_is_caught(saved: [u8], at: Int, byte: u8) {
+  require has_right_checksum(saved), 0 <= at < saved.size, byte != saved[at]
+  claim not has_right_checksum(saved.with_item_at(at, byte))
+
+  if at < saved.size - 4 { crc.crc32_shows_change(0, saved[..saved.size - 4], at, byte) }
+}
