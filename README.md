@@ -1,3 +1,80 @@
 # tremor
-A compact trie filter that tells a seismic archive which files certainly hold no tremors between two
-instants. SPEC.md describes it, and NOTES.md lists its rules.
+A compact filter that tells a seismic archive which files certainly hold no tremors between two
+instants, so they can stay unopened. It takes about two bytes an event. It sometimes raises a false
+alarm, but it never calls a range empty that has a tremor in it or on an endpoint.
+
+Add it to a program with `stet add PATH/TO/THIS/FOLDER seismic/tremor`, and then:
+
+    import seismic/tremor
+
+    fn main() {
+      times = [1_000, 52_000, 52_400, 9_000_000]  // One file's events, in order.
+      saved = tremor.build(times).save()          // Keep these bytes beside the file.
+
+      filter = tremor.load(saved)
+      Console.print("{filter.might_hold(50_000, 52_000)}")     // true: open the file
+      Console.print("{filter.might_hold(100_000, 8_000_000)}") // false: it certainly has none
+    }
+
+A time is any Int, such as nanoseconds since 1970. Ask a filter in the unit that it was built in, and
+build it again if its file changes.
+
+| Call | What it does |
+|-|-|
+| `build(times, extra_bits = 4)` | Builds a filter. Times may repeat, and it fails with `OutOfOrder` if they aren't sorted. Each extra bit, up to 56, about halves the false alarms and costs up to a bit an event. |
+| `filter.might_hold(from, to)` | Returns false only if the range is certainly empty. Both endpoints count, in either order. |
+| `filter.save()` | Returns the filter as bytes, with a checksum. The format is at the top of tremor.stet. |
+| `load(saved)` | Reads those bytes. If it fails with a `LoadError`, open the file or build its filter again. |
+| `filter.memory_size()` | Returns roughly how many bytes it takes in memory. |
+
+demo/main.stet searches an archive of 200 station files for one minute:
+
+    stet build demo/main.stet -o tmp/demo && tmp/demo
+
+## How it works
+Each time, less the file's first, is a byte string in a trie, cut off once it differs from its
+neighbours. Its leaf keeps a few extra bits of the rest. A level is a 256-bit bitmap for each node as
+long as that costs about as little as packed labels would, and from the first level where it doesn't,
+they're all packed labels. There are no pointers, as rank and select find a node's children. This is
+the design of SuRF (Zhang and others, 2018). The code is in trie/.
+
+## Size, speed and false alarms
+    stet build bench/main.stet -o tmp/bench && tmp/bench
+
+That compares the filter with a plain sorted list, on ten million made-up events in nanoseconds, one
+a minute on average. These are its figures with 4 extra bits, on one core of a server:
+
+| | Steady events | With aftershocks |
+|-|-:|-:|
+| Bytes an event, saved | 1.81 | 1.90 |
+| Bytes an event, in memory (the list takes 8) | 1.86 | 1.97 |
+| Building | 0.1 to 0.2 s | 0.1 to 0.2 s |
+| A million queries (the list takes 0.2 to 0.3 s) | 0.3 to 0.6 s | 0.2 to 0.8 s |
+| False alarms, for an empty second anywhere | 0.42% | 0.33% |
+| The same, with 0 extra bits | 6.7% | 5.2% |
+| The same, with 8 extra bits | 0.03% | 0.02% |
+| False alarms, for an empty second that starts 1 ms after an event | 94% | 84% |
+
+As the last row shows, a range that just misses an event is usually a false alarm, since the event's
+last bits were cut off. The rate also depends on where the usual gap between events falls in a byte,
+and is nearly 3% if they're 4 s apart. Events that all come in near-identical pairs need longer
+paths, and can cost about 4 bytes each.
+
+## What's proved, and what's tested
+Proved, for calls that return:
+- `build` refuses exactly the lists that are out of order.
+- A range that's wholly before or after a file's events is called empty, as is any range if it has
+  none. One that holds its first or last event isn't.
+- `load` only accepts bytes whose checksum is right, so it refuses them if any one byte is changed.
+
+Only tested:
+- **A range that holds any other tremor is never called empty.** The trie's answers are compared with
+  a sorted list, and have to equal those of a plain model of the cut-off keys, on generated events
+  and at every instant where an answer could change.
+- A saved filter loads, and gives the same answers.
+- A filter that's cut short is refused. One that's forged with the right checksum is refused or can
+  be asked without a panic, though its answers may be wrong.
+- On ten million events, the size stays under 2.25 bytes each, false alarms under 3%, and building
+  with a million queries under 10 s (test/ten_million.stet).
+
+Indexes and sums that aren't proved safe are checked at run time.
