@@ -1,5 +1,6 @@
 import tremor { ExtraBits }
 import ./model
+import ./plain_writer
 import ./samples { Gaps }
 
 fn expect_right_answers(times: [Int], extra_bits: ExtraBits) {
@@ -42,6 +43,18 @@ test "evenly busy files get the model's answers" {
   gap = each(1, 3, 1000, 5000, 1 << 48)
   times = List.filled_by(6000, index => (index - 3000) * gap + (index * index) % gap)
   expect_right_answers(times, each(0, 5))
+}
+
+// Which levels are dense is up to the release that saved a file.
+test "a file gets the model's answers, wherever its dense levels end" {
+  scale = each(5, 20, 44)
+  dense_levels = each(0..=4)
+  times = samples.bursts(scale, 600, scale)
+  filter = tremor.load(plain_writer.saved_of(times, 4, shape => shape.depth < dense_levels))
+  stretches = model.stretches_of(times, 4)
+  samples.each_range(samples.critical_instants(times, stretches), (from, to) => {
+    expect filter.might_hold(from, to) == model.touches(stretches, from, to)
+  })
 }
 
 test "every set of some awkward times gets the model's answers" {
