@@ -15,6 +15,7 @@ pub module
 import crc
 import cursor
 import ./trie/build { trie_of }
+import ./trie/keys { key_of }
 import ./trie/saved { Malformed, read_trie, write_trie }
 import ./trie/trie { Trie }
 
@@ -59,19 +60,23 @@ LoadError is Shown {
 
 // Builds the filter for a file's event times, which have to be in order and may repeat.
 pub fn build(times: [Int], extra_bits: ExtraBits = default_extra_bits) -> Filter fails OutOfOrder {
-  claim fails == any index in 1..times.size { times[index] < times[index - 1] }
+  tested claim fails == any index in 1..times.size { times[index] < times[index - 1] }
   tested claim if succeeds {
     every time in times { result.might_hold(time, time) }
   }
 
-  for index in 1..times.size {
-    if times[index] < times[index - 1] { fail OutOfOrder { index } }
-  }
-
   if times.is_empty() { return Filter { events: none } }
   first = times[0]
-  trie = trie_of(times.size, extra_bits, index => key_of(times[index], first))
+  trie = trie_of(times, first, extra_bits) else fail first_out_of_order(times)
   Filter { events: Events { first, last: times[times.size - 1], trie } }
+}
+
+fn first_out_of_order(times: [Int]) -> OutOfOrder {
+  for index in 1..times.size {
+    if times[index] < times[index - 1] { return OutOfOrder { index } }
+  }
+
+  panic("the builder only refuses times that are out of order")
 }
 
 // Returns false only if there's certainly no event between two instants, or at either of them. True
@@ -135,12 +140,4 @@ fn read_events(bytes: [u8]) -> Events {
   trie = read_trie(edit input, key_of(last, first))
   if not input.is_at_end() { fail Malformed {} }
   Events { first, last, trie }
-}
-
-// A key is the time since the file's first event, so no level is spent on what all its times share.
-// That always fits in a u64, though it may not in an Int.
-inline fn key_of(time: Int, first: Int) -> u64 {
-  claim if first <= time { result == time - first }
-
-  u64.wrap(time) -% u64.wrap(first)
 }

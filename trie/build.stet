@@ -1,75 +1,82 @@
-// Builds every level of a trie in one pass over its keys.
-import ./bits { Bits }
-import ./dense { Dense }
-import ./level { Cut, Labels, Level }
-import ./rank { Ranked }
-import ./sparse { Sparse }
-import ./trie { Trie, root_shift }
+// Writes the trie of a file's times in its saved form, by joining the shares of runs of them.
+import cursor
+import leb128
+import ./keys { key_of, root_byte }
+import ./piece { Share, piece_size, shares_of }
+import ./rows { Row }
+import ./saved { read_trie }
+import ./trie { Trie }
 
-// A level that's still being written.
-data Draft {
-  cut: Cut,
-  labels: List<u8> = [],
-  starts: Bits = Bits.zeros(0),
-  has_child: Bits = Bits.zeros(0),
-  extras: Bits = Bits.zeros(0),
+// A run's shares, from the root down.
+type Piece = List<Share>
+
+const node_bytes = 32
+
+// Returns the trie of each time less `first`, or none if they're out of order. They may repeat.
+pub fn trie_of(times: [Int], first: Int, extra_bits: Size) -> Trie? {
+  saved = try saved_trie_of(times, first, extra_bits)
+  var input = cursor.new(saved)
+  read_trie(edit input, key_of(times[times.size - 1], first)) catch _ {
+    panic("a trie that was just written can be read")
+  }
 }
 
-// The keys have to be in order, and may repeat.
-pub simd fn trie_of(count: Size, extra_bits: Size, key_at: fn(Int) -> u64) -> Trie {
-  require count > 0
+fn saved_trie_of(times: [Int], first: Int, extra_bits: Size) -> List<u8>? {
+  require not times.is_empty()
 
-  top = root_shift(key_at(count - 1))
-  var drafts = List.filled_by(top / 8 + 1, depth => Draft { cut: Cut(top - 8 * depth, extra_bits) })
-
-  // A key's path leaves that of the key before at one depth, and that of the key after at another.
-  // It needs new edges from the first of those, and is cut off at the deeper one.
-  var key = key_at(0), fork_before = 0
-  for index in 1..count {
-    next = key_at(index)
-    if next == key { continue }
-    fork_after = top / 8 - ((key ^ next).bit_width() - 1) / 8
-    add_path(edit drafts, key, fork_before, max(fork_before, fork_after))
-    key = next
-    fork_before = fork_after
+  root = root_byte(key_of(times[times.size - 1], first))
+  pieces = List.filled_by(times.size.ceil_div(piece_size), number => {
+    shares_of(times, first, number * piece_size, root, extra_bits) else fail Unsorted {}
+  }) catch _ {
+    return none
   }
 
-  add_path(edit drafts, key, fork_before, fork_before)
+  var out: List<u8> = [u8(min(extra_bits, 8 * root))], is_dense = true
+  out.reserve(pieces.sum(piece => piece.sum(share => size_of(share))))
+  for depth in 0..=root {
+    edges = pieces.sum(piece => piece[depth].labels.size)
+    nodes = pieces.sum(piece => piece[depth].nodes)
+    if edges == 0 { break }
 
-  finish(drafts, count)
-}
-
-inline fn add_path(edit drafts: [Draft], key: u64, fork: Int, leaf: Int) {
-  for depth in fork..=leaf {
-    edit draft = drafts[depth]
-    draft.starts.push(depth > fork or draft.labels.is_empty())
-    draft.labels.push(draft.cut.label_of(key))
-    draft.has_child.push(depth < leaf)
-  }
-
-  edit last = drafts[leaf]
-  last.extras.push_field(last.cut.extra_of(key), last.cut.extra)
-}
-
-// Levels are dense from the root down, until the first that isn't worth it.
-fn finish(take drafts: List<Draft>, key_count: Size) -> Trie {
-  var levels = List<Level>(), is_dense = true
-  for edit draft in drafts { draft.extras.shrink_to_fit() }
-  for draft in take drafts {
-    Draft { cut, labels, starts, has_child, extras } = take draft
-    if labels.is_empty() { break }
-    node_count = starts.count_ones()
-    is_dense = is_dense and is_worth_bitmaps(node_count, labels.size, key_count)
-    stored: Labels = if is_dense {
-      :dense(Dense.of(labels, starts, node_count))
+    // Levels are dense from the root down, until the first that isn't worth it.
+    is_dense = is_dense and is_worth_bitmaps(nodes, edges, times.size)
+    if is_dense {
+      out.push(0)
+      out.grow_by(nodes * node_bytes, 0)
+      write_bitmaps(pieces, depth, edit out[out.size - nodes * node_bytes..])
     } else {
-      :sparse(Sparse.new(labels, starts))
+      leb128.put(edit out, u64(edges))
+      for piece in pieces { out.extend(piece[depth].labels) }
+      join(pieces, edit out, piece => piece[depth].starts)
     }
 
-    levels.push(Level { cut, labels: stored, has_child: Ranked.new(has_child), extras })
+    join(pieces, edit out, piece => piece[depth].has_child)
+    join(pieces, edit out, piece => piece[depth].extras)
   }
 
-  Trie { levels }
+  out
+}
+
+data Unsorted {}
+
+fn size_of(share: Share) -> Int {
+  share.labels.size + share.starts.bytes.size + share.has_child.bytes.size + share.extras.bytes.size
+}
+
+fn join(pieces: [Piece], edit out: List<u8>, row_of: fn(Piece) -> read Row) {
+  var size: Size = 0
+  for piece in pieces { row_of(piece).append_to(edit out, edit size) }
+}
+
+simd fn write_bitmaps(pieces: [Piece], depth: Int, edit bitmaps: [u8]) {
+  var node = -1
+  for piece in pieces {
+    share = piece[depth]
+    for edge, label in share.labels {
+      node += (share.starts.bytes[edge / 8] >> (edge % 8)) & 1
+      bitmaps[node * node_bytes + label / 8] |= u8(1) << Int(label % 8)
+    }
+  }
 }
 
 // Bitmaps are quicker to search, so they may take a sixteenth of a bit more for each key. That also

@@ -1,4 +1,10 @@
-fn trie_of_keys(keys: [u64]) -> Trie { trie_of(keys.size, 0, index => keys[index]) }
+import ./bits { Bits }
+import ./level { Level }
+import ./sparse { Sparse }
+
+fn trie_of_keys(keys: [u64]) -> Trie {
+  trie_of(keys.map(key => Int(key)), 0, 0) else panic("the keys are sorted")
+}
 
 fn flags_of(bits: Bits) -> List<Int> { List.filled_by(bits.size, at => Int(bits.has(at))) }
 
