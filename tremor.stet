@@ -16,12 +16,13 @@ import crc
 import cursor
 import ./trie/build { trie_of }
 import ./trie/keys { key_of }
-import ./trie/saved { Malformed, read_trie, write_trie }
+import ./trie/saved { Malformed, read_trie, room_for, write_trie }
 import ./trie/trie { Trie }
 
 const magic = "TRMR"
 const format_version: u8 = 1
 const header_size = 5
+const span_size = 16
 const checksum_size = 4
 
 pub type Filter { events: Events? }
@@ -102,6 +103,7 @@ pub fn Filter.save(self) -> List<u8> {
   var out = copy magic.bytes
   out.push(format_version)
   if @events is some(events) {
+    out.reserve_exact(span_size + room_for(events.trie) + checksum_size)
     out.put_le64(u64.wrap(events.first))
     out.put_le64(u64.wrap(events.last))
     write_trie(events.trie, edit out)

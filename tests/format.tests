@@ -21,6 +21,11 @@ test "thousands of events are saved as the plain writer saves them" {
   expect_plain_bytes(samples.bursts(scale, 3000, scale), each(0, 3, 4, 8, 11))
 }
 
+test "a file that's built in several runs is saved as the plain writer saves it" {
+  (scale, count) = each((1, 16_384), (20, 8193), (40, 20_000))
+  expect_plain_bytes(samples.bursts(scale, count, scale), each(4, 11))
+}
+
 // The sizes and checksums are of what that release saved.
 test "the plain writer can write the first release's files" {
   (scale, size, checksum) =

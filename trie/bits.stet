@@ -53,23 +53,54 @@ pub inline fn Bits.push_field(edit self, value: u64, width: Width) {
   if offset + width >= 64 { @words.push(value >> (64 - offset)) }
 }
 
+pub simd fn Bits.append(edit self, more: Bits) {
+  offset = @size & 63
+  count = (offset + more.size) / 64
+  @words[@size >> 6] |= more.words[0] <<% offset
+
+  // The shift down is in two steps, since it's by 64 when the offset is 0.
+  inner = min(count, more.words.size - 1)
+  lower = more.words[..inner]
+  upper = more.words[1..inner + 1]
+  for index in 0..inner {
+    @words.push((lower[index] >> 1 >> (63 - offset)) | (upper[index] <<% offset))
+  }
+
+  if inner < count { @words.push(more.words[inner] >> 1 >> (63 - offset)) }
+  @size += more.size
+}
+
+// Makes room for `more` bits, and no others.
+pub fn Bits.reserve(edit self, more: Size) { @words.reserve_exact(((@size & 63) + more) / 64) }
+
 pub fn Bits.shrink_to_fit(edit self) { @words.shrink_to_fit() }
 
 pub fn Bits.memory_size(self) -> Int { 8 * @words.size }
 
+pub fn Bits.saved_size(self) -> Size { @size.ceil_div(8) }
+
 // Appends the bits, padded with zeros to a whole byte.
 pub fn Bits.write(self, edit out: List<u8>) {
-  end = out.size + @size.ceil_div(8)
-  for word in @words { out.put_le64(word) }
-  out.truncate(end)
+  out.put_le64s(@words[..@size / 64], word => word)
+  out.extend(@words[@size / 64].le_bytes()[..(@size & 63).ceil_div(8)])
 }
 
 // Undoes `write`. Returns none if the padding isn't zero, since rank and select would count it.
 pub fn Bits.from_bytes(bytes: [u8], size: Size) -> Bits? {
   require bytes.size == size.ceil_div(8)
 
-  words = List.filled_by(size / 64 + 1, index => bytes[8 * index..].load_le64_padded())
-  if words[size / 64] >> (size & 63) != 0 { return none }
+  whole = bytes[..size / 64 * 8]
+  last = bytes[whole.size..].load_le64_padded()
+  if last >> (size & 63) != 0 { return none }
+  Bits.of_words(size, index => whole.load_le64(8 * index), last)
+}
+
+// Takes each whole word from `word_at`, and any bits that are left from the low end of `last`.
+pub inline fn Bits.of_words(size: Size, word_at: fn(Size) -> u64, last: u64) -> Bits {
+  var words = List<u64>()
+  words.reserve_exact(size / 64 + 1)
+  for index in 0..size / 64 { words.push(word_at(index)) }
+  words.push(low_bits(last, size & 63))
   Bits { words, size }
 }
 

@@ -21,6 +21,14 @@ test "fields of any width read back as they were pushed" (fields: List<(u64, Wid
   expect bits.size == at
 }
 
+test "rows are joined with no gaps" (patterns: List<List<Bool>>) {
+  repeats = each(1, 9, 64)
+  rows = patterns.map(pattern => pattern.repeat(repeats))
+  var joined = Bits.zeros(0)
+  for row in rows { joined.append(bits_of(row)) }
+  expect joined == bits_of(rows.flatten())
+}
+
 test "bits survive a trip through bytes" (pattern: List<Bool>) {
   bits = bits_of(pattern.repeat(each(1, 8, 64)))
   var bytes = List<u8>()

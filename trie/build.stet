@@ -1,82 +1,70 @@
-// Writes the trie of a file's times in its saved form, by joining the shares of runs of them.
-import cursor
-import leb128
+// Builds a trie by joining the shares that runs of its keys have in each level.
+import ./bits { Bits }
+import ./dense { Dense }
 import ./keys { key_of, root_byte }
+import ./level { Cut, Labels, Level }
 import ./piece { Share, piece_size, shares_of }
-import ./rows { Row }
-import ./saved { read_trie }
+import ./rank { Ranked }
+import ./sparse { Sparse }
 import ./trie { Trie }
-
-// A run's shares, from the root down.
-type Piece = List<Share>
-
-const node_bytes = 32
 
 // Returns the trie of each time less `first`, or none if they're out of order. They may repeat.
 pub fn trie_of(times: [Int], first: Int, extra_bits: Size) -> Trie? {
-  saved = try saved_trie_of(times, first, extra_bits)
-  var input = cursor.new(saved)
-  read_trie(edit input, key_of(times[times.size - 1], first)) catch _ {
-    panic("a trie that was just written can be read")
-  }
-}
-
-fn saved_trie_of(times: [Int], first: Int, extra_bits: Size) -> List<u8>? {
   require not times.is_empty()
 
   root = root_byte(key_of(times[times.size - 1], first))
-  pieces = List.filled_by(times.size.ceil_div(piece_size), number => {
-    shares_of(times, first, number * piece_size, root, extra_bits) else fail Unsorted {}
-  }) catch _ {
-    return none
-  }
-
-  var out: List<u8> = [u8(min(extra_bits, 8 * root))], is_dense = true
-  out.reserve(pieces.sum(piece => piece.sum(share => size_of(share))))
-  for depth in 0..=root {
-    edges = pieces.sum(piece => piece[depth].labels.size)
-    nodes = pieces.sum(piece => piece[depth].nodes)
-    if edges == 0 { break }
-
-    // Levels are dense from the root down, until the first that isn't worth it.
-    is_dense = is_dense and is_worth_bitmaps(nodes, edges, times.size)
-    if is_dense {
-      out.push(0)
-      out.grow_by(nodes * node_bytes, 0)
-      write_bitmaps(pieces, depth, edit out[out.size - nodes * node_bytes..])
-    } else {
-      leb128.put(edit out, u64(edges))
-      for piece in pieces { out.extend(piece[depth].labels) }
-      join(pieces, edit out, piece => piece[depth].starts)
+  var shares = if times.size <= piece_size {
+    try shares_of(times, first, 0, root, extra_bits)
+  } else {
+    var pieces = List<List<Share>>()
+    for start in 0..times.size by piece_size {
+      pieces.push(try shares_of(times, first, start, root, extra_bits))
     }
 
-    join(pieces, edit out, piece => piece[depth].has_child)
-    join(pieces, edit out, piece => piece[depth].extras)
+    List.filled_by(root + 1, depth => join(pieces, depth))
   }
 
-  out
+  shares.retain(share => not share.labels.is_empty())
+  finish(shares, 8 * root, extra_bits, times.size)
 }
 
-data Unsorted {}
-
-fn size_of(share: Share) -> Int {
-  share.labels.size + share.starts.bytes.size + share.has_child.bytes.size + share.extras.bytes.size
-}
-
-fn join(pieces: [Piece], edit out: List<u8>, row_of: fn(Piece) -> read Row) {
-  var size: Size = 0
-  for piece in pieces { row_of(piece).append_to(edit out, edit size) }
-}
-
-simd fn write_bitmaps(pieces: [Piece], depth: Int, edit bitmaps: [u8]) {
-  var node = -1
+fn join(pieces: [List<Share>], depth: Int) -> Share {
+  edge_count = pieces.sum(piece => piece[depth].labels.size)
+  var labels = List<u8>(), starts = Bits.zeros(0), has_child = Bits.zeros(0), extras = Bits.zeros(0)
+  labels.reserve_exact(edge_count + sparse.lanes)
+  starts.reserve(edge_count)
+  has_child.reserve(edge_count)
+  extras.reserve(pieces.sum(piece => piece[depth].extras.size))
   for piece in pieces {
-    share = piece[depth]
-    for edge, label in share.labels {
-      node += (share.starts.bytes[edge / 8] >> (edge % 8)) & 1
-      bitmaps[node * node_bytes + label / 8] |= u8(1) << Int(label % 8)
-    }
+    labels.extend(piece[depth].labels)
+    starts.append(piece[depth].starts)
+    has_child.append(piece[depth].has_child)
+    extras.append(piece[depth].extras)
   }
+
+  Share { labels, starts, has_child, extras }
+}
+
+// Levels are dense from the root down, until the first that isn't worth it.
+fn finish(take shares: List<Share>, root_shift: Int, extra_bits: Size, key_count: Size) -> Trie {
+  var levels = List<Level>(), is_dense = true, node_count: Size = 1
+  levels.reserve_exact(shares.size)
+  for share in take shares {
+    Share { labels, starts, has_child, extras } = take share
+    is_dense = is_dense and is_worth_bitmaps(node_count, labels.size, key_count)
+    stored: Labels = if is_dense {
+      :dense(Dense.of(labels, starts, node_count))
+    } else {
+      :sparse(Sparse.new(labels, starts))
+    }
+
+    cut = Cut(root_shift - 8 * levels.size, extra_bits)
+    ranked = Ranked.new(has_child)
+    node_count = ranked.ones
+    levels.push(Level { cut, labels: stored, has_child: ranked, extras })
+  }
+
+  Trie { levels }
 }
 
 // Bitmaps are quicker to search, so they may take a sixteenth of a bit more for each key. That also

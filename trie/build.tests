@@ -1,7 +1,3 @@
-import ./bits { Bits }
-import ./level { Level }
-import ./sparse { Sparse }
-
 fn trie_of_keys(keys: [u64]) -> Trie {
   trie_of(keys.map(key => Int(key)), 0, 0) else panic("the keys are sorted")
 }

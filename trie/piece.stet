@@ -1,20 +1,15 @@
 // Builds what one run of a file's keys adds to each level of the trie.
 import masks
+import ./bits { Bits, low_bits }
 import ./keys { Byte, Group, group_size, has_child, has_edge, has_leaf, key_of, starts_node }
-import ./rows { Row }
+import ./rows
+import ./sparse
 
 // The most keys in a run. Its groups then stay in the cache while each level is built from them.
 pub const piece_size = 8192
 
 // A run's part of a level, in the sparse form. Its first node may have begun in an earlier run.
-pub data Share {
-  nodes: Size,
-  leaves: Size,
-  labels: List<u8>,
-  starts: Row,
-  has_child: Row,
-  extras: Row,
-}
+pub data Share { labels: List<u8>, starts: Bits, has_child: Bits, extras: Bits }
 
 // Room for a level's bytes before they're packed, and for the vectors that run past their end.
 data Scratch { labels: List<u8>, forks: List<u8>, next_bytes: List<u8> }
@@ -44,12 +39,9 @@ pub fn shares_of(
     width = min(extra_bits, 8 * byte)
     (edges, leaves) =
       gather(groups, byte, edit scratch.labels, edit scratch.forks, edit scratch.next_bytes)
-    starts = rows.of_flags(scratch.forks, edges, fork => starts_node(fork, byte))
     Share {
-      nodes: starts.count_ones(),
-      leaves,
-      labels: scratch.labels[..edges].list(),
-      starts,
+      labels: sparse.copy_labels(scratch.labels[..edges]),
+      starts: rows.of_flags(scratch.forks, edges, fork => starts_node(fork, byte)),
       has_child: rows.of_flags(scratch.forks, edges, fork => has_child(fork, byte)),
       extras: if width <= 8 {
         rows.of_high_bits(edit scratch.next_bytes, leaves, width)
@@ -112,20 +104,21 @@ inline fn pack(mask: u64, edit out: [u8], byte_at: fn(Eighth, Eighth) -> u8) {
 }
 
 // Extra bits that don't fit in the next byte come from the times themselves.
-simd fn wide_extras(groups: [Group], times: [Int], first: Int, byte: Byte, width: Size) -> Row {
+simd fn wide_extras(groups: [Group], times: [Int], first: Int, byte: Byte, width: Size) -> Bits {
   require width <= 8 * byte
 
-  var fields = List<u64>()
+  var extras = Bits.zeros(0)
   for number, group in groups {
     var is_leaf = masks.bitmask_x64(k => has_leaf(group.forks[k], byte))
     while is_leaf != 0 {
       time = times[number * group_size + masks.first_set_bit(is_leaf)]
-      fields.push(key_of(time, first) >> (8 * byte - width))
+      extras.push_field(low_bits(key_of(time, first) >> (8 * byte - width), width), width)
       is_leaf = masks.clear_first_set_bit(is_leaf)
     }
   }
 
-  rows.of_low_bits(fields, width)
+  extras.shrink_to_fit()
+  extras
 }
 
 fn packing_of(mask: Int) -> [u8; 8] {

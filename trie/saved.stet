@@ -20,11 +20,23 @@ import ./bits { Bits }
 import ./dense { Dense, node_bits }
 import ./level { Cut, Labels, Level, Shift }
 import ./rank { Ranked }
-import ./sparse { Sparse }
+import ./sparse { Sparse, copy_labels }
 import ./trie { Trie, root_shift }
 
 // The bytes don't describe a trie that can be searched.
 pub data Malformed {}
+
+// Returns at least as many bytes as `write_trie` adds, so that a large filter needn't be moved.
+pub fn room_for(trie: Trie) -> Int {
+  1 + trie.levels.sum(level => {
+    labels_size = match level.labels {
+      :dense(dense) => dense.bitmaps.bits.saved_size()
+      :sparse(sparse) => sparse.labels().size + sparse.starts.bits.saved_size()
+    }
+
+    leb128.max_size + labels_size + level.has_child.bits.saved_size() + level.extras.saved_size()
+  })
+}
 
 pub fn write_trie(trie: Trie, edit out: List<u8>) {
   out.push(u8(trie.levels[0].cut.extra))
@@ -78,7 +90,7 @@ fn read_labels(edit input: Cursor, node_count: Size) -> Labels {
 
   starts = read_row(edit input, labels.size)
   if not starts.has(0) or starts.count_ones() != node_count { fail Malformed {} }
-  :sparse(Sparse.new(labels.list(), starts))
+  :sparse(Sparse.new(copy_labels(labels), starts))
 }
 
 // Nothing is allocated until the input is known to have that many bits.

@@ -5,7 +5,7 @@ import ./bits { Bits }
 import ./select { Selectable }
 
 // Labels are compared this many at a time, so this many spare bytes follow the last one.
-const lanes = 32
+pub const lanes = 32
 
 pub type Sparse { padded_labels: List<u8>, pub readonly starts: Selectable }
   where padded_labels.size == starts.bits.size + lanes
@@ -13,9 +13,17 @@ pub type Sparse { padded_labels: List<u8>, pub readonly starts: Selectable }
 pub fn Sparse.new(take labels: List<u8>, take starts: Bits) -> Sparse {
   require labels.size == starts.size
 
+  labels.reserve_exact(lanes)
   labels.grow_by(lanes, 0)
-  labels.shrink_to_fit()
   Sparse { padded_labels: labels, starts: Selectable.new(starts) }
+}
+
+// Returns a copy of some labels, with room for `new` to pad them where they are.
+pub fn copy_labels(labels: [u8]) -> List<u8> {
+  var copied = List<u8>()
+  copied.reserve_exact(labels.size + lanes)
+  copied.extend(labels)
+  copied
 }
 
 pub fn Sparse.memory_size(self) -> Int { @padded_labels.size + @starts.memory_size() }
