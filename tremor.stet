@@ -16,7 +16,7 @@ import crc
 import cursor
 import ./trie/build { trie_of }
 import ./trie/keys { key_of }
-import ./trie/saved { Malformed, read_trie, room_for, write_trie }
+import ./trie/saved { Malformed, read_trie, write_trie }
 import ./trie/trie { Trie }
 
 const magic = "TRMR"
@@ -82,7 +82,7 @@ fn first_out_of_order(times: [Int]) -> OutOfOrder {
 
 // Returns false only if there's certainly no event between two instants, or at either of them. True
 // may be a false alarm. The instants can be given in either order.
-pub fn Filter.might_hold(self, from: Int, to: Int) -> Bool {
+pub inline fn Filter.might_hold(self, from: Int, to: Int) -> Bool {
   events = @events else return false
   early = min(from, to)
   late = max(from, to)
@@ -95,7 +95,7 @@ pub fn Filter.might_hold(self, from: Int, to: Int) -> Bool {
 // bookkeeping for each of its levels, of which there are at most eight.
 pub fn Filter.memory_size(self) -> Int {
   events = @events else return 0
-  events.trie.levels.sum(level => level.memory_size())
+  events.trie.memory_size()
 }
 
 // Returns the filter as bytes that `load` reads, on any machine.
@@ -103,7 +103,8 @@ pub fn Filter.save(self) -> List<u8> {
   var out = copy magic.bytes
   out.push(format_version)
   if @events is some(events) {
-    out.reserve_exact(span_size + room_for(events.trie) + checksum_size)
+    // A level is larger in memory than saved, so with this much room the bytes are never moved.
+    out.reserve_exact(span_size + 1 + events.trie.memory_size() + checksum_size)
     out.put_le64(u64.wrap(events.first))
     out.put_le64(u64.wrap(events.last))
     write_trie(events.trie, edit out)

@@ -45,6 +45,14 @@ test "evenly busy files get the model's answers" {
   expect_right_answers(times, each(0, 5))
 }
 
+// These are cut off above the level where searches start.
+test "lone events between busy times get the model's answers" {
+  busy = List.filled_by(9000, index => index * 263 + index * index % 200)
+  lone = [0x30_1234, 0x31_ffff, 0x32_0000, 0x70_8000, 0xff_ffff]
+  times = each(busy + lone, busy + lone[..1].list(), (busy + lone).map(time => time << 30))
+  expect_right_answers(times, each(0, 4, 9, 56))
+}
+
 // Which levels are dense is up to the release that saved a file.
 test "a file gets the model's answers, wherever its dense levels end" {
   scale = each(5, 20, 44)

@@ -1,10 +1,10 @@
 import crc
 import tremor { ExtraBits }
-import ./plain_writer { first_release_is_dense }
+import ./plain_writer { first_release_is_dense, todays_is_dense }
 import ./samples { Gaps }
 
 fn expect_plain_bytes(times: [Int], extra_bits: ExtraBits) {
-  expected = plain_writer.saved_of(times, extra_bits, first_release_is_dense)
+  expected = plain_writer.saved_of(times, extra_bits, todays_is_dense)
   expect tremor.build(times, extra_bits).save() == expected
 }
 

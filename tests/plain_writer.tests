@@ -3,11 +3,16 @@ import crc
 import leb128
 
 // What a builder knows of a level when it chooses between bitmaps and packed labels.
-pub data Shape { depth: Int, nodes: Int, edges: Int, events: Int }
+// `paths` counts the nodes that it could have, and `keys` the events that aren't repeats.
+pub data Shape { depth: Int, nodes: Int, paths: Int, edges: Int, events: Int, keys: Int }
 
 // The choice that the first release made.
 pub fn first_release_is_dense(shape: Shape) -> Bool {
   320 * shape.nodes <= 9 * shape.edges + 2 * shape.nodes + shape.events / 16
+}
+
+pub fn todays_is_dense(shape: Shape) -> Bool {
+  first_release_is_dense(shape) or (shape.paths <= 256 and shape.paths <= shape.keys / 32)
 }
 
 // Levels are dense from the root down, for as long as `is_dense` says so.
@@ -43,7 +48,16 @@ fn write_trie(times: [Int], extra_bits: Int, is_dense: fn(Shape) -> Bool, edit o
       }
     }
 
-    shape = Shape { depth, nodes: nodes.size, edges: edges.size, events: times.size }
+    paths = Int(keys[keys.size - 1] >> shift >> 8) + 1
+    shape = Shape {
+      depth,
+      nodes: nodes.size,
+      paths,
+      edges: edges.size,
+      events: times.size,
+      keys: keys.size,
+    }
+
     stays_dense = stays_dense and is_dense(shape)
     leb128.put(edit out, if stays_dense { 0 } else { u64(edges.size) })
     if not stays_dense { out.append(edges.map(edge => u8.wrap(edge[0] >> shift))) }

@@ -77,8 +77,6 @@ pub fn Bits.shrink_to_fit(edit self) { @words.shrink_to_fit() }
 
 pub fn Bits.memory_size(self) -> Int { 8 * @words.size }
 
-pub fn Bits.saved_size(self) -> Size { @size.ceil_div(8) }
-
 // Appends the bits, padded with zeros to a whole byte.
 pub fn Bits.write(self, edit out: List<u8>) {
   out.put_le64s(@words[..@size / 64], word => word)

@@ -1,18 +1,24 @@
 // Builds a trie by joining the shares that runs of its keys have in each level.
 import ./bits { Bits }
 import ./dense { Dense }
+import ./front { bitmap_count }
 import ./keys { key_of, root_byte }
-import ./level { Cut, Labels, Level }
+import ./level { Cut, Labels, Level, Targets }
 import ./piece { Share, piece_size, shares_of }
 import ./rank { Ranked }
 import ./sparse { Sparse }
-import ./trie { Trie }
+import ./trie { Trie, is_small_front }
 
 // Returns the trie of each time less `first`, or none if they're out of order. They may repeat.
 pub fn trie_of(times: [Int], first: Int, extra_bits: Size) -> Trie? {
+  Trie.new(try levels_of(times, first, extra_bits), key_of(times[times.size - 1], first))
+}
+
+fn levels_of(times: [Int], first: Int, extra_bits: Size) -> List<Level>? {
   require not times.is_empty()
 
-  root = root_byte(key_of(times[times.size - 1], first))
+  largest_key = key_of(times[times.size - 1], first)
+  root = root_byte(largest_key)
   var shares = if times.size <= piece_size {
     try shares_of(times, first, 0, root, extra_bits)
   } else {
@@ -25,7 +31,7 @@ pub fn trie_of(times: [Int], first: Int, extra_bits: Size) -> Trie? {
   }
 
   shares.retain(share => not share.labels.is_empty())
-  finish(shares, 8 * root, extra_bits, times.size)
+  finish(shares, largest_key, extra_bits, times.size)
 }
 
 fn join(pieces: [List<Share>], depth: Int) -> Share {
@@ -46,25 +52,33 @@ fn join(pieces: [List<Share>], depth: Int) -> Share {
 }
 
 // Levels are dense from the root down, until the first that isn't worth it.
-fn finish(take shares: List<Share>, root_shift: Int, extra_bits: Size, key_count: Size) -> Trie {
+fn finish(
+  take shares: List<Share>,
+  largest_key: u64,
+  extra_bits: Size,
+  key_count: Size,
+) -> List<Level> {
   var levels = List<Level>(), is_dense = true, node_count: Size = 1
   levels.reserve_exact(shares.size)
+  leaf_count = shares.sum(share => share.labels.size - share.has_child.count_ones())
   for share in take shares {
     Share { labels, starts, has_child, extras } = take share
-    is_dense = is_dense and is_worth_bitmaps(node_count, labels.size, key_count)
+    cut = Cut(8 * (root_byte(largest_key) - levels.size), extra_bits)
+    is_dense = is_dense
+      and (is_worth_bitmaps(node_count, labels.size, key_count)
+        or is_small_front(bitmap_count(largest_key, cut.shift), leaf_count))
     stored: Labels = if is_dense {
       :dense(Dense.of(labels, starts, node_count))
     } else {
       :sparse(Sparse.new(labels, starts))
     }
 
-    cut = Cut(root_shift - 8 * levels.size, extra_bits)
     ranked = Ranked.new(has_child)
     node_count = ranked.ones
-    levels.push(Level { cut, labels: stored, has_child: ranked, extras })
+    levels.push(Level { labels: stored, targets: Targets { cut, has_child: ranked, extras } })
   }
 
-  Trie { levels }
+  levels
 }
 
 // Bitmaps are quicker to search, so they may take a sixteenth of a bit more for each key. That also

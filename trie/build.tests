@@ -1,5 +1,5 @@
-fn trie_of_keys(keys: [u64]) -> Trie {
-  trie_of(keys.map(key => Int(key)), 0, 0) else panic("the keys are sorted")
+fn levels_of_keys(keys: [u64]) -> List<Level> {
+  levels_of(keys.map(key => Int(key)), 0, 0) else panic("the keys are sorted")
 }
 
 fn flags_of(bits: Bits) -> List<Int> { List.filled_by(bits.size, at => Int(bits.has(at))) }
@@ -10,24 +10,23 @@ fn sparse_of(level: Level) -> Sparse {
 }
 
 fn dense_levels(keys: [u64]) -> List<Bool> {
-  trie_of_keys(keys).levels.map(level => level.labels is :dense(_))
+  levels_of_keys(keys).map(level => level.labels is :dense(_))
 }
 
 test "a trie, worked by hand" {
   // The paths are 01, 02 10 05, 02 10 06, 02 20, 03 00 and 03 01.
-  trie = trie_of_keys([0x01_7777, 0x02_1005, 0x02_1006, 0x02_1006, 0x02_2099, 0x03_00ff, 0x03_0100])
-  expect trie.levels.map(level => level.cut.shift) == [16, 8, 0]
-  expect trie.levels.map(level => sparse_of(level).labels().list())
+  levels =
+    levels_of_keys([0x01_7777, 0x02_1005, 0x02_1006, 0x02_1006, 0x02_2099, 0x03_00ff, 0x03_0100])
+  expect levels.map(level => level.targets.cut.shift) == [16, 8, 0]
+  expect levels.map(level => sparse_of(level).labels().list())
     == [[0x01, 0x02, 0x03], [0x10, 0x20, 0x00, 0x01], [0x05, 0x06]]
-  expect trie.levels.map(level => flags_of(sparse_of(level).starts.bits))
+  expect levels.map(level => flags_of(sparse_of(level).starts.bits))
     == [[1, 0, 0], [1, 0, 1, 0], [1, 0]]
-  expect trie.levels.map(level => flags_of(level.has_child.bits))
+  expect levels.map(level => flags_of(level.targets.has_child.bits))
     == [[0, 1, 1], [1, 0, 0, 0], [0, 0]]
 }
 
-test "a level that no path reaches is left out" {
-  expect trie_of_keys([0, 1 << 40]).levels.size == 1
-}
+test "a level that no path reaches is left out" { expect levels_of_keys([0, 1 << 40]).size == 1 }
 
 test "busy levels near the root are dense, and those below are sparse" {
   expect dense_levels([0, 1, 256]) == [false, false]

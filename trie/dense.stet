@@ -2,6 +2,7 @@
 // byte. An edge's number is the rank of its bit.
 import ./bits { Bits }
 import ./rank { Ranked }
+import ./span { Span }
 
 pub const node_bits = 256
 
@@ -20,14 +21,14 @@ pub fn Dense.of(labels: [u8], starts: Bits, node_count: Size) -> Dense {
   Dense { bitmaps: Ranked.new(bitmaps) }
 }
 
-// Returns a node's first edge, and the edge after its last.
-pub inline fn Dense.edges_of(self, node: Int) -> (Int, Int) {
-  (@bitmaps.rank(node * node_bits), @bitmaps.rank((node + 1) * node_bits))
-}
-
-// Returns the first of a node's edges whose label is at least `label`, or else the edge after its
-// last, and whether it has exactly that label.
-pub inline fn Dense.seek(self, node: Int, label: u8) -> (Int, Bool) {
-  at = node * node_bits + Int(label)
-  (@bitmaps.rank(at), @bitmaps.bits.has(at))
+// Returns a node's edges whose labels are in `low..=high`.
+pub inline fn Dense.span(self, node: Int, low: u8, high: u8) -> Span {
+  (from, to) = (node * node_bits + Int(low), node * node_bits + Int(high))
+  first = @bitmaps.rank(from)
+  Span {
+    first,
+    count: @bitmaps.rank(to + 1) - first,
+    has_low: @bitmaps.bits.has(from),
+    has_high: @bitmaps.bits.has(to),
+  }
 }

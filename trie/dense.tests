@@ -14,10 +14,12 @@ test "bitmaps find the same edges as packed labels" (nodes: Nodes) {
   dense = Dense.of(labels, starts, nodes.size)
   sparse = Sparse.new(labels, starts)
   for node in 0..nodes.size {
-    (start, end) = sparse.edges_of(node)
-    expect dense.edges_of(node) == (start, end)
-    for label in 0..256 {
-      expect dense.seek(node, u8(label)) == sparse.seek(start, end, u8(label))
+    for low in 0..256 {
+      for high in [low, min(low + 9, 255), 255] {
+        (ours, theirs) = (dense.span(node, u8(low), u8(high)), sparse.span(node, u8(low), u8(high)))
+        expect ours.first == theirs.first and ours.count == theirs.count
+        expect ours.count == 0 or ours == theirs
+      }
     }
   }
 }

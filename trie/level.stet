@@ -4,6 +4,7 @@
 import ./bits { Bits, low_bits }
 import ./dense { Dense }
 import ./rank { Ranked }
+import ./span { Span }
 import ./sparse { Sparse }
 
 // How many of a key's bits come after a level's byte.
@@ -14,19 +15,13 @@ pub data Cut { shift: Shift, extra: Shift } where extra <= shift
 
 pub type Labels = dense(Dense) | sparse(Sparse)
 
-pub data Level { cut: Cut, labels: Labels, has_child: Ranked, extras: Bits }
+// Where a level's edges lead: a bit for each that has a child, and each leaf's extra bits.
+pub data Targets { cut: Cut, has_child: Ranked, extras: Bits }
 
-// A node's edges are those in `start..end`.
-pub data Node { number: Int, start: Int, end: Int }
-
-// Where a key's byte belongs among a node's edges. The edges before `edge` have lower labels.
-pub data Spot { edge: Int, is_match: Bool }
+pub data Level { labels: Labels, targets: Targets }
 
 // Where an edge leads, and that node's or leaf's number.
 pub type Target = child(Int) | leaf(Int)
-
-// Returns the first edge with a higher label.
-pub inline fn Spot.next(self) -> Int { @edge + Int(@is_match) }
 
 // A deep level keeps fewer extra bits than were asked for, if its keys have no more.
 pub fn Cut.new(shift: Shift, extra_bits: Size) -> Cut {
@@ -50,42 +45,27 @@ pub fn Level.memory_size(self) -> Int {
     :sparse(sparse) => sparse.memory_size()
   }
 
-  labels_size + @has_child.memory_size() + @extras.memory_size()
+  labels_size + @targets.memory_size()
 }
 
-pub inline fn Level.node(self, number: Int) -> Node {
-  (start, end) = match @labels {
-    :dense(dense) => dense.edges_of(number)
-    :sparse(sparse) => {
-      // A large level's time goes on cache misses, each of which would wait for the one before.
-      // Guessing where the node is lets them overlap.
-      guess = sparse.starts.estimate(number)
-      sparse.prefetch(guess)
-      @has_child.prefetch(guess)
-      edges = sparse.edges_of(number)
-      @extras.prefetch((edges.0 - @has_child.rank(edges.0)) * @cut.extra)
-      edges
-    }
+pub fn Targets.memory_size(self) -> Int { @has_child.memory_size() + @extras.memory_size() }
+
+pub fn Targets.leaf_count(self) -> Size { @has_child.bits.size - @has_child.ones }
+
+// Returns a node's edges from the label of one key to that of another.
+pub inline fn Level.span(self, node: Size, low: u64, high: u64) -> Span {
+  (from, to) = (@targets.cut.label_of(low), @targets.cut.label_of(high))
+  match @labels {
+    :dense(dense) => dense.span(node, from, to)
+    :sparse(sparse) => sparse.span(node, from, to)
   }
-
-  Node { number, start, end }
 }
 
-pub inline fn Level.seek(self, node: Node, key: u64) -> Spot {
-  label = @cut.label_of(key)
-  (edge, is_match) = match @labels {
-    :dense(dense) => dense.seek(node.number, label)
-    :sparse(sparse) => sparse.seek(node.start, node.end, label)
-  }
-
-  Spot { edge, is_match }
-}
-
-pub inline fn Level.follow(self, edge: Int) -> Target {
+pub inline fn Targets.follow(self, edge: Int) -> Target {
   children_before = @has_child.rank(edge)
   if @has_child.bits.has(edge) { :child(children_before) } else { :leaf(edge - children_before) }
 }
 
-pub inline fn Level.extra_at(self, leaf: Int) -> u64 {
+pub inline fn Targets.extra_at(self, leaf: Int) -> u64 {
   @extras.field(leaf * @cut.extra, @cut.extra)
 }

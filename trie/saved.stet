@@ -18,58 +18,65 @@ import cursor { Cursor }
 import leb128
 import ./bits { Bits }
 import ./dense { Dense, node_bits }
-import ./level { Cut, Labels, Level, Shift }
+import ./keys { root_byte }
+import ./level { Cut, Labels, Level, Shift, Targets }
 import ./rank { Ranked }
 import ./sparse { Sparse, copy_labels }
-import ./trie { Trie, root_shift }
+import ./trie { Trie }
 
 // The bytes don't describe a trie that can be searched.
 pub data Malformed {}
 
-// Returns at least as many bytes as `write_trie` adds, so that a large filter needn't be moved.
-pub fn room_for(trie: Trie) -> Int {
-  1 + trie.levels.sum(level => {
-    labels_size = match level.labels {
-      :dense(dense) => dense.bitmaps.bits.saved_size()
-      :sparse(sparse) => sparse.labels().size + sparse.starts.bits.saved_size()
-    }
+pub fn write_trie(trie: Trie, edit out: List<u8>) {
+  out.push(u8(root_cut(trie).extra))
+  if trie.top is some(top) {
+    for level in top.above { write_level(level, edit out) }
+    leb128.put(edit out, 0)
+    top.front.write(edit out)
+    write_targets(top.targets, edit out)
+  }
 
-    leb128.max_size + labels_size + level.has_child.bits.saved_size() + level.extras.saved_size()
-  })
+  for level in trie.lower { write_level(level, edit out) }
 }
 
-pub fn write_trie(trie: Trie, edit out: List<u8>) {
-  out.push(u8(trie.levels[0].cut.extra))
-  for level in trie.levels {
-    match level.labels {
-      :dense(dense) => {
-        leb128.put(edit out, 0)
-        dense.bitmaps.bits.write(edit out)
-      }
-      :sparse(sparse) => {
-        cursor.put_length_prefixed(edit out, sparse.labels())
-        sparse.starts.bits.write(edit out)
-      }
-    }
+fn root_cut(trie: Trie) -> Cut {
+  top = trie.top else return trie.lower[0].targets.cut
+  if top.above.is_empty() { top.targets.cut } else { top.above[0].targets.cut }
+}
 
-    level.has_child.bits.write(edit out)
-    level.extras.write(edit out)
+fn write_level(level: Level, edit out: List<u8>) {
+  match level.labels {
+    :dense(dense) => {
+      leb128.put(edit out, 0)
+      dense.bitmaps.bits.write(edit out)
+    }
+    :sparse(sparse) => {
+      cursor.put_length_prefixed(edit out, sparse.labels())
+      sparse.starts.bits.write(edit out)
+    }
   }
+
+  write_targets(level.targets, edit out)
+}
+
+fn write_targets(targets: Targets, edit out: List<u8>) {
+  targets.has_child.bits.write(edit out)
+  targets.extras.write(edit out)
 }
 
 // Checks all that a search relies on to stay in bounds: every child has a node, every leaf has its
 // extra bits, and no path is longer than a key.
 pub fn read_trie(edit input: Cursor, largest_key: u64) -> Trie {
   extra_bits = input.u8()
-  var levels = List<Level>(), shift = root_shift(largest_key), node_count: Size = 1
+  var levels = List<Level>(), shift = 8 * root_byte(largest_key), node_count: Size = 1
   if extra_bits > shift { fail Malformed {} }
   loop {
     decreases shift
 
     level = read_level(edit input, Cut(shift, extra_bits), node_count)
-    node_count = level.has_child.ones
+    node_count = level.targets.has_child.ones
     levels.push(level)
-    if node_count == 0 { return Trie { levels } }
+    if node_count == 0 { return Trie.new(levels, largest_key) }
     shift = Shift.of(shift - 8) else fail Malformed {}
   }
 }
@@ -79,7 +86,7 @@ fn read_level(edit input: Cursor, cut: Cut, node_count: Size) -> Level {
   edge_count = labels.edge_count()
   has_child = Ranked.new(read_row(edit input, edge_count))
   extras = read_row(edit input, (edge_count - has_child.ones) * cut.extra)
-  Level { cut, labels, has_child, extras }
+  Level { labels, targets: Targets { cut, has_child, extras } }
 }
 
 fn read_labels(edit input: Cursor, node_count: Size) -> Labels {

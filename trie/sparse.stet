@@ -1,8 +1,9 @@
 // The labels of a level whose nodes have few edges: a byte for each edge, in order, and a bit that
 // marks the first edge of each node.
 import masks
-import ./bits { Bits }
+import ./bits { Bits, low_bits }
 import ./select { Selectable }
+import ./span { Span }
 
 // Labels are compared this many at a time, so this many spare bytes follow the last one.
 pub const lanes = 32
@@ -30,32 +31,39 @@ pub fn Sparse.memory_size(self) -> Int { @padded_labels.size + @starts.memory_si
 
 pub fn Sparse.labels(self) -> [u8] { @padded_labels[..@starts.bits.size] }
 
-// Starts fetching the labels around an edge.
-pub inline fn Sparse.prefetch(self, edge: Int) {
-  @padded_labels.prefetch(edge - lanes / 2)
-  @padded_labels.prefetch(edge + lanes + lanes / 2)
-}
-
-// Returns a node's first edge, and the edge after its last.
-pub inline fn Sparse.edges_of(self, node: Int) -> (Int, Int) {
+// Returns a node's edges whose labels are in `low..=high`.
+pub inline fn Sparse.span(self, node: Size, low: u8, high: u8) -> Span {
+  // Guessing where the node is lets the wait for its labels overlap the wait for its position.
+  @padded_labels.prefetch(@starts.estimate(node))
   start = @starts.select(node)
-  (start, @starts.next_one(start))
+  @span_among(start, @starts.next_one(start) - start, low, high)
 }
 
-// Returns the first of a node's edges whose label is at least `label`, or else `end`, and whether
-// it has exactly that label.
-pub inline fn Sparse.seek(self, start: Int, end: Int, label: u8) -> (Int, Bool) {
-  var at = start
-  while at < end {
-    labels = @padded_labels[at..at + lanes]
-    at_least = masks.bitmask_x32(lane => labels[lane] >= label)
-    if at_least != 0 {
-      edge = min(at + at_least.trailing_zeros(), end)
-      return (edge, (edge < end) & (@padded_labels[edge] == label))
+// The same, for the node that has `size` edges from `start`. No branch here depends on the labels,
+// so the processor can go on to the caller's next range while it waits for them.
+pub inline fn Sparse.span_among(self, start: Size, size: Size, low: u8, high: u8) -> Span {
+  var (lower, not_higher) = count_below(@padded_labels[start..start + lanes], size, low, high)
+  if size > lanes {
+    for done in lanes..size by lanes {
+      more = count_below(@padded_labels[start + done..start + done + lanes], size - done, low, high)
+      (lower, not_higher) = (lower + more.0, not_higher + more.1)
     }
-
-    at += lanes
   }
 
-  (end, false)
+  Span {
+    first: start + lower,
+    count: not_higher - lower,
+    has_low: @padded_labels[start + lower] == low,
+    has_high: @padded_labels[start + max(not_higher - 1, 0)] == high,
+  }
+}
+
+// Counts those of the first `size` labels that are below `low`, and those that aren't above `high`.
+inline fn count_below(labels: [u8], size: Size, low: u8, high: u8) -> (Int, Int) {
+  require labels.size == lanes
+
+  in_node = low_bits(u64.max_value(), min(size, lanes))
+  at_least = masks.bitmask_x32(lane => labels[lane] >= low)
+  at_most = masks.bitmask_x32(lane => labels[lane] <= high)
+  ((~u64(at_least) & in_node).count_ones(), (u64(at_most) & in_node).count_ones())
 }

@@ -1,80 +1,95 @@
 // A trie of keys, each written highest byte first and cut off once it differs from its neighbours.
 // A leaf keeps a few extra bits of what was cut off. It stands for every key that begins with its
 // bytes and those bits, which is where false alarms come from.
-import ./level { Level, Shift }
+import ./front { Front, bitmap_count, max_slots }
+import ./level { Level, Targets }
+import ./span { Span }
 
-pub data Trie { levels: List<Level> }
+// With no top, searches start from the root, and `lower` has every level.
+pub data Trie { top: Top?, lower: List<Level> }
 
-// The root branches on the highest byte that any key uses.
-pub fn root_shift(largest_key: u64) -> Shift { max(largest_key.bit_width() - 1, 0) / 8 * 8 }
+// The front, where its edges lead, and the levels above it, which are only kept to be saved.
+pub data Top { front: Front, targets: Targets, above: List<Level> }
+
+// Takes the levels from the root down.
+pub fn Trie.new(take levels: List<Level>, largest_key: u64) -> Trie {
+  depth = front_depth(levels, largest_key) else return Trie { top: none, lower: levels }
+  front = Front.of(levels[..depth + 1], largest_key) else return Trie { top: none, lower: levels }
+  lower = levels.split_off(depth + 1)
+  level = levels.remove(depth)
+  levels.shrink_to_fit()
+  Trie { top: Top { front, targets: take level.targets, above: levels }, lower }
+}
+
+// The front is the deepest dense level where bitmaps for the missing paths cost little.
+fn front_depth(levels: [Level], largest_key: u64) -> Int? {
+  key_count = levels.sum(level => level.targets.leaf_count())
+  var depth: Int? = none, node_count = 1
+  for index, level in levels {
+    if level.labels is not :dense(_) { break }
+    count = bitmap_count(largest_key, level.targets.cut.shift)
+    if count > max_slots / 256 { break }
+    if count <= node_count + node_count / 8 + 1 or is_small_front(count, key_count) {
+      depth = index
+    }
+
+    node_count = level.targets.has_child.ones
+  }
+
+  depth
+}
+
+// A small filter is one of many that are asked in turn, so its time goes on cache misses. Its front
+// may take a byte for each key, up to 8 KB, as that saves most of them.
+pub fn is_small_front(bitmap_count: Size, key_count: Size) -> Bool {
+  32 * bitmap_count <= min(key_count, 8192)
+}
+
+pub fn Trie.memory_size(self) -> Int {
+  lower_size = @lower.sum(level => level.memory_size())
+  top = @top else return lower_size
+  lower_size
+    + top.front.memory_size()
+    + top.targets.memory_size()
+    + top.above.sum(level => level.memory_size())
+}
 
 // Says whether a leaf stands for some key in `low..=high`, which mustn't pass the largest key.
-//
-// It follows the bytes that the two ends share. Where they part, any edge between them settles the
-// question, and otherwise only the ends' own paths are left. So it never has to back up.
-pub simd fn Trie.overlaps(self, low: u64, high: u64) -> Bool {
+pub inline fn Trie.overlaps(self, low: u64, high: u64) -> Bool {
   require low <= high
 
-  var number = 0
-  for depth, level in @levels {
-    node = level.node(number)
-    from = level.seek(node, low)
-    if level.cut.label_of(low) != level.cut.label_of(high) {
-      to = level.seek(node, high)
-      return from.next() < to.edge
-        or (from.is_match and @has_at_least(depth, from.edge, low))
-        or (to.is_match and @has_at_most(depth, to.edge, high))
-    }
-
-    if not from.is_match { return false }
-    match level.follow(from.edge) {
-      :child(child) => number = child
-      :leaf(leaf) =>
-        return level.cut.extra_of(low) <= level.extra_at(leaf) <= level.cut.extra_of(high)
-    }
-  }
-
-  panic("the last level has only leaves")
+  top = @top else return node_overlaps(@lower, 0, low, high)
+  not top.front.rules_out(low, high) and @front_overlaps(low, high)
 }
 
-// Says whether a leaf under an edge of `low`'s path stands for `low` or a later key.
-inline fn Trie.has_at_least(self, first_depth: Int, first_edge: Int, low: u64) -> Bool {
-  var edge = first_edge
-  for depth in first_depth..@levels.size {
-    level = @levels[depth]
-    match level.follow(edge) {
-      :leaf(leaf) => return level.extra_at(leaf) >= level.cut.extra_of(low)
-      :child(number) => {
-        below = @levels[depth + 1]
-        node = below.node(number)
-        spot = below.seek(node, low)
-        if spot.next() < node.end { return true }
-        if not spot.is_match { return false }
-        edge = spot.edge
-      }
-    }
-  }
-
-  panic("the last level has only leaves")
+simd fn Trie.front_overlaps(self, low: u64, high: u64) -> Bool {
+  top = @top else panic("only a trie with a top has a front")
+  span = top.front.span(low, high) else return true
+  span_overlaps(span, top.targets, @lower, low, high)
 }
 
-// Says whether a leaf under an edge of `high`'s path stands for `high` or an earlier key.
-inline fn Trie.has_at_most(self, first_depth: Int, first_edge: Int, high: u64) -> Bool {
-  var edge = first_edge
-  for depth in first_depth..@levels.size {
-    level = @levels[depth]
-    match level.follow(edge) {
-      :leaf(leaf) => return level.extra_at(leaf) <= level.cut.extra_of(high)
-      :child(number) => {
-        below = @levels[depth + 1]
-        node = below.node(number)
-        spot = below.seek(node, high)
-        if spot.edge > node.start { return true }
-        if not spot.is_match { return false }
-        edge = spot.edge
-      }
+// Searches a node of the first of `levels`. Only the keys' bytes from that level down count.
+simd fn node_overlaps(levels: [Level], node: Size, low: u64, high: u64) -> Bool {
+  level = levels[0]
+  span_overlaps(level.span(node, low, high), level.targets, levels[1..], low, high)
+}
+
+inline fn span_overlaps(span: Span, targets: Targets, below: [Level], low: u64, high: u64) -> Bool {
+  if not span.is_open() { return span.count != 0 }
+
+  // An edge that's on just one end's path is in the range from that end on.
+  if span.count == 2 and edge_overlaps(span.first + 1, targets, below, 0, high) { return true }
+  from = if span.has_low { low } else { 0 }
+  to = if span.has_high & (span.count == 1) { high } else { u64.max_value() }
+  edge_overlaps(span.first, targets, below, from, to)
+}
+
+inline fn edge_overlaps(edge: Size, targets: Targets, below: [Level], low: u64, high: u64) -> Bool {
+  match targets.follow(edge) {
+    :child(node) => node_overlaps(below, node, low, high)
+    :leaf(leaf) => {
+      extra = targets.extra_at(leaf)
+      (targets.cut.extra_of(low) <= extra) & (extra <= targets.cut.extra_of(high))
     }
   }
-
-  panic("the last level has only leaves")
 }

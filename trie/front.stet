@@ -1,0 +1,174 @@
+// The dense level where every search starts, so that none walks the levels above it.
+//
+// It has a bitmap for every path that could lead to it, so a key's bit is found by a shift, and is
+// called its slot. Most ranges in a quiet file are then ruled out by one read from memory.
+import ./bits { low_bits }
+import ./level { Level, Shift }
+import ./span { Span }
+
+// The counts for rank are beside the bits, so they usually come in the same cache line.
+//
+// A path that was cut off above this level has no node here. Its bitmap marks the slots that its
+// leaf stands for, so that they aren't ruled out, but those bits aren't edges.
+data Bitmap { words: [u64; 4], before_word: [u8; 4], first_edge_and_flag: u32 }
+
+// The keys that a leaf stands for.
+data Stretch { low: u64, high: u64 }
+
+pub type Front {
+  pub readonly shift: Shift,
+  bitmaps: List<Bitmap>,
+  early_leaves: List<Stretch>,  // Those of the levels above, in order.
+}
+
+// A Bitmap has 31 bits for an edge's number. A trie that's any larger starts a level higher.
+pub const max_slots = 1 << 30
+
+inline fn Bitmap.first_edge(self) -> Size { Int(@first_edge_and_flag >> 1) }
+
+inline fn Bitmap.is_early_leaf(self) -> Bool { @first_edge_and_flag & 1 == 1 }
+
+// Returns how many bitmaps a level would need to be the front.
+pub fn bitmap_count(largest_key: u64, shift: Shift) -> Size { Int(largest_key >> shift >> 8) + 1 }
+
+// Lays out the last of some dense levels, which start from the root. Returns none if they have an
+// empty node or a path past the largest key, as only a forged filter could.
+pub simd fn Front.of(levels: [Level], largest_key: u64) -> Front? {
+  var paths: List<u64> = [0], early_leaves = List<Stretch>()
+  for level in levels[..levels.size - 1] { paths = paths_below(level, paths, edit early_leaves) }
+
+  level = levels[levels.size - 1]
+  shift = level.targets.cut.shift
+  count = bitmap_count(largest_key, shift)
+  if paths.last() is some(last) and last >= u64(count) { return none }
+
+  var bitmaps = List<Bitmap>(), edges = 0
+  bitmaps.reserve_exact(count)
+  words = words_of(level)
+  for node, path in paths {
+    bitmaps.grow_to(Int(path), empty_bitmap(edges))
+    var bitmap = empty_bitmap(edges), ones = 0
+    for index in 0..4 {
+      bitmap.words[index] = words[4 * node + index]
+      bitmap.before_word[index] = u8(ones)
+      ones += bitmap.words[index].count_ones()
+    }
+
+    if ones == 0 { return none }
+    bitmaps.push(bitmap)
+    edges += ones
+  }
+
+  bitmaps.grow_to(count, empty_bitmap(edges))
+  early_leaves.sort_by(leaf => leaf.low)
+  early_leaves.shrink_to_fit()
+  for leaf in early_leaves {
+    if leaf.low > largest_key { return none }
+    mark(edit bitmaps, Int(leaf.low >> shift), Int(min(leaf.high, largest_key) >> shift))
+  }
+
+  Front { shift, bitmaps, early_leaves }
+}
+
+inline fn empty_bitmap(first_edge: Size) -> Bitmap {
+  Bitmap { words: [0; 4], before_word: [0; 4], first_edge_and_flag: u32(2 * first_edge) }
+}
+
+fn words_of(level: Level) -> [u64] {
+  :dense(dense) = level.labels else panic("the front and the levels above it are dense")
+  dense.bitmaps.bits.words
+}
+
+// Takes the path to each of a level's nodes, and returns those to the next level's.
+inline fn paths_below(level: Level, paths: [u64], edit leaves: List<Stretch>) -> List<u64> {
+  var below = List<u64>(), edge = 0
+  below.reserve(level.targets.has_child.ones)
+  cut = level.targets.cut
+  for index, word in words_of(level)[..4 * paths.size] {
+    var labels = word
+    while labels != 0 {
+      path = (paths[index / 4] << 8) | u64(index % 4 * 64 + labels.trailing_zeros())
+      if level.targets.has_child.bits.has(edge) {
+        below.push(path)
+      } else {
+        lost_bits = cut.shift - cut.extra
+        low = (path << cut.shift) | (level.targets.extra_at(edge - below.size) << lost_bits)
+        leaves.push(Stretch { low, high: low | low_bits(u64.max_value(), lost_bits) })
+      }
+
+      edge += 1
+      labels &= labels - 1
+    }
+  }
+
+  below
+}
+
+// Marks the slots `from..=to` as an early leaf's.
+fn mark(edit bitmaps: [Bitmap], from: Size, to: Size) {
+  for index in from / 64..=to / 64 {
+    edit bitmap = bitmaps[index / 4]
+    (first, last) = (max(from - 64 * index, 0), min(to - 64 * index, 63))
+    bitmap.words[index % 4] |= (u64.max_value() >> (63 - last)) & (u64.max_value() <<% first)
+    bitmap.first_edge_and_flag |= 1
+  }
+}
+
+pub fn Front.memory_size(self) -> Int { 40 * @bitmaps.size + 16 * @early_leaves.size }
+
+// Appends the bitmaps of the level's nodes, as a dense level's are saved.
+pub fn Front.write(self, edit out: List<u8>) {
+  for bitmap in @bitmaps {
+    if not bitmap.is_early_leaf() and bitmap.words != [0; 4] {
+      out.put_le64s(bitmap.words, word => word)
+    }
+  }
+}
+
+// Says whether one word shows that no leaf stands for a key in `low..=high`.
+pub inline fn Front.rules_out(self, low: u64, high: u64) -> Bool {
+  (from, to) = (low >> @shift, high >> @shift)
+  if from ^ to >= 64 { return false }
+  word = @bitmaps[Int(from >> 8)].words[Int((from >> 6) & 3)]
+  (word >> Int(from & 63)) <<% Int(~(to -% from) & 63) == 0
+}
+
+// Returns the level's edges from the slot of one key to that of another, or none if an early leaf
+// stands for one of the keys between them.
+pub inline fn Front.span(self, low: u64, high: u64) -> Span? {
+  (from, to) = (low >> @shift, high >> @shift)
+  bitmap = @bitmaps[Int(from >> 8)]
+  if from ^ to >= 64 or bitmap.is_early_leaf() { return @wide_span(low, high) }
+
+  index = Int((from >> 6) & 3)
+  word = bitmap.words[index]
+  from_low = word >> Int(from & 63)
+  to_high = from_low <<% Int(~(to -% from) & 63)
+  Span {
+    first: bitmap.first_edge()
+      + Int(bitmap.before_word[index])
+      + low_bits(word, Int(from & 63)).count_ones(),
+    count: to_high.count_ones(),
+    has_low: from_low & 1 == 1,
+    has_high: to_high >> 63 == 1,
+  }
+}
+
+simd fn Front.wide_span(self, low: u64, high: u64) -> Span? {
+  next = @early_leaves.partition_point(leaf => leaf.high < low)
+  if @early_leaves.get(next) is some(leaf) and leaf.low <= high { return none }
+
+  (first, has_low) = @seek(low >> @shift)
+  (last, has_high) = @seek(high >> @shift)
+  Span { first, count: last + Int(has_high) - first, has_low, has_high }
+}
+
+// Returns the number of edges before a slot, and whether it has one.
+inline fn Front.seek(self, slot: u64) -> (Size, Bool) {
+  bitmap = @bitmaps[Int(slot >> 8)]
+  if bitmap.is_early_leaf() { return (bitmap.first_edge(), false) }
+  (index, bit) = (Int((slot >> 6) & 3), Int(slot & 63))
+  word = bitmap.words[index]
+  before = bitmap.first_edge() + Int(bitmap.before_word[index]) + low_bits(word, bit).count_ones()
+  (before, (word >> bit) & 1 == 1)
+}
