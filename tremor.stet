@@ -86,8 +86,10 @@ pub inline fn Filter.might_hold(self, from: Int, to: Int) -> Bool {
   events = @events else return false
   early = min(from, to)
   late = max(from, to)
-  if late < events.first or early > events.last { return false }
-  if early <= events.first or late >= events.last { return true }
+  if early <= events.first or late >= events.last {
+    return late >= events.first and early <= events.last
+  }
+
   events.trie.overlaps(key_of(early, events.first), key_of(late, events.first))
 }
 

@@ -45,6 +45,11 @@ test "evenly busy files get the model's answers" {
   expect_right_answers(times, each(0, 5))
 }
 
+// Their nodes below the front are wide, and a few slots have a leaf or nothing.
+test "a file with a directory gets the model's answers" {
+  expect_right_answers(samples.wide_nodes(each(0, 24)), each(0, 4))
+}
+
 // These are cut off above the level where searches start.
 test "lone events between busy times get the model's answers" {
   busy = List.filled_by(9000, index => index * 263 + index * index % 200)

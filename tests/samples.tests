@@ -32,6 +32,19 @@ pub fn bursts(seed: Int, count: Size, scale: Int) -> List<Int> {
   })
 }
 
+// Returns about 8,000 times in 500 slots of 256 << `shift`. Most slots have a dozen, and a few have
+// none, one or hundreds.
+pub fn wide_nodes(shift: Int) -> List<Int> {
+  var rng = random.new(shift), times: List<Int> = [0]
+  for slot in 0..500 {
+    for _ in 0..[0, 1, 400, 12][min(slot % 97, 3)] {
+      times.push((slot << (shift + 8)) + rng.below(256 << shift))
+    }
+  }
+
+  times.sorted()
+}
+
 // Returns the instants at which an answer could change, and those on each side of them, in order.
 pub fn critical_instants(times: [Int], stretches: [model.Stretch]) -> List<Int> {
   var instants: List<Int> = [Int.min_value(), Int.max_value()]

@@ -75,7 +75,7 @@ fn finish(
 
     ranked = Ranked.new(has_child)
     node_count = ranked.ones
-    levels.push(Level { labels: stored, targets: Targets { cut, has_child: ranked, extras } })
+    levels.push(Level { labels: stored, targets: Targets(cut, ranked, extras) })
   }
 
   levels

@@ -116,6 +116,10 @@ fn mark(edit bitmaps: [Bitmap], from: Size, to: Size) {
 
 pub fn Front.memory_size(self) -> Int { 40 * @bitmaps.size + 16 * @early_leaves.size }
 
+pub fn Front.slot_count(self) -> Size { 256 * @bitmaps.size }
+
+pub inline fn Front.has_edge(self, slot: Size) -> Bool { @seek(u64(slot)).1 }
+
 // Appends the bitmaps of the level's nodes, as a dense level's are saved.
 pub fn Front.write(self, edit out: List<u8>) {
   for bitmap in @bitmaps {
@@ -129,6 +133,7 @@ pub fn Front.write(self, edit out: List<u8>) {
 pub inline fn Front.rules_out(self, low: u64, high: u64) -> Bool {
   (from, to) = (low >> @shift, high >> @shift)
   if from ^ to >= 64 { return false }
+  @bitmaps.prefetch(Int(from >> 8))  // Its counts may be in the next cache line.
   word = @bitmaps[Int(from >> 8)].words[Int((from >> 6) & 3)]
   (word >> Int(from & 63)) <<% Int(~(to -% from) & 63) == 0
 }

@@ -16,7 +16,12 @@ pub data Cut { shift: Shift, extra: Shift } where extra <= shift
 pub type Labels = dense(Dense) | sparse(Sparse)
 
 // Where a level's edges lead: a bit for each that has a child, and each leaf's extra bits.
-pub data Targets { cut: Cut, has_child: Ranked, extras: Bits }
+pub type Targets {
+  pub readonly cut: Cut,
+  pub readonly has_child: Ranked,
+  pub readonly extras: Bits,
+  extras_per_edge: u64,  // The average, in 65,536ths of a bit.
+}
 
 pub data Level { labels: Labels, targets: Targets }
 
@@ -26,6 +31,11 @@ pub type Target = child(Int) | leaf(Int)
 // A deep level keeps fewer extra bits than were asked for, if its keys have no more.
 pub fn Cut.new(shift: Shift, extra_bits: Size) -> Cut {
   Cut { shift, extra: min(extra_bits, shift) }
+}
+
+pub fn Targets.new(cut: Cut, take has_child: Ranked, take extras: Bits) -> Targets {
+  extras_per_edge = u64((i128(extras.size) << 16) / max(has_child.bits.size, 1))
+  Targets { cut, has_child, extras, extras_per_edge }
 }
 
 pub inline fn Cut.label_of(self, key: u64) -> u8 { u8.wrap(key >> @shift) }
@@ -53,12 +63,18 @@ pub fn Targets.memory_size(self) -> Int { @has_child.memory_size() + @extras.mem
 pub fn Targets.leaf_count(self) -> Size { @has_child.bits.size - @has_child.ones }
 
 // Returns a node's edges from the label of one key to that of another.
-pub inline fn Level.span(self, node: Size, low: u64, high: u64) -> Span {
+pub inline fn Level.span(self, node: Int, low: u64, high: u64) -> Span {
   (from, to) = (@targets.cut.label_of(low), @targets.cut.label_of(high))
   match @labels {
     :dense(dense) => dense.span(node, from, to)
     :sparse(sparse) => sparse.span(node, from, to)
   }
+}
+
+// Starts fetching an edge's extra bits, by guessing that leaves are evenly spread. In a small level
+// that's close enough, and saves waiting for the edge's rank first.
+pub inline fn Targets.prefetch_extras(self, edge: Int) {
+  @extras.prefetch(Int.wrap((u64.wrap(edge) *% @extras_per_edge) >> 16))
 }
 
 pub inline fn Targets.follow(self, edge: Int) -> Target {

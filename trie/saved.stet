@@ -86,7 +86,7 @@ fn read_level(edit input: Cursor, cut: Cut, node_count: Size) -> Level {
   edge_count = labels.edge_count()
   has_child = Ranked.new(read_row(edit input, edge_count))
   extras = read_row(edit input, (edge_count - has_child.ones) * cut.extra)
-  Level { labels, targets: Targets { cut, has_child, extras } }
+  Level { labels, targets: Targets(cut, has_child, extras) }
 }
 
 fn read_labels(edit input: Cursor, node_count: Size) -> Labels {

@@ -31,17 +31,23 @@ pub fn Sparse.memory_size(self) -> Int { @padded_labels.size + @starts.memory_si
 
 pub fn Sparse.labels(self) -> [u8] { @padded_labels[..@starts.bits.size] }
 
+// Starts fetching the labels around an edge.
+pub inline fn Sparse.prefetch(self, edge: Int) {
+  @padded_labels.prefetch(edge - lanes / 2)
+  @padded_labels.prefetch(edge + lanes + lanes / 2)
+}
+
 // Returns a node's edges whose labels are in `low..=high`.
-pub inline fn Sparse.span(self, node: Size, low: u8, high: u8) -> Span {
+pub inline fn Sparse.span(self, node: Int, low: u8, high: u8) -> Span {
   // Guessing where the node is lets the wait for its labels overlap the wait for its position.
-  @padded_labels.prefetch(@starts.estimate(node))
+  @prefetch(@starts.estimate(node))
   start = @starts.select(node)
   @span_among(start, @starts.next_one(start) - start, low, high)
 }
 
 // The same, for the node that has `size` edges from `start`. No branch here depends on the labels,
 // so the processor can go on to the caller's next range while it waits for them.
-pub inline fn Sparse.span_among(self, start: Size, size: Size, low: u8, high: u8) -> Span {
+pub inline fn Sparse.span_among(self, start: Int, size: Size, low: u8, high: u8) -> Span {
   var (lower, not_higher) = count_below(@padded_labels[start..start + lanes], size, low, high)
   if size > lanes {
     for done in lanes..size by lanes {

@@ -1,6 +1,7 @@
 // A trie of keys, each written highest byte first and cut off once it differs from its neighbours.
 // A leaf keeps a few extra bits of what was cut off. It stands for every key that begins with its
 // bytes and those bits, which is where false alarms come from.
+import ./directory { Directory }
 import ./front { Front, bitmap_count, max_slots }
 import ./level { Level, Targets }
 import ./span { Span }
@@ -9,7 +10,7 @@ import ./span { Span }
 pub data Trie { top: Top?, lower: List<Level> }
 
 // The front, where its edges lead, and the levels above it, which are only kept to be saved.
-pub data Top { front: Front, targets: Targets, above: List<Level> }
+pub data Top { front: Front, directory: Directory?, targets: Targets, above: List<Level> }
 
 // Takes the levels from the root down.
 pub fn Trie.new(take levels: List<Level>, largest_key: u64) -> Trie {
@@ -18,7 +19,14 @@ pub fn Trie.new(take levels: List<Level>, largest_key: u64) -> Trie {
   lower = levels.split_off(depth + 1)
   level = levels.remove(depth)
   levels.shrink_to_fit()
-  Trie { top: Top { front, targets: take level.targets, above: levels }, lower }
+  found = directory_for(front, level.targets, lower)
+  Trie { top: Top { front, directory: found, targets: take level.targets, above: levels }, lower }
+}
+
+fn directory_for(front: Front, targets: Targets, lower: [Level]) -> Directory? {
+  :sparse(sparse) = (try lower.first()).labels else return none
+  if not directory.is_worth_having(front.slot_count(), sparse.starts.bits.size) { return none }
+  Directory.of(front, targets.has_child, sparse.starts)
 }
 
 // The front is the deepest dense level where bitmaps for the missing paths cost little.
@@ -49,6 +57,7 @@ pub fn Trie.memory_size(self) -> Int {
   lower_size = @lower.sum(level => level.memory_size())
   top = @top else return lower_size
   lower_size
+    + (top.directory?.memory_size() else 0)
     + top.front.memory_size()
     + top.targets.memory_size()
     + top.above.sum(level => level.memory_size())
@@ -58,18 +67,45 @@ pub fn Trie.memory_size(self) -> Int {
 pub inline fn Trie.overlaps(self, low: u64, high: u64) -> Bool {
   require low <= high
 
-  top = @top else return node_overlaps(@lower, 0, low, high)
-  not top.front.rules_out(low, high) and @front_overlaps(low, high)
+  // This much is inlined in the caller's loop, and is kept short. The processor then gets several
+  // filters ahead while it waits for the first one's word. A front with a directory is too busy to
+  // rule much out.
+  if @top is some(top) and top.directory is none and top.front.rules_out(low, high) { return false }
+  @search(low, high)
 }
 
-simd fn Trie.front_overlaps(self, low: u64, high: u64) -> Bool {
-  top = @top else panic("only a trie with a top has a front")
-  span = top.front.span(low, high) else return true
-  span_overlaps(span, top.targets, @lower, low, high)
+simd fn Trie.search(self, low: u64, high: u64) -> Bool {
+  top = @top else return node_overlaps(@lower, 0, low, high)
+  nodes = top.directory else return top.front_overlaps(@lower, low, high)
+  (from, to) = (low >> top.front.shift, high >> top.front.shift)
+  if from != to {
+    if to - from > 1 { return top.front_overlaps(@lower, low, high) }
+
+    // Asking both halves costs less than a branch on the first's answer, which waits for memory.
+    middle = to << top.front.shift
+    return @search(low, middle - 1) | @search(middle, high)
+  }
+
+  level = @lower[0]
+  :sparse(sparse) = level.labels else panic("a directory is for a sparse level")
+  sparse.prefetch(nodes.estimate(Int(from)))
+  (start, size) = nodes.node_at(Int(from))
+  if size == 0 { return top.front_overlaps(@lower, low, high) }
+  level.targets.has_child.prefetch(start)
+  cut = level.targets.cut
+  span = sparse.span_among(start, size, cut.label_of(low), cut.label_of(high))
+  span_overlaps(span, level.targets, @lower[1..], low, high)
+}
+
+simd fn Top.front_overlaps(self, lower: [Level], low: u64, high: u64) -> Bool {
+  span = @front.span(low, high) else return true
+  @targets.prefetch_extras(span.first)
+  lower.prefetch(0)
+  span_overlaps(span, @targets, lower, low, high)
 }
 
 // Searches a node of the first of `levels`. Only the keys' bytes from that level down count.
-simd fn node_overlaps(levels: [Level], node: Size, low: u64, high: u64) -> Bool {
+simd fn node_overlaps(levels: [Level], node: Int, low: u64, high: u64) -> Bool {
   level = levels[0]
   span_overlaps(level.span(node, low, high), level.targets, levels[1..], low, high)
 }
@@ -84,7 +120,7 @@ inline fn span_overlaps(span: Span, targets: Targets, below: [Level], low: u64, 
   edge_overlaps(span.first, targets, below, from, to)
 }
 
-inline fn edge_overlaps(edge: Size, targets: Targets, below: [Level], low: u64, high: u64) -> Bool {
+inline fn edge_overlaps(edge: Int, targets: Targets, below: [Level], low: u64, high: u64) -> Bool {
   match targets.follow(edge) {
     :child(node) => node_overlaps(below, node, low, high)
     :leaf(leaf) => {
