@@ -26,6 +26,21 @@ pub inline fn Bits.set(edit self, at: Int) {
   @words[at >> 6] |= u64(1) << (at & 63)
 }
 
+// Returns the position of the first one after `at`, or the size if there's none.
+pub inline fn Bits.next_one(self, at: Int) -> Int {
+  require 0 <= at < @size
+
+  var index = at >> 6
+  var word = @words[index] & ((u64.max_value() - 1) <<% (at & 63))
+  while word == 0 {
+    index += 1
+    if index == @words.size { return @size }
+    word = @words[index]
+  }
+
+  index * 64 + word.trailing_zeros()
+}
+
 pub simd fn Bits.count_ones(self) -> Size { @words.sum(word => word.count_ones()) }
 
 pub inline fn Bits.push(edit self, bit: Bool) {

@@ -6,19 +6,33 @@ import ./span { Span }
 
 pub const node_bits = 256
 
+// The bitmap of each label alone. Merging these in a register beats setting bits in memory.
+const single_bits: List<[u64; 4]> = List.filled_by(256, label => {
+  var bitmap = [u64(0); 4]
+  bitmap[label / 64] = u64(1) << (label % 64)
+  bitmap
+})
+
 pub data Dense { bitmaps: Ranked }
 
 // Makes bitmaps from a label for each edge, and bits that mark the first edge of each node.
-pub fn Dense.of(labels: [u8], starts: Bits, node_count: Size) -> Dense {
+pub simd fn Dense.of(labels: [u8], starts: Bits, node_count: Size) -> Dense {
   require labels.size == starts.size
 
-  var bitmaps = Bits.zeros(node_count * node_bits), node = -1
-  for edge, label in labels {
-    node += Int(starts.has(edge))
-    bitmaps.set(node * node_bits + Int(label))
+  var words = List<u64>(), start = 0
+  words.reserve_exact(4 * node_count + 1)
+  for _ in 0..node_count {
+    end = starts.next_one(start)
+    var bitmap = [u64(0); 4]
+    for label in labels[start..end] {
+      for k in 0..4 { bitmap[k] |= single_bits[Int(label)][k] }
+    }
+
+    words.extend(bitmap)
+    start = end
   }
 
-  Dense { bitmaps: Ranked.new(bitmaps) }
+  Dense { bitmaps: Ranked.new(Bits.of_words(64 * words.size, index => words[index], 0)) }
 }
 
 // Returns a node's edges whose labels are in `low..=high`.

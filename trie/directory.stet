@@ -25,7 +25,7 @@ pub simd fn Directory.of(front: Front, has_child: Ranked, starts: Selectable) ->
     if slot % slots_per_base == 0 { bases[slot / slots_per_base] = at }
     positions[slot] = u16.wrap(at)
     if front.has_edge(slot) {
-      if has_child.bits.has(edge) { at = starts.next_one(at) }
+      if has_child.bits.has(edge) { at = starts.bits.next_one(at) }
       edge += 1
     }
   }

@@ -40,32 +40,31 @@ pub inline fn starts_node(fork: u8, byte: Byte) -> Bool { fork >= u8(16 * (byte 
 
 pub inline fn has_child(fork: u8, byte: Byte) -> Bool { fork & 15 <= u8(byte) }
 
-// Returns the keys of `times[start..end]`, and repeats the file's last to fill its last group.
-// Returns none if one of those times is earlier than the time before it.
-pub simd fn groups_of(times: [Int], first: Int, start: Size, end: Size) -> List<Group>? {
-  require start < end <= times.size, end == times.size or (end - start) % group_size == 0
+// Returns the keys of the 64 times from `at`, repeating the file's last if there are fewer. Sets
+// `is_sorted` to false if one of those times is earlier than the time before it.
+pub inline fn group_at(times: [Int], first: Int, at: Size, edit is_sorted: Bool) -> Group {
+  require at < times.size
 
-  var groups = List<Group>(), is_sorted = true
-  groups.reserve_exact((end - start).ceil_div(group_size))
-  for at in start..end by group_size {
-    if 0 < at <= times.size - group_size {
-      groups.push(transpose(times[at - 1..at + group_size], first, edit is_sorted))
-    } else {
-      var padded = [0; 65]
-      for k in 0..65 { padded[k] = times[(at - 1 + k).clamp(0, times.size - 1)] }
-      groups.push(transpose(padded, first, edit is_sorted))
-    }
+  end = min(at + group_size, times.size)
+  last_after = fork_after(times, first, end)
+  if 0 < at and at + group_size <= times.size {
+    return group_of(times[at - 1..at + group_size], first, false, last_after, edit is_sorted)
   }
 
-  if not is_sorted { return none }
-  if start == 0 { groups[0].forks[0] = above_root }
-  add_cuts(edit groups, fork_after(times, first, end))
-  groups
+  var padded = [times[end - 1]; 65]
+  padded[0] = times[max(at - 1, 0)]
+  padded[1..end - at + 1].copy_from(times[at..end])
+  group_of(padded, first, at == 0, last_after, edit is_sorted)
 }
 
-// `window` has the time before a group, and then the group's. This only finds where each key leaves
-// the one before, and puts that in the low half of its fork.
-inline fn transpose(window: [Int], first: Int, edit is_sorted: Bool) -> Group {
+// `window` has the time before a group, and then the group's.
+inline fn group_of(
+  window: [Int],
+  first: Int,
+  is_first: Bool,
+  last_after: u8,
+  edit is_sorted: Bool,
+) -> Group {
   require window.size == group_size + 1
 
   var tiles = [[u8(0); 64]; 8], changes = [u64(0); 8], falls = [0; 8]
@@ -90,21 +89,24 @@ inline fn transpose(window: [Int], first: Int, edit is_sorted: Bool) -> Group {
   for k in 0..8 { any_fall |= falls[k] }
   is_sorted = is_sorted & (any_fall == 0)
 
-  var changed = [u8(0); 64], forks = [u8(0); 64]
+  // Each key's `changed` has a bit for each byte in which it differs from the key before.
+  var changed = [u8(0); 64], befores = [u8(0); 64]
   for k in 0..64 { changed[k] = u8.wrap(changes[k / 8] >> (8 * (k % 8))) }
   for k in 0..64 {
-    forks[k] = max(low_widths[Int(changed[k] & 15)], high_widths[Int(changed[k] >> 4)])
+    befores[k] = max(low_widths[Int(changed[k] & 15)], high_widths[Int(changed[k] >> 4)])
   }
 
-  Group { tiles, forks }
+  if is_first { befores[0] = above_root }
+  Group { tiles, forks: forks_of(befores, last_after) }
 }
 
 // A byte's bit width, by its low half and by its high half.
 const low_widths: [u8; 16] = [0, 1, 2, 2, 3, 3, 3, 3, 4, 4, 4, 4, 4, 4, 4, 4]
 const high_widths: [u8; 16] = [0, 5, 6, 6, 7, 7, 7, 7, 8, 8, 8, 8, 8, 8, 8, 8]
 
-// Returns 1 more than the byte where the next different key leaves that of `times[end - 1]`.
-fn fork_after(times: [Int], first: Int, end: Size) -> u8 {
+// Returns 1 more than the byte where the next different key leaves that of `times[end - 1]`. If
+// there's none, that's the root's byte, which cuts the last key off as early as it can be.
+inline fn fork_after(times: [Int], first: Int, end: Size) -> u8 {
   last = times[end - 1]
   next = if end < times.size and times[end] > last {
     end
@@ -117,25 +119,24 @@ fn fork_after(times: [Int], first: Int, end: Size) -> u8 {
   u8(root_byte(flips) + 1)
 }
 
-// Completes the forks, from the last to the first, since a key's cut depends on the next key.
-inline fn add_cuts(edit groups: [Group], last_after: u8) {
-  var after = last_after
-  for edit group in reverse groups {
-    befores = group.forks
-    if masks.bitmask_x64(k => befores[k] == 0) == 0 {
-      var afters = [after; 64]
-      for k in 0..63 { afters[k] = befores[k + 1] }
-      for k in 0..64 {
-        group.forks[k] = (befores[k] <<% 4) | min(befores[k], afters[k])
-      }
+// Takes 1 more than the byte where each key leaves the one before, or 0 for a repeat.
+inline fn forks_of(befores: [u8; 64], last_after: u8) -> [u8; 64] {
+  var afters = [u8(0); 64], forks = [u8(0); 64]
+  for k in 0..64 {
+    afters[k] = if k < 63 { befores[(k + 1) % 64] } else { last_after }
+  }
 
-      after = befores[0]
-    } else {
-      for edit fork in reverse group.forks {
-        before = fork
-        fork = (before <<% 4) | min(before, after)
-        after = if before == 0 { after } else { before }
+  // A key that's repeated is cut off by the next different key. Each pass looks twice as far.
+  if masks.bitmask_x64(k => afters[k] == 0) != 0 {
+    for pass in 0..6 {
+      var ahead = [u8(0); 64]
+      for k in 0..64 { ahead[k] = afters[(k + (1 << pass)) % 64] }
+      for k in 0..64 {
+        afters[k] = if afters[k] == 0 { ahead[k] } else { afters[k] }
       }
     }
   }
+
+  for k in 0..64 { forks[k] = (befores[k] <<% 4) | min(befores[k], afters[k]) }
+  forks
 }

@@ -1,6 +1,6 @@
 // Packs a byte for each edge or leaf into a row of bits.
 import masks
-import ./bits { Bits }
+import ./bits { Bits, Width, low_bits }
 
 const each_byte: u64 = 0x0101_0101_0101_0101
 
@@ -35,4 +35,12 @@ pub simd fn of_high_bits(edit items: [u8], count: Size, width: Size) -> Bits {
   size = count * width
   whole = items[..size / 64 * 8]
   Bits.of_words(size, index => whole.load_le64(8 * index), items.load_le64(whole.size))
+}
+
+// Returns `width` bits of each item, from bit `lowest` up.
+pub fn of_fields(items: [u64], lowest: Width, width: Width) -> Bits {
+  var fields = Bits.zeros(0)
+  fields.reserve(items.size * width)
+  for item in items { fields.push_field(low_bits(item >> lowest, width), width) }
+  fields
 }

@@ -54,21 +54,6 @@ pub inline fn Selectable.estimate(self, n: Int) -> Int {
   before + (after - before) * (n % ones_per_sample) / ones_per_sample
 }
 
-// Returns the position of the first one after `at`, or the size if there's none.
-pub inline fn Selectable.next_one(self, at: Int) -> Int {
-  require 0 <= at < @bits.size
-
-  var index = at >> 6
-  var word = @bits.words[index] & ((u64.max_value() - 1) <<% (at & 63))
-  while word == 0 {
-    index += 1
-    if index == @bits.words.size { return @bits.size }
-    word = @bits.words[index]
-  }
-
-  index * 64 + word.trailing_zeros()
-}
-
 // Returns the position of a word's nth one, with no branches. The word must have more than n ones.
 inline fn select_in_word(word: u64, n: Int) -> Int {
   require 0 <= n < 64

@@ -9,7 +9,7 @@ fn expect_selects(flags: [Bool]) {
   expect selectable.ones == positions.size
   for n, position in positions {
     expect selectable.select(n) == position
-    expect selectable.next_one(position) == (positions.get(n + 1) else flags.size)
+    expect selectable.bits.next_one(position) == (positions.get(n + 1) else flags.size)
   }
 }
 

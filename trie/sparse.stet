@@ -42,7 +42,7 @@ pub inline fn Sparse.span(self, node: Int, low: u8, high: u8) -> Span {
   // Guessing where the node is lets the wait for its labels overlap the wait for its position.
   @prefetch(@starts.estimate(node))
   start = @starts.select(node)
-  @span_among(start, @starts.next_one(start) - start, low, high)
+  @span_among(start, @starts.bits.next_one(start) - start, low, high)
 }
 
 // The same, for the node that has `size` edges from `start`. No branch here depends on the labels,
