@@ -1,4 +1,5 @@
 // Builds a trie by joining the shares that runs of its keys have in each level.
+import parallel
 import ./bits { Bits }
 import ./dense { Dense }
 import ./front { bitmap_count }
@@ -22,12 +23,13 @@ fn levels_of(times: [Int], first: Int, extra_bits: Size) -> List<Level>? {
   var shares = if times.size <= piece_size {
     try shares_of(times, first, 0, root, extra_bits)
   } else {
-    var pieces = List<List<Share>>()
-    for start in 0..times.size by piece_size {
-      pieces.push(try shares_of(times, first, start, root, extra_bits))
-    }
+    found = parallel.filled_by(times.size.ceil_div(piece_size), number => {
+      shares_of(times, first, number * piece_size, root, extra_bits)
+    })
 
-    List.filled_by(root + 1, depth => join(pieces, depth))
+    var pieces = List<List<Share>>()
+    for piece in take found { pieces.push(try piece) }
+    parallel.filled_by(root + 1, depth => join(pieces, depth))
   }
 
   shares.retain(share => not share.labels.is_empty())
@@ -35,20 +37,30 @@ fn levels_of(times: [Int], first: Int, extra_bits: Size) -> List<Level>? {
 }
 
 fn join(pieces: [List<Share>], depth: Int) -> Share {
-  edge_count = pieces.sum(piece => piece[depth].labels.size)
-  var labels = List<u8>(), starts = Bits.zeros(0), has_child = Bits.zeros(0), extras = Bits.zeros(0)
-  labels.reserve_exact(edge_count + sparse.lanes)
-  starts.reserve(edge_count)
-  has_child.reserve(edge_count)
-  extras.reserve(pieces.sum(piece => piece[depth].extras.size))
-  for piece in pieces {
-    labels.extend(piece[depth].labels)
-    starts.append(piece[depth].starts)
-    has_child.append(piece[depth].has_child)
-    extras.append(piece[depth].extras)
-  }
+  (labels, (starts, has_child, extras)) = parallel.both_complete(
+    () => join_labels(pieces, depth),
+    () => (
+      join_bits(pieces, piece => piece[depth].starts),
+      join_bits(pieces, piece => piece[depth].has_child),
+      join_bits(pieces, piece => piece[depth].extras),
+    ),
+  )
 
   Share { labels, starts, has_child, extras }
+}
+
+fn join_labels(pieces: [List<Share>], depth: Int) -> List<u8> {
+  var labels = List<u8>()
+  labels.reserve_exact(pieces.sum(piece => piece[depth].labels.size) + sparse.lanes)
+  for piece in pieces { labels.extend(piece[depth].labels) }
+  labels
+}
+
+fn join_bits(pieces: [List<Share>], row_of: fn(List<Share>) -> read Bits) -> Bits {
+  var bits = Bits.zeros(0)
+  bits.reserve(pieces.sum(piece => row_of(piece).size))
+  for piece in pieces { bits.append(row_of(piece)) }
+  bits
 }
 
 // Levels are dense from the root down, until the first that isn't worth it.

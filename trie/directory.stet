@@ -5,6 +5,7 @@ import ./rank { Ranked }
 import ./select { Selectable }
 
 const slots_per_base = 32
+const slots_per_job = 1 << 14
 
 // A slot with no node has the position of the next node, and so no edges.
 pub type Directory {
@@ -16,23 +17,42 @@ pub type Directory {
 pub fn is_worth_having(slot_count: Size, edge_count: Size) -> Bool { 8 * slot_count <= edge_count }
 
 // `has_child` is for the front's edges, and `starts` marks the nodes that they lead to.
-pub simd fn Directory.of(front: Front, has_child: Ranked, starts: Selectable) -> Directory {
-  slot_count = front.slot_count()
-  var positions = List.filled(slot_count + 1, u16(0))
-  var bases = List.filled(slot_count / slots_per_base + 1, Size(0))
-  var at: Size = 0, edge = 0
-  for slot in 0..slot_count {
-    if slot % slots_per_base == 0 { bases[slot / slots_per_base] = at }
-    positions[slot] = u16.wrap(at)
-    if front.has_edge(slot) {
-      if has_child.bits.has(edge) { at = starts.bits.next_one(at) }
-      edge += 1
+pub fn Directory.of(front: Front, has_child: Ranked, starts: Selectable) -> Directory {
+  var positions = List.filled(front.slot_count() + 1, u16.wrap(starts.bits.size))
+  positions[..front.slot_count()].parallel_chunks(slots_per_job, (slot, edit chunk) => {
+    find_nodes(front, has_child, starts, slot, edit chunk)
+  })
+
+  // A node has at most 256 edges, so the low bits tell how far it is from one base to the next.
+  var base: Size = 0
+  bases = List.filled_by(front.slot_count() / slots_per_base + 1, index => {
+    base += Int(positions[index * slots_per_base] -% u16.wrap(base))
+    base
+  })
+
+  Directory { positions, bases }
+}
+
+simd fn find_nodes(
+  front: Front,
+  has_child: Ranked,
+  starts: Selectable,
+  first_slot: Size,
+  edit positions: [u16],
+) {
+  var edge = front.edges_before(first_slot)
+  node = has_child.rank(edge)
+  var at = if node < starts.ones { starts.select(node) } else { starts.bits.size }
+  for word in 0..positions.size / 64 {
+    edges = front.edges_in_word(first_slot / 64 + word)
+    for bit, edit position in positions.chunk(word, 64) {
+      position = u16.wrap(at)
+      if (edges >> bit) & 1 == 1 {
+        if has_child.bits.has(edge) { at = starts.bits.next_one(at) }
+        edge += 1
+      }
     }
   }
-
-  positions[slot_count] = u16.wrap(at)
-  bases[slot_count / slots_per_base] = at
-  Directory { positions, bases }
 }
 
 pub fn Directory.memory_size(self) -> Int { 2 * @positions.size + 8 * @bases.size }

@@ -118,7 +118,13 @@ pub fn Front.memory_size(self) -> Int { 40 * @bitmaps.size + 16 * @early_leaves.
 
 pub fn Front.slot_count(self) -> Size { 256 * @bitmaps.size }
 
-pub inline fn Front.has_edge(self, slot: Size) -> Bool { @seek(u64(slot)).1 }
+pub inline fn Front.edges_before(self, slot: Size) -> Size { @seek(u64(slot)).0 }
+
+// Returns a bit for each of the slots from `64 * word` that has an edge.
+pub inline fn Front.edges_in_word(self, word: Size) -> u64 {
+  bitmap = @bitmaps[word / 4]
+  if bitmap.is_early_leaf() { 0 } else { bitmap.words[word % 4] }
+}
 
 // Appends the bitmaps of the level's nodes, as a dense level's are saved.
 pub fn Front.write(self, edit out: List<u8>) {
