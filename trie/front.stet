@@ -6,27 +6,27 @@ import ./bits { low_bits }
 import ./level { Level, Shift }
 import ./span { Span }
 
-// The counts for rank are beside the bits, so they usually come in the same cache line.
-//
-// A path that was cut off above this level has no node here. Its bitmap marks the slots that its
-// leaf stands for, so that they aren't ruled out, but those bits aren't edges.
-data Bitmap { words: [u64; 4], before_word: [u8; 4], first_edge_and_flag: u32 }
-
 // The keys that a leaf stands for.
 data Stretch { low: u64, high: u64 }
 
 pub type Front {
   pub readonly shift: Shift,
-  bitmaps: List<Bitmap>,
+  words: List<u64>,
+  heads: List<Head>,            // One for each bitmap of four words.
   early_leaves: List<Stretch>,  // Those of the levels above, in order.
 }
 
-// A Bitmap has 31 bits for an edge's number. A trie that's any larger starts a level higher.
+// Twice the number of edges before a bitmap, plus 1 if it's an early leaf's. A path that was cut
+// off above this level has no node here. Its bitmap marks the slots that its leaf stands for, so
+// that they aren't ruled out, but those bits aren't edges.
+type Head = u32
+
+// A Head has 31 bits for an edge's number. A trie that's any larger starts a level higher.
 pub const max_slots = 1 << 30
 
-inline fn Bitmap.first_edge(self) -> Size { Int(@first_edge_and_flag >> 1) }
+inline fn first_edge(head: Head) -> Size { Int(head >> 1) }
 
-inline fn Bitmap.is_early_leaf(self) -> Bool { @first_edge_and_flag & 1 == 1 }
+inline fn is_early_leaf(head: Head) -> Bool { head & 1 == 1 }
 
 // Returns how many bitmaps a level would need to be the front.
 pub fn bitmap_count(largest_key: u64, shift: Shift) -> Size { Int(largest_key >> shift >> 8) + 1 }
@@ -42,36 +42,32 @@ pub simd fn Front.of(levels: [Level], largest_key: u64) -> Front? {
   count = bitmap_count(largest_key, shift)
   if paths.last() is some(last) and last >= u64(count) { return none }
 
-  var bitmaps = List<Bitmap>(), edges = 0
-  bitmaps.reserve_exact(count)
-  words = words_of(level)
+  var words = List.filled(4 * count, u64(0)), heads = List<Head>(), edges = 0
+  heads.reserve_exact(count)
+  nodes = words_of(level)
   for node, path in paths {
-    bitmaps.grow_to(Int(path), empty_bitmap(edges))
-    var bitmap = empty_bitmap(edges), ones = 0
+    while heads.size <= Int(path) { heads.push(u32(2 * edges)) }
+    from = nodes.chunk(node, 4)
+    edit to = words.chunk(Int(path), 4)
+    var ones = 0
     for index in 0..4 {
-      bitmap.words[index] = words[4 * node + index]
-      bitmap.before_word[index] = u8(ones)
-      ones += bitmap.words[index].count_ones()
+      to[index] = from[index]
+      ones += from[index].count_ones()
     }
 
     if ones == 0 { return none }
-    bitmaps.push(bitmap)
     edges += ones
   }
 
-  bitmaps.grow_to(count, empty_bitmap(edges))
+  heads.grow_to(count, u32(2 * edges))
   early_leaves.sort_by(leaf => leaf.low)
   early_leaves.shrink_to_fit()
   for leaf in early_leaves {
     if leaf.low > largest_key { return none }
-    mark(edit bitmaps, Int(leaf.low >> shift), Int(min(leaf.high, largest_key) >> shift))
+    mark(edit words, edit heads, Int(leaf.low >> shift), Int(min(leaf.high, largest_key) >> shift))
   }
 
-  Front { shift, bitmaps, early_leaves }
-}
-
-inline fn empty_bitmap(first_edge: Size) -> Bitmap {
-  Bitmap { words: [0; 4], before_word: [0; 4], first_edge_and_flag: u32(2 * first_edge) }
+  Front { shift, words, heads, early_leaves }
 }
 
 fn words_of(level: Level) -> [u64] {
@@ -105,60 +101,59 @@ inline fn paths_below(level: Level, paths: [u64], edit leaves: List<Stretch>) ->
 }
 
 // Marks the slots `from..=to` as an early leaf's.
-fn mark(edit bitmaps: [Bitmap], from: Size, to: Size) {
+fn mark(edit words: [u64], edit heads: [Head], from: Size, to: Size) {
   for index in from / 64..=to / 64 {
-    edit bitmap = bitmaps[index / 4]
     (first, last) = (max(from - 64 * index, 0), min(to - 64 * index, 63))
-    bitmap.words[index % 4] |= (u64.max_value() >> (63 - last)) & (u64.max_value() <<% first)
-    bitmap.first_edge_and_flag |= 1
+    words[index] |= (u64.max_value() >> (63 - last)) & (u64.max_value() <<% first)
+    heads[index / 4] |= 1
   }
 }
 
-pub fn Front.memory_size(self) -> Int { 40 * @bitmaps.size + 16 * @early_leaves.size }
+pub fn Front.memory_size(self) -> Int {
+  8 * @words.size + 4 * @heads.size + 16 * @early_leaves.size
+}
 
-pub fn Front.slot_count(self) -> Size { 256 * @bitmaps.size }
+pub fn Front.slot_count(self) -> Size { 64 * @words.size }
 
 pub inline fn Front.edges_before(self, slot: Size) -> Size { @seek(u64(slot)).0 }
 
 // Returns a bit for each of the slots from `64 * word` that has an edge.
 pub inline fn Front.edges_in_word(self, word: Size) -> u64 {
-  bitmap = @bitmaps[word / 4]
-  if bitmap.is_early_leaf() { 0 } else { bitmap.words[word % 4] }
+  if is_early_leaf(@heads[word / 4]) { 0 } else { @words[word] }
 }
 
 // Appends the bitmaps of the level's nodes, as a dense level's are saved.
 pub fn Front.write(self, edit out: List<u8>) {
-  for bitmap in @bitmaps {
-    if not bitmap.is_early_leaf() and bitmap.words != [0; 4] {
-      out.put_le64s(bitmap.words, word => word)
+  var start = 0
+  for index, head in @heads {
+    if is_early_leaf(head) or @words.chunk(index, 4).all(word => word == 0) {
+      out.put_le64s(@words[start..4 * index], word => word)
+      start = 4 * index + 4
     }
   }
+
+  out.put_le64s(@words[start..], word => word)
 }
 
 // Says whether one word shows that no leaf stands for a key in `low..=high`.
 pub inline fn Front.rules_out(self, low: u64, high: u64) -> Bool {
   (from, to) = (low >> @shift, high >> @shift)
   if from ^ to >= 64 { return false }
-  @bitmaps.prefetch(Int(from >> 8))  // Its counts may be in the next cache line.
-  word = @bitmaps[Int(from >> 8)].words[Int((from >> 6) & 3)]
-  (word >> Int(from & 63)) <<% Int(~(to -% from) & 63) == 0
+  @heads.prefetch(Int(from >> 8))  // `span` needs this at once, if the word has a bit.
+  (@words[Int(from >> 6)] >> Int(from & 63)) <<% Int(~(to -% from) & 63) == 0
 }
 
 // Returns the level's edges from the slot of one key to that of another, or none if an early leaf
 // stands for one of the keys between them.
 pub inline fn Front.span(self, low: u64, high: u64) -> Span? {
   (from, to) = (low >> @shift, high >> @shift)
-  bitmap = @bitmaps[Int(from >> 8)]
-  if from ^ to >= 64 or bitmap.is_early_leaf() { return @wide_span(low, high) }
+  head = @heads[Int(from >> 8)]
+  if from ^ to >= 64 or is_early_leaf(head) { return @wide_span(low, high) }
 
-  index = Int((from >> 6) & 3)
-  word = bitmap.words[index]
-  from_low = word >> Int(from & 63)
+  from_low = @words[Int(from >> 6)] >> Int(from & 63)
   to_high = from_low <<% Int(~(to -% from) & 63)
   Span {
-    first: bitmap.first_edge()
-      + Int(bitmap.before_word[index])
-      + low_bits(word, Int(from & 63)).count_ones(),
+    first: first_edge(head) + @ones_before(from),
     count: to_high.count_ones(),
     has_low: from_low & 1 == 1,
     has_high: to_high >> 63 == 1,
@@ -176,10 +171,17 @@ simd fn Front.wide_span(self, low: u64, high: u64) -> Span? {
 
 // Returns the number of edges before a slot, and whether it has one.
 inline fn Front.seek(self, slot: u64) -> (Size, Bool) {
-  bitmap = @bitmaps[Int(slot >> 8)]
-  if bitmap.is_early_leaf() { return (bitmap.first_edge(), false) }
-  (index, bit) = (Int((slot >> 6) & 3), Int(slot & 63))
-  word = bitmap.words[index]
-  before = bitmap.first_edge() + Int(bitmap.before_word[index]) + low_bits(word, bit).count_ones()
-  (before, (word >> bit) & 1 == 1)
+  head = @heads[Int(slot >> 8)]
+  if is_early_leaf(head) { return (first_edge(head), false) }
+  (first_edge(head) + @ones_before(slot), (@words[Int(slot >> 6)] >> Int(slot & 63)) & 1 == 1)
+}
+
+// Counts the ones in a slot's bitmap that come before it.
+inline fn Front.ones_before(self, slot: u64) -> Size {
+  start = Int(slot >> 8) * 4
+  bitmap = @words[start..start + 4]
+  index = Int((slot >> 6) & 3)
+  var ones = low_bits(bitmap[index], Int(slot & 63)).count_ones()
+  for k in 0..3 { ones += bitmap[k].count_ones() * Int(k < index) }
+  ones
 }

@@ -14,7 +14,7 @@ fn front_of(keys: [Int], extra_bits: Size) -> Front {
 
 test "leaves above the front are kept beside it, and their slots aren't ruled out" {
   front = front_of(busy_then_lone(), 4)
-  expect front.shift == 8 and front.bitmaps.size == 0x102
+  expect front.shift == 8 and front.heads.size == 0x102
   expect front.early_leaves
     == [Stretch { low: 0xff_8000, high: 0xff_8fff }, Stretch { low: 0x100_0000, high: 0x10f_ffff }]
   expect front.rules_out(0xff_7000, 0xff_7fff) and front.rules_out(0xff_9000, 0xff_9000)

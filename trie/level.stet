@@ -67,7 +67,14 @@ pub inline fn Level.span(self, node: Int, low: u64, high: u64) -> Span {
   (from, to) = (@targets.cut.label_of(low), @targets.cut.label_of(high))
   match @labels {
     :dense(dense) => dense.span(node, from, to)
-    :sparse(sparse) => sparse.span(node, from, to)
+    :sparse(sparse) => {
+      // Guessing where the node is lets the waits for its rows overlap the wait for its position.
+      guess = sparse.starts.estimate(node)
+      sparse.prefetch(guess)
+      @targets.has_child.prefetch(guess)
+      @targets.prefetch_extras(guess)
+      sparse.span(node, from, to)
+    }
   }
 }
 

@@ -22,7 +22,6 @@ data Draft {
 }
 
 type Lane = u8 where it < 16
-type Eighth = Int where 0 <= it < 8
 
 // A shuffle by entry `mask` moves the lanes that it picks to the front, in each half of 16 bytes.
 const packings: List<[Lane; 16]> = List.filled_by(256, mask => packing_of(mask))

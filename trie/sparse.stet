@@ -31,16 +31,13 @@ pub fn Sparse.memory_size(self) -> Int { @padded_labels.size + @starts.memory_si
 
 pub fn Sparse.labels(self) -> [u8] { @padded_labels[..@starts.bits.size] }
 
-// Starts fetching the labels around an edge.
+// Starts fetching three cache lines, around the labels of a node that starts near `edge`.
 pub inline fn Sparse.prefetch(self, edge: Int) {
-  @padded_labels.prefetch(edge - lanes / 2)
-  @padded_labels.prefetch(edge + lanes + lanes / 2)
+  for line in -1..=1 { @padded_labels.prefetch(edge + lanes / 2 + 64 * line) }
 }
 
 // Returns a node's edges whose labels are in `low..=high`.
 pub inline fn Sparse.span(self, node: Int, low: u8, high: u8) -> Span {
-  // Guessing where the node is lets the wait for its labels overlap the wait for its position.
-  @prefetch(@starts.estimate(node))
   start = @starts.select(node)
   @span_among(start, @starts.bits.next_one(start) - start, low, high)
 }

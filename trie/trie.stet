@@ -70,7 +70,10 @@ pub inline fn Trie.overlaps(self, low: u64, high: u64) -> Bool {
   // This much is inlined in the caller's loop, and is kept short. The processor then gets several
   // filters ahead while it waits for the first one's word. A front with a directory is too busy to
   // rule much out.
-  if @top is some(top) and top.directory is none and top.front.rules_out(low, high) { return false }
+  if @top is some(top) and top.directory is none {
+    return not top.front.rules_out(low, high) and top.front_overlaps(@lower, low, high)
+  }
+
   @search(low, high)
 }
 
@@ -81,9 +84,12 @@ simd fn Trie.search(self, low: u64, high: u64) -> Bool {
   if from != to {
     if to - from > 1 { return top.front_overlaps(@lower, low, high) }
 
-    // Asking both halves costs less than a branch on the first's answer, which waits for memory.
+    // The longer part is likelier to settle it, and is picked without a branch.
     middle = to << top.front.shift
-    return @search(low, middle - 1) | @search(middle, high)
+    early = (low, middle - 1)
+    late = (middle, high)
+    (longer, shorter) = if high - middle >= middle - low { (late, early) } else { (early, late) }
+    return @search(longer.0, longer.1) or @search(shorter.0, shorter.1)
   }
 
   level = @lower[0]
