@@ -10,9 +10,10 @@ data Unmet { what: Text }
 
 fn main() {
   // A trie's shape depends on where the usual gap falls in a byte. The first of these gaps gives
-  // about the most false alarms, and the second about the largest filter.
+  // about the most false alarms, the second about the largest saved filter, and the third about
+  // the largest in memory.
   for kind in Kind.all {
-    for mean_gap in [4 * second, minute] {
+    for mean_gap in [4 * second, minute, 95 * second] {
       Console.print("{kind.name}, {mean_gap / second} s apart")
       check_catalog(catalog.make(kind, event_count, mean_gap, seed: 2), mean_gap)
     }

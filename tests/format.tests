@@ -26,6 +26,13 @@ test "a file that's built in several runs is saved as the plain writer saves it"
   expect_plain_bytes(samples.bursts(scale, count, scale), each(4, 11))
 }
 
+test "a run that only repeats the key before it adds nothing" {
+  var times: List<Int> = [0, 5]
+  times.grow_by(20_000, 1 << 30)
+  times.push((1 << 30) + 1)
+  expect_plain_bytes(times, 4)
+}
+
 // The sizes and checksums are of what that release saved.
 test "the plain writer can write the first release's files" {
   (scale, size, checksum) =

@@ -1,5 +1,6 @@
 import crc
 import tremor { ExtraBits }
+import ./plain_writer
 import ./samples { Gaps }
 
 // The keys are 00 00, 00 35 and 02 ab.
@@ -82,12 +83,11 @@ test "a backward span, a missing part or a spare byte is refused" {
   expect tremor.load(saved_with(three_span, three_trie + [0])) fails :malformed
 }
 
-test "a forged filter is refused, or can be asked without a panic" {
-  times = mixed_times()
-  saved = tremor.build(times).save()
+// Flips every `stride`th bit in turn, and mends the checksum.
+fn expect_forgeries_are_safe(saved: [u8], times: [Int], stride: Int) {
   instants = samples.critical_instants(times[..8], [])
   var accepted = 0
-  for bit in 0..8 * (saved.size - 4) {
+  for bit in 0..8 * (saved.size - 4) by stride {
     var bytes = copy saved[..saved.size - 4]
     bytes[bit / 8] ^= u8(1) << (bit % 8)
     forged = with_checksum(bytes)
@@ -99,4 +99,33 @@ test "a forged filter is refused, or can be asked without a panic" {
   }
 
   expect accepted > 0
+}
+
+test "a forged filter is refused, or can be asked without a panic" {
+  expect_forgeries_are_safe(tremor.build(mixed_times()).save(), mixed_times(), 1)
+}
+
+test "so is one whose front is below the root, with a leaf above it" {
+  times = [0, 1, 0x300, 0x340, 0x4400, 0x1_8000, 0x2_0100, 0x2_0101, 0x2_ff00]
+  expect_forgeries_are_safe(plain_writer.saved_of(times, 4, shape => shape.depth < 2), times, 1)
+}
+
+test "so is one with a directory" {
+  times = List.filled_by(2100, index => 31 * index)
+  expect_forgeries_are_safe(tremor.build(times).save(), times.filter(time => time % 50 == 0), 47)
+}
+
+test "a forged node that's empty, or wider than a byte allows, can be asked without a panic" {
+  span = concat([u64(0).le_bytes(), u64(0xffff).le_bytes()])
+  empty_root = concat([[u8(0), 0], List.filled(32, u8(0))])
+
+  // The root has one child, with 80,000 edges that are all leaves.
+  var wide_child = concat([[u8(0), 0, 1], List.filled(31, u8(0)), [u8(1), 0x80, 0xf1, 0x04]])
+  wide_child += List.filled_by(80_000, edge => u8.wrap(edge * 7))
+  wide_child += concat([[u8(1)], List.filled(19_999, u8(0))])
+
+  forged = saved_with(span, each(empty_root, wide_child))
+  filter = tremor.load(forged)
+  expect filter.save() == forged
+  for from in 0..0xffff by 97 { _ = filter.might_hold(from, from + from % 300) }
 }

@@ -20,10 +20,10 @@ pub inline fn Bits.has(self, at: Int) -> Bool {
 
 pub inline fn Bits.prefetch(self, at: Int) { @words.prefetch(at >> 6) }
 
-pub inline fn Bits.set(edit self, at: Int) {
-  require 0 <= at < @size
+pub inline fn Bits.set_words(edit self, first: Size, words: [u64]) {
+  require 64 * (first + words.size) <= @size
 
-  @words[at >> 6] |= u64(1) << (at & 63)
+  @words[first..first + words.size].copy_from(words)
 }
 
 // Returns the position of the first one after `at`, or the size if there's none.

@@ -20,46 +20,55 @@ fn levels_of(times: [Int], first: Int, extra_bits: Size) -> List<Level>? {
 
   largest_key = key_of(times[times.size - 1], first)
   root = root_byte(largest_key)
-  var shares = if times.size <= piece_size {
-    try shares_of(times, first, 0, root, extra_bits)
-  } else {
-    found = parallel.filled_by(times.size.ceil_div(piece_size), number => {
-      shares_of(times, first, number * piece_size, root, extra_bits)
-    })
-
-    var pieces = List<List<Share>>()
-    for piece in take found { pieces.push(try piece) }
-    parallel.filled_by(root + 1, depth => join(pieces, depth))
+  if times.size <= piece_size {
+    return finish(
+      try shares_of(times, first, 0, root, extra_bits),
+      largest_key,
+      extra_bits,
+      times.size,
+    )
   }
 
-  shares.retain(share => not share.labels.is_empty())
-  finish(shares, largest_key, extra_bits, times.size)
+  found = parallel.filled_by(times.size.ceil_div(piece_size), number => {
+    shares_of(times, first, number * piece_size, root, extra_bits)
+  })
+
+  var pieces = List<List<Share>>(), level_count: Size = 0
+  for piece in take found {
+    shares = try piece
+    level_count = max(level_count, shares.size)
+    pieces.push(shares)
+  }
+
+  joined =
+    parallel.filled_by(level_count, depth => join(pieces.filter_map(piece => piece.get(depth))))
+  finish(joined, largest_key, extra_bits, times.size)
 }
 
-fn join(pieces: [List<Share>], depth: Int) -> Share {
+fn join(shares: [read Share]) -> Share {
   (labels, (starts, has_child, extras)) = parallel.both_complete(
-    () => join_labels(pieces, depth),
+    () => join_labels(shares),
     () => (
-      join_bits(pieces, piece => piece[depth].starts),
-      join_bits(pieces, piece => piece[depth].has_child),
-      join_bits(pieces, piece => piece[depth].extras),
+      join_bits(shares, share => share.starts),
+      join_bits(shares, share => share.has_child),
+      join_bits(shares, share => share.extras),
     ),
   )
 
   Share { labels, starts, has_child, extras }
 }
 
-fn join_labels(pieces: [List<Share>], depth: Int) -> List<u8> {
+fn join_labels(shares: [read Share]) -> List<u8> {
   var labels = List<u8>()
-  labels.reserve_exact(pieces.sum(piece => piece[depth].labels.size) + sparse.lanes)
-  for piece in pieces { labels.extend(piece[depth].labels) }
+  labels.reserve_exact(shares.sum(share => share.labels.size) + sparse.lanes)
+  for share in shares { labels.extend(share.labels) }
   labels
 }
 
-fn join_bits(pieces: [List<Share>], row_of: fn(List<Share>) -> read Bits) -> Bits {
+fn join_bits(shares: [read Share], row_of: fn(Share) -> read Bits) -> Bits {
   var bits = Bits.zeros(0)
-  bits.reserve(pieces.sum(piece => row_of(piece).size))
-  for piece in pieces { bits.append(row_of(piece)) }
+  bits.reserve(shares.sum(share => row_of(share).size))
+  for share in shares { bits.append(row_of(share)) }
   bits
 }
 

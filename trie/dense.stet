@@ -19,20 +19,19 @@ pub data Dense { bitmaps: Ranked }
 pub simd fn Dense.of(labels: [u8], starts: Bits, node_count: Size) -> Dense {
   require labels.size == starts.size
 
-  var words = List<u64>(), start = 0
-  words.reserve_exact(4 * node_count + 1)
-  for _ in 0..node_count {
+  var bitmaps = Bits.zeros(node_count * node_bits), start = 0
+  for node in 0..node_count {
     end = starts.next_one(start)
     var bitmap = [u64(0); 4]
     for label in labels[start..end] {
       for k in 0..4 { bitmap[k] |= single_bits[Int(label)][k] }
     }
 
-    words.extend(bitmap)
+    bitmaps.set_words(4 * node, bitmap)
     start = end
   }
 
-  Dense { bitmaps: Ranked.new(Bits.of_words(64 * words.size, index => words[index], 0)) }
+  Dense { bitmaps: Ranked.new(bitmaps) }
 }
 
 // Returns a node's edges whose labels are in `low..=high`.

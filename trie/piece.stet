@@ -5,7 +5,7 @@ import ./keys { Byte, Group, group_size, has_child, has_edge, has_leaf, key_of, 
 import ./rows
 import ./sparse
 
-// The most keys in a run. Its groups then stay in the cache while each level is built from them.
+// The most keys in a run. Its drafts then stay in the cache until they're packed.
 pub const piece_size = 8192
 
 // A run's part of a level, in the sparse form. Its first node may have begun in an earlier run.
@@ -29,7 +29,8 @@ const packings: List<[Lane; 16]> = List.filled_by(256, mask => packing_of(mask))
 // How many times ahead to fetch, so that memory is read while the groups before are worked on.
 const lookahead = 256
 
-// Returns a share of each level from the root down, or none if the times are out of order.
+// Returns a share of each level from the root down to the last that the run reaches, or none if the
+// times are out of order.
 pub fn shares_of(
   times: [Int],
   first: Int,
@@ -40,7 +41,11 @@ pub fn shares_of(
   var drafts = List.filled(root + 1, Draft {})
   end = min(start + piece_size, times.size)
   if not add_keys(edit drafts, times, first, start, end, extra_bits) { return none }
-  List.filled_by(root + 1, depth => share_of(edit drafts[root - depth], root - depth, extra_bits))
+  lowest = drafts.find_where(draft => draft.edges > 0) else root + 1
+  List.filled_by(
+    root + 1 - lowest,
+    depth => share_of(edit drafts[root - depth], root - depth, extra_bits),
+  )
 }
 
 // Adds to a draft for each byte of a key, from the lowest. Returns whether the times are in order.
@@ -88,8 +93,9 @@ simd fn add_keys(
 
 // Most levels have far fewer edges than keys, so a list is only zeroed a step at a time.
 fn make_room(edit bytes: List<u8>, keys_left: Size) {
-  if bytes.is_empty() { bytes.reserve_exact(keys_left + 1024) }
-  bytes.grow_by(min(keys_left + group_size, 1024), 0)
+  step = min(keys_left + group_size, 1024)
+  if bytes.is_empty() { bytes.reserve_exact(keys_left + step) }
+  bytes.grow_by(step, 0)
 }
 
 inline fn add_edges(edit draft: Draft, group: Group, byte: Byte, mask: u64) {

@@ -13,20 +13,21 @@ pub type Ranked {
 }
 
 pub simd fn Ranked.new(take bits: Bits) -> Ranked {
-  var before_block = List<Size>(), before_word = List.filled(bits.words.size, u16(0))
-  var ones = 0, block_start = 0
-  for index, word in bits.words {
-    if index % block_words == 0 {
-      before_block.push(ones)
-      block_start = ones
+  var before_word = List.filled(bits.words.size, u16(0)), ones = 0
+  before_block = List<Size>.filled_by(bits.words.size.ceil_div(block_words), block => {
+    words = bits.words.chunk_up_to(block, block_words)
+    edit counts = before_word[block * block_words..block * block_words + words.size]
+    var in_block = 0
+    for index, word in words {
+      counts[index] = u16(in_block)
+      in_block += word.count_ones()
     }
 
-    before_word[index] = u16(ones - block_start)
-    ones += word.count_ones()
-  }
+    ones += in_block
+    ones - in_block
+  })
 
   bits.shrink_to_fit()
-  before_block.shrink_to_fit()
   Ranked { bits, ones, before_block, before_word }
 }
 

@@ -12,6 +12,7 @@ pub type Selectable { pub readonly bits: Bits, pub readonly ones: Size, samples:
 
 pub simd fn Selectable.new(take bits: Bits) -> Selectable {
   var samples = List<Size>(), ones = 0
+  samples.reserve_exact(bits.count_ones().ceil_div(ones_per_sample) + 1)
   for index, word in bits.words {
     ones_after = ones + word.count_ones()
     while samples.size * ones_per_sample < ones_after {
@@ -23,7 +24,6 @@ pub simd fn Selectable.new(take bits: Bits) -> Selectable {
 
   samples.push(bits.size)  // `estimate` reads the sample after the one that `select` does.
   bits.shrink_to_fit()
-  samples.shrink_to_fit()
   Selectable { bits, ones, samples }
 }
 
