@@ -61,15 +61,20 @@ LoadError is Shown {
 
 // Builds the filter for a file's event times, which have to be in order and may repeat.
 pub fn build(times: [Int], extra_bits: ExtraBits = default_extra_bits) -> Filter fails OutOfOrder {
+  claim if fails {
+    any index in 1..times.size { times[index] < times[index - 1] }
+  }
+
   tested claim fails == any index in 1..times.size { times[index] < times[index - 1] }
   tested claim if succeeds {
     every time in times { result.might_hold(time, time) }
   }
 
   if times.is_empty() { return Filter { events: none } }
-  first = times[0]
+  (first, last) = (times[0], times[times.size - 1])
+  if last < first { fail first_out_of_order(times) }
   trie = trie_of(times, first, extra_bits) else fail first_out_of_order(times)
-  Filter { events: Events { first, last: times[times.size - 1], trie } }
+  Filter { events: Events { first, last, trie } }
 }
 
 fn first_out_of_order(times: [Int]) -> OutOfOrder {

@@ -78,6 +78,9 @@ pub inline fn Trie.overlaps(self, low: u64, high: u64) -> Bool {
 }
 
 simd fn Trie.search(self, low: u64, high: u64) -> Bool {
+  require low <= high
+  decreases high - low
+
   top = @top else return node_overlaps(@lower, 0, low, high)
   nodes = top.directory else return top.front_overlaps(@lower, low, high)
   (from, to) = (low >> top.front.shift, high >> top.front.shift)
@@ -89,6 +92,8 @@ simd fn Trie.search(self, low: u64, high: u64) -> Bool {
     early = (low, middle - 1)
     late = (middle, high)
     (longer, shorter) = if high - middle >= middle - low { (late, early) } else { (early, late) }
+
+    // allow(deep-input): each part is inside one slot, so it isn't split again
     return @search(longer.0, longer.1) or @search(shorter.0, shorter.1)
   }
 
@@ -112,6 +117,8 @@ simd fn Top.front_overlaps(self, lower: [Level], low: u64, high: u64) -> Bool {
 
 // Searches a node of the first of `levels`. Only the keys' bytes from that level down count.
 simd fn node_overlaps(levels: [Level], node: Int, low: u64, high: u64) -> Bool {
+  decreases levels.size
+
   level = levels[0]
   span_overlaps(level.span(node, low, high), level.targets, levels[1..], low, high)
 }
@@ -128,6 +135,7 @@ inline fn span_overlaps(span: Span, targets: Targets, below: [Level], low: u64, 
 
 inline fn edge_overlaps(edge: Int, targets: Targets, below: [Level], low: u64, high: u64) -> Bool {
   match targets.follow(edge) {
+    // allow(deep-input): a trie has at most eight levels
     :child(node) => node_overlaps(below, node, low, high)
     :leaf(leaf) => {
       extra = targets.extra_at(leaf)
