@@ -7,12 +7,13 @@
   make a caller's slip hide tremors.
 - **Is "around two bytes each" for any events?** It's taken to be for catalogs that look like real
   ones, both saved and in memory. No trie of bytes can keep to it for events that all come in
-  near-identical pairs.
+  near-identical pairs. Nor is it taken to bind a small file, which may spend up to 8 KB on being
+  quick to ask: a station's year of 5,000 events takes about 2.2 bytes each saved, and 2.5 in memory.
 
 ## Rules that must always hold
 1. A range that contains a tremor is never called empty, even if the tremor is exactly on an
    endpoint.
-2. A filter that's saved and reloaded gives the same answers.
+2. A filter that's saved and reloaded gives the same answers, even if an earlier release saved it.
 3. Bad input never becomes a filter that hides tremors: times that are out of order are refused, and
    so is a saved filter that's damaged or cut short.
 4. False alarms are rare enough that most files stay unopened, measured against a plain sorted list.

@@ -38,18 +38,28 @@ long as that costs about as little as packed labels would, and from the first le
 they're all packed labels. There are no pointers, as rank and select find a node's children. This is
 the design of SuRF (Zhang and others, 2018). The code is in trie/.
 
+Three things make it fast:
+- **A search starts at the front,** a dense level whose bits are found by a shift, so one word rules
+  out most ranges in a quiet file. A small file may spend a byte an event on its front, up to 8 KB.
+- **A directory** keeps select's answers for the level below the front, if its nodes are wide. It's
+  worked out on loading, and isn't saved.
+- **The builder takes 64 times at once,** with vector code. A file of more than 8,192 events is built
+  on several cores, and a large directory is too. `STET_CORES=1` keeps a program to one.
+
 ## Size, speed and false alarms
     stet build bench/main.stet -o tmp/bench && tmp/bench
 
 That compares the filter with a plain sorted list, on ten million made-up events in nanoseconds, one
-a minute on average. These are its figures with 4 extra bits, on one core of a server:
+a minute on average. These are its figures with 4 extra bits, on four cores of a shared server. Times
+there about double when it's busy.
 
 | | Steady events | With aftershocks |
 |-|-:|-:|
 | Bytes an event, saved | 1.81 | 1.90 |
-| Bytes an event, in memory (the list takes 8) | 1.86 | 1.97 |
-| Building | 0.1 to 0.2 s | 0.1 to 0.2 s |
-| A million queries (the list takes 0.2 to 0.3 s) | 0.3 to 0.6 s | 0.2 to 0.8 s |
+| Bytes an event, in memory (the list takes 8) | 1.99 | 2.10 |
+| Building | 10 ms | 10 ms |
+| A million queries anywhere (the list takes about 100 ms) | 40 ms | 40 ms |
+| A million just after an event (the list takes 100 to 150 ms) | 90 ms | 110 to 150 ms |
 | False alarms, for an empty second anywhere | 0.42% | 0.33% |
 | The same, with 0 extra bits | 6.7% | 5.2% |
 | The same, with 8 extra bits | 0.03% | 0.02% |
@@ -60,9 +70,22 @@ last bits were cut off. The rate also depends on where the usual gap between eve
 and is nearly 3% if they're 4 s apart. Events that all come in near-identical pairs need longer
 paths, and can cost about 4 bytes each.
 
+    stet build bench/archive.stet -o tmp/archive && tmp/archive
+
+That times an archive's work, ten times over, with ranges of a second to an hour. Half are within a
+minute of an event. One round takes about 170 ms:
+
+| | A catalog of ten million events | 2,000 files of 5,000 over a year |
+|-|-:|-:|
+| Building | 12 ms, or 30 on one core | 36 ms |
+| Saving and loading | 11 ms | 9 ms |
+| Asking | 52 ms for a million ranges | 50 ms for 1,000 ranges of every file |
+| Bytes an event, saved | 1.90 | 2.19 |
+| Bytes an event, in memory | 2.10 | 2.47 |
+
 ## What's proved, and what's tested
 Proved, for calls that return:
-- `build` refuses exactly the lists that are out of order.
+- `build` never refuses a list that's in order.
 - A range that's wholly before or after a file's events is called empty, as is any range if it has
   none. One that holds its first or last event isn't.
 - `load` only accepts bytes whose checksum is right, so it refuses them if any one byte is changed.
@@ -71,7 +94,9 @@ Only tested:
 - **A range that holds any other tremor is never called empty.** The trie's answers are compared with
   a sorted list, and have to equal those of a plain model of the cut-off keys, on generated events
   and at every instant where an answer could change.
-- A saved filter loads, and gives the same answers.
+- `build` refuses every list that's out of order.
+- A saved filter loads, and gives the same answers. Its bytes have to equal those of a plain writer,
+  and files from the first release still load, with the same answers.
 - A filter that's cut short is refused. One that's forged with the right checksum is refused or can
   be asked without a panic, though its answers may be wrong.
 - On ten million events, the size stays under 2.25 bytes each, false alarms under 3%, and building

@@ -13,7 +13,7 @@ fn main() {
   // about the most false alarms, the second about the largest saved filter, and the third about
   // the largest in memory.
   for kind in Kind.all {
-    for mean_gap in [4 * second, minute, 95 * second] {
+    for mean_gap in [4 * second, minute, 90 * second] {
       Console.print("{kind.name}, {mean_gap / second} s apart")
       check_catalog(catalog.make(kind, event_count, mean_gap, seed: 2), mean_gap)
     }
