@@ -5,7 +5,7 @@
 // A saved filter is these parts, with numbers written lowest byte first:
 //
 //   4 bytes   "TRMR"
-//   1 byte    the format's version, which is 1
+//   1 byte    the format's version, which is 1, or very rarely 129 (see `marked_version`)
 //   the rest  if there are any events, the first and last times in 8 bytes each, and then the trie,
 //             which trie/saved.stet describes
 //   4 bytes   the CRC-32 of all that comes before
@@ -24,6 +24,12 @@ const format_version: u8 = 1
 const header_size = 5
 const span_size = 16
 const checksum_size = 4
+
+// A filter with no events is saved as a header and this checksum. If a first time began with the
+// same bytes, its filter could be cut short there and pass for an empty one. So it gets another
+// version byte, and is otherwise the same.
+const empty_checksum: u32 = crc.crc32(0, concat([magic, [format_version]]))
+const marked_version: u8 = 0x80 | format_version
 
 pub type Filter { events: Events? }
 
@@ -108,7 +114,7 @@ pub fn Filter.memory_size(self) -> Int {
 // Returns the filter as bytes that `load` reads, on any machine.
 pub fn Filter.save(self) -> List<u8> {
   var out = copy magic.bytes
-  out.push(format_version)
+  out.push(@version())
   if @events is some(events) {
     // A level is larger in memory than saved, so with this much room the bytes are never moved.
     out.reserve_exact(span_size + 1 + events.trie.memory_size() + checksum_size)
@@ -121,6 +127,11 @@ pub fn Filter.save(self) -> List<u8> {
   out
 }
 
+fn Filter.version(self) -> u8 {
+  events = @events else return format_version
+  if u32.wrap(events.first) == empty_checksum { marked_version } else { format_version }
+}
+
 // Reads what `save` returned. A damaged filter could hide tremors, so it's refused. Its file then
 // has to be opened, or its filter built again.
 pub fn load(saved: [u8]) -> Filter fails LoadError {
@@ -129,13 +140,18 @@ pub fn load(saved: [u8]) -> Filter fails LoadError {
   if not saved.starts_with(magic) { fail :not_a_filter }
   if saved.size < header_size + checksum_size { fail :damaged }
   version = saved[magic.size]
-  if version != format_version { fail :unknown_version(version) }
+  if version != format_version and version != marked_version { fail :unknown_version(version) }
   end = saved.size - checksum_size
   if crc.crc32(0, saved[..end]) != saved.load_le32(end) { fail :damaged }
 
-  if end == header_size { return Filter { events: none } }
-  events = read_events(saved[header_size..end]) catch _ { fail :malformed }
-  Filter { events }
+  var filter = Filter { events: none }
+  if end > header_size {
+    filter.events = read_events(saved[header_size..end]) catch _ { fail :malformed }
+  }
+
+  // Earlier releases marked no filter.
+  if version != format_version and version != filter.version() { fail :malformed }
+  filter
 }
 
 internal spec fn has_right_checksum(saved: [u8]) -> Bool {

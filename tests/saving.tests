@@ -53,6 +53,25 @@ test "a filter with any bit flipped, cut short or added to is refused" {
   expect tremor.load(saved + [0]) fails :damaged
 }
 
+// The first time's low bytes are the checksum that ends a saved filter with no events.
+fn times_like_no_events() -> List<Int> {
+  first = (400_000_000 << 32) + Int(tremor.build([]).save().load_le32(5))
+  [first, first + 5000, first + 70_000]
+}
+
+test "a filter that's cut short never passes for one with no events" {
+  times = times_like_no_events()
+  saved = tremor.build(times).save()
+  for size in 4..saved.size { expect tremor.load(saved[..size]) fails :damaged }
+  expect tremor.load(saved).might_hold(times[1], times[1])
+}
+
+test "such a filter still loads if an earlier release saved it" {
+  times = times_like_no_events()
+  earlier = plain_writer.saved_of(times, 4, plain_writer.todays_is_dense)
+  expect earlier[4] == 1 and tremor.load(earlier).save() == tremor.build(times).save()
+}
+
 test "a refusal says what's wrong" {
   expect tremor.load("time,magnitude") fails :not_a_filter
   expect tremor.load(with_checksum(concat(["TRMR", [u8(2)]]))) fails :unknown_version(2)
