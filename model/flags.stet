@@ -1,0 +1,99 @@
+// A row of bits as a plain list of flags, and how to count its ones. This is only for proofs.
+
+pub spec fn is_set(flags: [Bool], at: Int) -> Bool { 0 <= at < flags.size and flags[at] }
+
+// The number of ones before `at`.
+pub spec fn rank(flags: [Bool], at: Int) -> Int {
+  decreases at
+  claim 0 <= result <= max(at, 0)
+
+  if at <= 0 { 0 } else { rank(flags, at - 1) + Int(is_set(flags, at - 1)) }
+}
+
+pub spec fn ones_in(flags: [Bool]) -> Int { rank(flags, flags.size) }
+
+// Bit `at` of some words, with the lowest first.
+pub spec fn bit_at(words: [u64], at: Int) -> Bool {
+  0 <= at < 64 * words.size and has_bit(words[at / 64], at % 64)
+}
+
+// The first `size` bits of some words.
+pub spec fn unpacked(words: [u64], size: Int) -> [Bool] {
+  opaque
+
+  claim result.size == max(size, 0)
+  claim every at in 0..size { result[at] == bit_at(words, at) }
+
+  range_list(0, size).map(at => bit_at(words, at))
+}
+
+pub proof fn rank_grows(flags: [Bool], from: Int, to: Int) {
+  decreases to - from
+  claim if from <= to { 0 <= rank(flags, to) - rank(flags, from) <= to - from }
+  claim if from < to and is_set(flags, from) { rank(flags, from) < rank(flags, to) }
+
+  if from < to { rank_grows(flags, from, to - 1) }
+}
+
+pub proof fn rank_skips_zeros(flags: [Bool], from: Int, to: Int) {
+  require from <= to, every at in from..to { not is_set(flags, at) }
+  decreases to - from
+  claim rank(flags, to) == rank(flags, from)
+
+  if from < to { rank_skips_zeros(flags, from, to - 1) }
+}
+
+// Two stretches that have the same flags have as many ones.
+pub proof fn same_ranks(a: [Bool], in_a: Int, b: [Bool], in_b: Int, size: Int) {
+  require size >= 0, every at in in_a..in_a + size { is_set(a, at) == is_set(b, at - in_a + in_b) }
+  decreases size
+  claim rank(a, in_a + size) - rank(a, in_a) == rank(b, in_b + size) - rank(b, in_b)
+
+  if size > 0 {
+    same_ranks(a, in_a, b, in_b, size - 1)
+    prove is_set(a, in_a + size - 1) == is_set(b, in_b + size - 1)
+  }
+}
+
+// A word's lowest `count` bits.
+pub spec fn lowest(word: u64, count: Int) -> u64 {
+  if count >= 64 { word } else if count <= 0 { 0 } else { word & ((u64(1) <<% count) -% 1) }
+}
+
+pub proof fn one_more_bit(word: u64, count: Int) {
+  require 0 <= count < 64
+  claim lowest(word, count + 1).count_ones()
+      == lowest(word, count).count_ones() + Int(has_bit(word, count)) by {
+    cases count
+  }
+}
+
+// Counting the low bits of a word that holds the flags from `from` counts those flags.
+pub proof fn count_lowest(word: u64, count: Int, flags: [Bool], from: Int) {
+  require 0 <= count <= 64, every k in 0..count { has_bit(word, k) == is_set(flags, from + k) }
+  decreases count
+  claim lowest(word, count).count_ones() == rank(flags, from + count) - rank(flags, from)
+
+  if count > 0 {
+    count_lowest(word, count - 1, flags, from)
+    one_more_bit(word, count - 1)
+  }
+}
+
+proof fn lowest_are_equal(a: u64, b: u64, count: Int) {
+  require 0 <= count <= 64, every k in 0..count { has_bit(a, k) == has_bit(b, k) }
+  decreases count
+  claim lowest(a, count) == lowest(b, count)
+
+  if count > 0 {
+    lowest_are_equal(a, b, count - 1)
+    prove has_bit(a, count - 1) == has_bit(b, count - 1)
+  }
+}
+
+pub proof fn same_bits(a: u64, b: u64) {
+  require every k in 0..64 { has_bit(a, k) == has_bit(b, k) }
+  claim a == b
+
+  lowest_are_equal(a, b, 64)
+}
