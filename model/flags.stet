@@ -3,14 +3,14 @@
 pub spec fn is_set(flags: [Bool], at: Int) -> Bool { 0 <= at < flags.size and flags[at] }
 
 // The number of ones before `at`.
-pub spec fn rank(flags: [Bool], at: Int) -> Int {
+pub spec fn rank_of(flags: [Bool], at: Int) -> Int {
   decreases at
   claim 0 <= result <= max(at, 0)
 
-  if at <= 0 { 0 } else { rank(flags, at - 1) + Int(is_set(flags, at - 1)) }
+  if at <= 0 { 0 } else { rank_of(flags, at - 1) + Int(is_set(flags, at - 1)) }
 }
 
-pub spec fn ones_in(flags: [Bool]) -> Int { rank(flags, flags.size) }
+pub spec fn ones_in(flags: [Bool]) -> Int { rank_of(flags, flags.size) }
 
 // Bit `at` of some words, with the lowest first.
 pub spec fn bit_at(words: [u64], at: Int) -> Bool {
@@ -29,16 +29,29 @@ pub spec fn unpacked(words: [u64], size: Int) -> [Bool] {
 
 pub proof fn rank_grows(flags: [Bool], from: Int, to: Int) {
   decreases to - from
-  claim if from <= to { 0 <= rank(flags, to) - rank(flags, from) <= to - from }
-  claim if from < to and is_set(flags, from) { rank(flags, from) < rank(flags, to) }
+  claim if from <= to { 0 <= rank_of(flags, to) - rank_of(flags, from) <= to - from }
+  claim if from < to and is_set(flags, from) { rank_of(flags, from) < rank_of(flags, to) }
 
   if from < to { rank_grows(flags, from, to - 1) }
+}
+
+// A one in `from..=to` has a rank between theirs, which it shares with no other one.
+pub proof fn ranks_between(flags: [Bool], from: Int, to: Int) {
+  claim every at in from..to + 1 {
+    if is_set(flags, at) {
+      rank_of(flags, from) + Int(at != from and is_set(flags, from)) <= rank_of(flags, at)
+        and rank_of(flags, at) < rank_of(flags, to + 1) - Int(at != to and is_set(flags, to))
+    }
+  } by {
+    rank_grows(flags, from, at)
+    rank_grows(flags, at, to)
+  }
 }
 
 pub proof fn rank_skips_zeros(flags: [Bool], from: Int, to: Int) {
   require from <= to, every at in from..to { not is_set(flags, at) }
   decreases to - from
-  claim rank(flags, to) == rank(flags, from)
+  claim rank_of(flags, to) == rank_of(flags, from)
 
   if from < to { rank_skips_zeros(flags, from, to - 1) }
 }
@@ -47,7 +60,7 @@ pub proof fn rank_skips_zeros(flags: [Bool], from: Int, to: Int) {
 pub proof fn same_ranks(a: [Bool], in_a: Int, b: [Bool], in_b: Int, size: Int) {
   require size >= 0, every at in in_a..in_a + size { is_set(a, at) == is_set(b, at - in_a + in_b) }
   decreases size
-  claim rank(a, in_a + size) - rank(a, in_a) == rank(b, in_b + size) - rank(b, in_b)
+  claim rank_of(a, in_a + size) - rank_of(a, in_a) == rank_of(b, in_b + size) - rank_of(b, in_b)
 
   if size > 0 {
     same_ranks(a, in_a, b, in_b, size - 1)
@@ -72,7 +85,7 @@ pub proof fn one_more_bit(word: u64, count: Int) {
 pub proof fn count_lowest(word: u64, count: Int, flags: [Bool], from: Int) {
   require 0 <= count <= 64, every k in 0..count { has_bit(word, k) == is_set(flags, from + k) }
   decreases count
-  claim lowest(word, count).count_ones() == rank(flags, from + count) - rank(flags, from)
+  claim lowest(word, count).count_ones() == rank_of(flags, from + count) - rank_of(flags, from)
 
   if count > 0 {
     count_lowest(word, count - 1, flags, from)

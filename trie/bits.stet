@@ -1,7 +1,7 @@
 // A growing row of bits, packed into words with the lowest bit first.
 must not panic
 
-import ../model/flags { bit_at, count_lowest, is_set, lowest, ones_in, rank, unpacked }
+import ../model/flags { bit_at, count_lowest, is_set, lowest, ones_in, rank_of, unpacked }
 
 pub type Width = Int where 0 <= it < 64
 
@@ -16,7 +16,7 @@ pub spec fn Bits.flags(self) -> [Bool] { unpacked(@words, @size) }
 pub proof fn count_word(bits: Bits, index: Int, count: Int) {
   require 0 <= index < bits.words.size, 0 <= count <= 64
   claim lowest(bits.words[index], count).count_ones()
-    == rank(bits.flags(), 64 * index + count) - rank(bits.flags(), 64 * index)
+    == rank_of(bits.flags(), 64 * index + count) - rank_of(bits.flags(), 64 * index)
   claim if count < 64 {
     has_bit(bits.words[index], count) == is_set(bits.flags(), 64 * index + count)
   }
@@ -91,7 +91,7 @@ pub simd fn Bits.count_ones(self) -> Size {
 
   var ones = 0
   for index, word in @words {
-    invariant ones == rank(@flags(), 64 * index)
+    invariant ones == rank_of(@flags(), 64 * index)
 
     proof count_word(self, index, 64)
     ones += word.count_ones()

@@ -1,7 +1,7 @@
 // Rank: how many ones come before a position, in constant time.
 must not panic
 
-import ../model/flags { ones_in, rank }
+import ../model/flags { ones_in, rank_of }
 import ./bits { Bits, count_word, low_bits }
 
 // A count from the start of a block has to fit in a u16.
@@ -17,11 +17,13 @@ pub type Ranked {
   claim @ones == ones_in(@bits.flags()) and @ones <= @bits.size
   claim @before_block.size == @bits.words.size.ceil_div(block_words)
   claim @before_word.size == @bits.words.size
-  claim every block, ones in @before_block { ones == rank(@bits.flags(), 64 * block_words * block) }
+  claim every block, ones in @before_block {
+    ones == rank_of(@bits.flags(), 64 * block_words * block)
+  }
   claim every index, ones in @before_word { ones == rank_in_block(@bits.flags(), index) }
 
 spec fn rank_in_block(row: [Bool], index: Int) -> Int {
-  rank(row, 64 * index) - rank(row, 64 * block_words * (index / block_words))
+  rank_of(row, 64 * index) - rank_of(row, 64 * block_words * (index / block_words))
 }
 
 pub simd fn Ranked.new(take bits: Bits) -> Ranked {
@@ -32,14 +34,14 @@ pub simd fn Ranked.new(take bits: Bits) -> Ranked {
   before_block = List<Size>.filled_by(bits.words.size.ceil_div(block_words), block => {
     spec done = min(block * block_words, bits.words.size)
 
-    invariant ones == rank(row, 64 * done) and before_word.size == bits.words.size
+    invariant ones == rank_of(row, 64 * done) and before_word.size == bits.words.size
     invariant every at in 0..done { before_word[at] == rank_in_block(row, at) }
 
     words = bits.words.chunk_up_to(block, block_words)
     edit counts = before_word[block * block_words..block * block_words + words.size]
     var in_block = 0
     for index, word in words {
-      invariant ones + in_block == rank(row, 64 * (done + index)) and 0 <= in_block <= 64 * index
+      invariant ones + in_block == rank_of(row, 64 * (done + index)) and 0 <= in_block <= 64 * index
       invariant every at in 0..index { counts[at] == rank_in_block(row, done + at) }
 
       proof count_word(bits, done + index, 64)
@@ -59,7 +61,7 @@ pub simd fn Ranked.new(take bits: Bits) -> Ranked {
 // Returns the number of ones before `at`.
 pub inline fn Ranked.rank(self, at: Int) -> Int {
   require 0 <= at <= @bits.size
-  claim result == rank(@bits.flags(), at)
+  claim result == rank_of(@bits.flags(), at)
 
   index = at >> 6
   proof count_word(@bits, index, at & 63)

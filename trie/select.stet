@@ -2,7 +2,7 @@
 // forward from a sample.
 must not panic
 
-import ../model/flags { is_set, lowest, ones_in, rank, rank_grows }
+import ../model/flags { is_set, lowest, ones_in, rank_of, rank_grows }
 import ./bits { Bits, count_word, low_bits }
 
 const ones_per_sample = 32
@@ -18,7 +18,9 @@ pub type Selectable { pub readonly bits: Bits, pub readonly ones: Size, samples:
   claim @samples[@samples.size - 1] == @bits.size
 
 // The nth one, counting from 0, is at `at`.
-pub spec fn is_nth(row: [Bool], n: Int, at: Int) -> Bool { is_set(row, at) and rank(row, at) == n }
+pub spec fn is_nth(row: [Bool], n: Int, at: Int) -> Bool {
+  is_set(row, at) and rank_of(row, at) == n
+}
 
 pub simd fn Selectable.new(take bits: Bits) -> Selectable {
   claim result.bits == bits
@@ -27,7 +29,7 @@ pub simd fn Selectable.new(take bits: Bits) -> Selectable {
   var samples = List<Size>(), ones = 0
   samples.reserve_exact(bits.count_ones().ceil_div(ones_per_sample) + 1)
   for index, word in bits.words {
-    invariant ones == rank(row, 64 * index) and samples.size == ones.ceil_div(ones_per_sample)
+    invariant ones == rank_of(row, 64 * index) and samples.size == ones.ceil_div(ones_per_sample)
     invariant every n, sample in samples { is_nth(row, n * ones_per_sample, sample) }
 
     proof count_word(bits, index, 64)
@@ -67,7 +69,7 @@ pub inline fn Selectable.select(self, n: Int) -> Int {
   while to_skip >= word.count_ones() {
     invariant 0 <= index < @bits.words.size and 0 <= from < 64 and 0 <= to_skip < ones_per_sample
     invariant word == @bits.words[index] & (u64.max_value() <<% from)
-    invariant rank(row, 64 * index + from) + to_skip == n
+    invariant rank_of(row, 64 * index + from) + to_skip == n
 
     proof count_between(@bits, index, from, 64)
     to_skip -= word.count_ones()
@@ -86,7 +88,7 @@ pub inline fn Selectable.select(self, n: Int) -> Int {
 proof fn count_between(bits: Bits, index: Int, from: Int, to: Int) {
   require 0 <= index < bits.words.size, 0 <= from < 64, from <= to <= 64
   claim lowest(bits.words[index] & (u64.max_value() <<% from), to).count_ones()
-    == rank(bits.flags(), 64 * index + to) - rank(bits.flags(), 64 * index + from)
+    == rank_of(bits.flags(), 64 * index + to) - rank_of(bits.flags(), 64 * index + from)
   decreases to
 
   word = bits.words[index] & (u64.max_value() <<% from)
