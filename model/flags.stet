@@ -110,3 +110,86 @@ pub proof fn same_bits(a: u64, b: u64) {
 
   lowest_are_equal(a, b, 64)
 }
+
+// Where the ones in `from..to` are.
+pub spec fn positions(flags: [Bool], from: Int, to: Int) -> [Int] {
+  decreases to - from
+  claim result.size == if from <= to { rank_of(flags, to) - rank_of(flags, from) } else { 0 }
+  claim result.size <= max(to - from, 0)
+
+  if to <= from { return [] }
+  if is_set(flags, to - 1) {
+    positions(flags, from, to - 1) + [to - 1]
+  } else {
+    positions(flags, from, to - 1)
+  }
+}
+
+pub proof fn positions_join(flags: [Bool], from: Int, middle: Int, to: Int) {
+  require from <= middle <= to
+  decreases to - middle
+  claim positions(flags, from, to) == positions(flags, from, middle) + positions(flags, middle, to)
+
+  if middle < to { positions_join(flags, from, middle, to - 1) }
+}
+
+// Where the ones in a mask's lowest `count` bits are.
+pub spec fn set_bits(mask: u64, count: Int) -> [Int] {
+  decreases count
+  claim result.size <= max(count, 0)
+  claim every bit in result { 0 <= bit < count }
+
+  if count <= 0 { return [] }
+  if has_bit(mask, count - 1) {
+    set_bits(mask, count - 1) + [count - 1]
+  } else {
+    set_bits(mask, count - 1)
+  }
+}
+
+pub proof fn mask_has_positions(mask: u64, count: Int, flags: [Bool], from: Int) {
+  require 0 <= count <= 64, every k in 0..count { has_bit(mask, k) == is_set(flags, from + k) }
+  decreases count
+  claim positions(flags, from, from + count) == set_bits(mask, count).map(bit => from + bit)
+
+  if count > 0 {
+    mask_has_positions(mask, count - 1, flags, from)
+    prove has_bit(mask, count - 1) == is_set(flags, from + count - 1)
+  }
+}
+
+pub proof fn set_bits_skip_zeros(mask: u64, from: Int, to: Int) {
+  require from <= to, every k in from..to { not has_bit(mask, k) }
+  decreases to - from
+  claim set_bits(mask, to) == set_bits(mask, from)
+
+  if from < to { set_bits_skip_zeros(mask, from, to - 1) }
+}
+
+pub proof fn set_bits_of_byte(mask: u64, byte: Int, count: Int) {
+  require 0 <= byte < 8, 0 <= count <= 8
+  decreases count
+
+  spec in_byte = set_bits(byte_of(mask, byte), count)
+  claim set_bits(mask, 8 * byte + count)
+    == set_bits(mask, 8 * byte) + in_byte.map(bit => 8 * byte + bit)
+
+  if count > 0 {
+    set_bits_of_byte(mask, byte, count - 1)
+    prove has_bit(byte_of(mask, byte), count - 1) == has_bit(mask, 8 * byte + count - 1)
+  }
+}
+
+pub proof fn set_bits_are_counted(mask: u64, count: Int) {
+  require 0 <= count <= 64
+  decreases count
+  claim set_bits(mask, count).size == lowest(mask, count).count_ones()
+  claim every n, bit in set_bits(mask, count) {
+    has_bit(mask, bit) and lowest(mask, bit).count_ones() == n
+  }
+
+  if count > 0 {
+    set_bits_are_counted(mask, count - 1)
+    one_more_bit(mask, count - 1)
+  }
+}
