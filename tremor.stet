@@ -14,6 +14,7 @@ pub module
 
 import crc
 import cursor
+import ./model/forks { is_in_order }
 import ./trie/build { trie_of }
 import ./trie/keys { key_of }
 import ./trie/saved { Malformed, read_trie, write_trie }
@@ -67,28 +68,35 @@ LoadError is Shown {
 
 // Builds the filter for a file's event times, which have to be in order and may repeat.
 pub fn build(times: [Int], extra_bits: ExtraBits = default_extra_bits) -> Filter fails OutOfOrder {
-  claim if fails {
-    any index in 1..times.size { times[index] < times[index - 1] }
-  }
+  // It refuses exactly the lists that are out of order, and names the first time that is.
+  claim fails == any index in 1..times.size { times[index] < times[index - 1] }
+  claim if fails problem { is_first_fall(times, problem.index) }
 
-  tested claim fails == any index in 1..times.size { times[index] < times[index - 1] }
   tested claim if succeeds {
     every time in times { result.might_hold(time, time) }
   }
 
   if times.is_empty() { return Filter { events: none } }
   (first, last) = (times[0], times[times.size - 1])
+  proof if is_in_order(times) { forks.order_carries(times, 0, times.size - 1) }
   if last < first { fail first_out_of_order(times) }
   trie = trie_of(times, first, extra_bits) else fail first_out_of_order(times)
   Filter { events: Events { first, last, trie } }
 }
 
+spec fn is_first_fall(times: [Int], index: Int) -> Bool {
+  0 < index < times.size and times[index] < times[index - 1] and is_in_order(times[..index])
+}
+
 fn first_out_of_order(times: [Int]) -> OutOfOrder {
+  proved require not is_in_order(times)
+  claim is_first_fall(times, result.index)
+
   for index in 1..times.size {
     if times[index] < times[index - 1] { return OutOfOrder { index } }
   }
 
-  panic("the builder only refuses times that are out of order")
+  never
 }
 
 // Returns false only if there's certainly no event between two instants, or at either of them. True

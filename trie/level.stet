@@ -1,6 +1,9 @@
 // One level of the trie, which branches on one byte of a key. Its nodes, edges and leaves are each
 // numbered from 0, in the order of their keys. There are no pointers, since the nth edge that has a
 // child leads to the nth node of the next level.
+must not panic
+
+import ../model/flags { is_set, rank_of }
 import ./bits { Bits, low_bits }
 import ./dense { Dense }
 import ./rank { Ranked }
@@ -22,11 +25,103 @@ pub type Targets {
   pub readonly extras: Bits,
   extras_per_edge: u64,  // The average, in 65,536ths of a bit.
 }
+  claim @extras.size == (@has_child.bits.size - @has_child.ones) * @cut.extra
+  claim @extras_per_edge == (@extras.size << 16) / max(@has_child.bits.size, 1)
 
 pub data Level { labels: Labels, targets: Targets }
 
 // Where an edge leads, and that node's or leaf's number.
 pub type Target = child(Int) | leaf(Int)
+
+// They have this many whole nodes, and each edge is in one.
+pub spec fn Labels.has_nodes(self, count: Int) -> Bool {
+  count > 0 and match self {
+    :dense(dense) => dense.bitmaps.bits.size == 256 * count
+    :sparse(sparse) => sparse.starts.ones == count and is_set(sparse.starts.bits.flags(), 0)
+  }
+}
+
+pub spec fn Labels.has_edge(self, node: Int, label: u8, edge: Int) -> Bool {
+  match self {
+    :dense(dense) => dense.has_edge(node, label, edge)
+    :sparse(sparse) => sparse.has_edge(node, label, edge) and sparse.is_ordered()
+  }
+}
+
+pub spec fn Targets.edge_count(self) -> Int { @has_child.bits.size }
+
+// It has this many nodes, and a target for each edge.
+pub spec fn Level.fits(self, node_count: Int, shift: Int, extra_bits: Int) -> Bool {
+  @labels.has_nodes(node_count)
+    and @labels.edge_count() == @targets.edge_count()
+    and @targets.cut.shift == shift
+    and @targets.cut.extra == min(extra_bits, shift)
+}
+
+// The levels start from this many nodes, and each has a node for each child of the one above.
+// That's all that a search needs to stay in bounds, and all that loading checks.
+pub spec fn are_linked(levels: [Level], node_count: Int, shift: Int, extra_bits: Int) -> Bool {
+  every depth, level in levels {
+    level.fits(nodes_at(levels, depth, node_count), shift - 8 * depth, extra_bits)
+  }
+}
+
+pub spec fn nodes_at(levels: [Level], depth: Int, root_count: Int) -> Int {
+  if 0 < depth <= levels.size { levels[depth - 1].targets.has_child.ones } else { root_count }
+}
+
+// The same, and the last has no children.
+pub spec fn are_complete(levels: [Level], node_count: Int, shift: Int, extra_bits: Int) -> Bool {
+  are_linked(levels, node_count, shift, extra_bits)
+    and nodes_at(levels, levels.size, node_count) == 0
+}
+
+pub proof fn one_more_is_linked(levels: [Level], next: Level, shift: Int, extra_bits: Int) {
+  require are_linked(levels, 1, shift, extra_bits)
+  require next.fits(nodes_at(levels, levels.size, 1), shift - 8 * levels.size, extra_bits)
+  claim are_linked(levels + [next], 1, shift, extra_bits)
+}
+
+// A leaf's extra bits are those of `key`.
+pub spec fn Targets.keeps(self, leaf: Int, key: u64) -> Bool {
+  opaque
+
+  every k in 0..@cut.extra {
+    is_set(@extras.flags(), leaf * @cut.extra + k) == has_bit(key, @cut.shift - @cut.extra + k)
+  }
+}
+
+// A key's bytes lead from a node of the first of `levels` to a leaf that stands for it.
+pub spec fn holds(levels: [Level], node: Int, key: u64) -> Bool {
+  opaque
+
+  decreases 2 * levels.size
+
+  level = levels.first() else return false
+  any edge in 0..level.targets.edge_count() {
+    level.has_edge(node, key, edge) and level.targets.lead_to(levels[1..], edge, key)
+  }
+}
+
+pub spec fn Level.has_edge(self, node: Int, key: u64, edge: Int) -> Bool {
+  opaque
+
+  @labels.has_edge(node, @targets.cut.label_of(key), edge)
+}
+
+// The same, from an edge.
+pub spec fn Targets.lead_to(self, below: [Level], edge: Int, key: u64) -> Bool {
+  opaque
+
+  decreases 2 * below.size + 1
+
+  children_before = rank_of(@has_child.bits.flags(), edge)
+  if is_set(@has_child.bits.flags(), edge) {
+    holds(below, children_before, key)
+  } else {
+    @keeps(edge - children_before, key)
+  }
+}
 
 // A deep level keeps fewer extra bits than were asked for, if its keys have no more.
 pub fn Cut.new(shift: Shift, extra_bits: Size) -> Cut {
@@ -34,6 +129,10 @@ pub fn Cut.new(shift: Shift, extra_bits: Size) -> Cut {
 }
 
 pub fn Targets.new(cut: Cut, take has_child: Ranked, take extras: Bits) -> Targets {
+  proved require extras.size == (has_child.bits.size - has_child.ones) * cut.extra
+  claim result.cut == cut and result.has_child == has_child and result.extras == extras
+
+  prove extras.size <= 56 * has_child.bits.size
   extras_per_edge = u64((i128(extras.size) << 16) / max(has_child.bits.size, 1))
   Targets { cut, has_child, extras, extras_per_edge }
 }
