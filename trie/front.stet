@@ -5,9 +5,7 @@
 import ./bits { low_bits }
 import ./level { Level, Shift }
 import ./span { Span }
-
-// The keys that a leaf stands for.
-data Stretch { low: u64, high: u64 }
+import ./walk { Stretch, bitmaps_of, walk_down }
 
 pub type Front {
   pub readonly shift: Shift,
@@ -31,20 +29,18 @@ inline fn is_early_leaf(head: Head) -> Bool { head & 1 == 1 }
 // Returns how many bitmaps a level would need to be the front.
 pub fn bitmap_count(largest_key: u64, shift: Shift) -> Size { Int(largest_key >> shift >> 8) + 1 }
 
-// Lays out the last of some dense levels, which start from the root. Returns none if they have an
-// empty node or a path past the largest key, as only a forged filter could.
-pub simd fn Front.of(levels: [Level], largest_key: u64) -> Front? {
-  var paths: List<u64> = [0], early_leaves = List<Stretch>()
-  for level in levels[..levels.size - 1] { paths = paths_below(level, paths, edit early_leaves) }
-
-  level = levels[levels.size - 1]
+// Lays out the level at `depth`, which has to be dense, as do those above it. Returns none if they
+// have an empty node or a path past the largest key, as only a forged filter could.
+pub simd fn Front.of(levels: [Level], depth: Size, largest_key: u64) -> Front? {
+  var (paths, early_leaves) = walk_down(levels, depth)
+  level = levels[depth]
   shift = level.targets.cut.shift
   count = bitmap_count(largest_key, shift)
   if paths.last() is some(last) and last >= u64(count) { return none }
 
   var words = List.filled(4 * count, u64(0)), heads = List<Head>(), edges = 0
   heads.reserve_exact(count)
-  nodes = words_of(level)
+  nodes = bitmaps_of(level).words
   for node, path in paths {
     while heads.size <= Int(path) { heads.push(u32(2 * edges)) }
     from = nodes.chunk(node, 4)
@@ -68,36 +64,6 @@ pub simd fn Front.of(levels: [Level], largest_key: u64) -> Front? {
   }
 
   Front { shift, words, heads, early_leaves }
-}
-
-fn words_of(level: Level) -> [u64] {
-  :dense(dense) = level.labels else panic("the front and the levels above it are dense")
-  dense.bitmaps.bits.words
-}
-
-// Takes the path to each of a level's nodes, and returns those to the next level's.
-inline fn paths_below(level: Level, paths: [u64], edit leaves: List<Stretch>) -> List<u64> {
-  var below = List<u64>(), edge = 0
-  below.reserve(level.targets.has_child.ones)
-  cut = level.targets.cut
-  for index, word in words_of(level)[..4 * paths.size] {
-    var labels = word
-    while labels != 0 {
-      path = (paths[index / 4] << 8) | u64(index % 4 * 64 + labels.trailing_zeros())
-      if level.targets.has_child.bits.has(edge) {
-        below.push(path)
-      } else {
-        lost_bits = cut.shift - cut.extra
-        low = (path << cut.shift) | (level.targets.extra_at(edge - below.size) << lost_bits)
-        leaves.push(Stretch { low, high: low | low_bits(u64.max_value(), lost_bits) })
-      }
-
-      edge += 1
-      labels &= labels - 1
-    }
-  }
-
-  below
 }
 
 // Marks the slots `from..=to` as an early leaf's.

@@ -4,6 +4,7 @@
 must not panic
 
 import ../model/flags { is_set, rank_of }
+import ../model/paths { tail_of }
 import ./bits { Bits, low_bits }
 import ./dense { Dense }
 import ./rank { Ranked }
@@ -163,6 +164,20 @@ pub fn Targets.leaf_count(self) -> Size { @has_child.bits.size - @has_child.ones
 
 // Returns a node's edges from the label of one key to that of another.
 pub inline fn Level.span(self, node: Int, low: u64, high: u64) -> Span {
+  proved require @labels.has_node(node)
+  spec cut = @targets.cut
+  claim result.fits(@labels.edge_count())
+  claim every key: u64 {
+    every edge: Int {
+      if @has_edge(node, key, edge) and is_between(low, key, high, cut.shift + 8) {
+        admits(result, edge, low, key, high, cut.shift)
+      }
+    }
+  } by {
+    unfold @has_edge(node, key, edge)
+    labels_admit(result, edge, low, key, high, cut)
+  }
+
   (from, to) = (@targets.cut.label_of(low), @targets.cut.label_of(high))
   match @labels {
     :dense(dense) => dense.span(node, from, to)
@@ -184,10 +199,110 @@ pub inline fn Targets.prefetch_extras(self, edge: Int) {
 }
 
 pub inline fn Targets.follow(self, edge: Int) -> Target {
+  proved require 0 <= edge < @edge_count()
+  claim match result {
+    :child(node) => 0 <= node < @has_child.ones
+    :leaf(leaf) => 0 <= leaf < @leaf_count()
+  }
+
+  spec children = rank_of(@has_child.bits.flags(), edge)
+  claim match result {
+    :child(node) => is_set(@has_child.bits.flags(), edge) and node == children
+    :leaf(leaf) => not is_set(@has_child.bits.flags(), edge) and leaf == edge - children
+  }
+
+  proof flags.rank_grows(@has_child.bits.flags(), edge + 1, @edge_count())
   children_before = @has_child.rank(edge)
   if @has_child.bits.has(edge) { :child(children_before) } else { :leaf(edge - children_before) }
 }
 
 pub inline fn Targets.extra_at(self, leaf: Int) -> u64 {
+  proved require 0 <= leaf < @leaf_count()
+  claim result >> @cut.extra == 0
+  claim every key: u64 {
+    if @keeps(leaf, key) { result == @cut.extra_of(key) }
+  } by {
+    extra_is_kept(self, leaf, key, result)
+  }
+
+  prove 0 <= leaf * @cut.extra <= @extras.size - @cut.extra
   @extras.field(leaf * @cut.extra, @cut.extra)
+}
+
+proof fn extra_is_kept(targets: Targets, leaf: Int, key: u64, extra: u64) {
+  spec cut = targets.cut
+
+  require targets.keeps(leaf, key)
+  require every k in 0..64 {
+    has_bit(extra, k) == (k < cut.extra and is_set(targets.extras.flags(), leaf * cut.extra + k))
+  }
+
+  claim extra == cut.extra_of(key)
+
+  unfold targets.keeps(leaf, key)
+  prove every k in 0..64 { has_bit(extra, k) == has_bit(cut.extra_of(key), k) } by {
+    bit_of_extra(cut, key, k)
+  }
+
+  flags.same_bits(extra, cut.extra_of(key))
+}
+
+proof fn bit_of_extra(cut: Cut, key: u64, k: bits.Width) {
+  claim has_bit(cut.extra_of(key), k) == (k < cut.extra and has_bit(key, cut.shift - cut.extra + k))
+}
+
+pub spec fn Labels.has_node(self, node: Int) -> Bool {
+  node >= 0 and match self {
+    :dense(dense) => 256 * (node + 1) <= dense.bitmaps.bits.size
+    :sparse(sparse) => node < sparse.starts.ones
+  }
+}
+
+// A key is in a range, going by the lowest `shift` bits of each.
+pub spec fn is_between(low: u64, key: u64, high: u64, shift: Int) -> Bool {
+  tail_of(low, shift) <= tail_of(key, shift) <= tail_of(high, shift)
+}
+
+// A span has a key's edge. If it puts that on an end's path, the key's tail is within that end's.
+pub spec fn admits(span: Span, edge: Int, low: u64, key: u64, high: u64, shift: Int) -> Bool {
+  span.catches(
+    edge,
+    tail_of(low, shift) <= tail_of(key, shift),
+    tail_of(key, shift) <= tail_of(high, shift),
+  )
+}
+
+pub proof fn labels_admit(span: Span, edge: Int, low: u64, key: u64, high: u64, cut: Cut) {
+  require is_between(low, key, high, cut.shift + 8)
+
+  spec label = cut.label_of(key)
+  claim cut.label_of(low) <= label <= cut.label_of(high)
+  claim if span.catches(edge, label == cut.label_of(low), label == cut.label_of(high)) {
+    admits(span, edge, low, key, high, cut.shift)
+  }
+
+  paths.tails_keep_order(low, key, cut.shift)
+  paths.tails_keep_order(key, high, cut.shift)
+}
+
+pub proof fn extras_keep_order(cut: Cut, early: u64, late: u64) {
+  require tail_of(early, cut.shift) <= tail_of(late, cut.shift)
+  claim cut.extra_of(early) <= cut.extra_of(late)
+
+  extra_is_top_of_tail(cut, early)
+  extra_is_top_of_tail(cut, late)
+  paths.paths_keep_order(
+    flags.lowest(early, cut.shift),
+    flags.lowest(late, cut.shift),
+    cut.shift - cut.extra,
+  )
+}
+
+proof fn extra_is_top_of_tail(cut: Cut, key: u64) {
+  claim tail_of(key, cut.shift) == flags.lowest(key, cut.shift)
+  claim cut.extra_of(key) == paths.path_of(flags.lowest(key, cut.shift), cut.shift - cut.extra)
+
+  unfold tail_of(key, cut.shift)
+  paths.path_steps(flags.lowest(key, cut.shift), cut.shift - cut.extra)
+  prove cut.extra_of(key) == flags.lowest(key, cut.shift) >> (cut.shift - cut.extra) by bits
 }

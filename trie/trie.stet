@@ -15,7 +15,7 @@ pub data Top { front: Front, directory: Directory?, targets: Targets, above: Lis
 // Takes the levels from the root down.
 pub fn Trie.new(take levels: List<Level>, largest_key: u64) -> Trie {
   depth = front_depth(levels, largest_key) else return Trie { top: none, lower: levels }
-  front = Front.of(levels[..depth + 1], largest_key) else return Trie { top: none, lower: levels }
+  front = Front.of(levels, depth, largest_key) else return Trie { top: none, lower: levels }
   lower = levels.split_off(depth + 1)
   level = levels.remove(depth)
   levels.shrink_to_fit()
