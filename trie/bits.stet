@@ -12,6 +12,8 @@ pub type Bits { pub readonly words: List<u64>, pub readonly size: Size }
 
 pub spec fn Bits.flags(self) -> [Bool] { unpacked(@words, @size) }
 
+pub spec fn Bits.whole_words(self) -> [u64] { @words[..@size / 64] }
+
 // Counting the ones in a word, or in its low bits, moves a rank along.
 pub proof fn count_word(bits: Bits, index: Int, count: Int) {
   require 0 <= index < bits.words.size, 0 <= count <= 64
