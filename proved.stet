@@ -2,6 +2,13 @@
 import crc
 import ./tremor { ExtraBits, build, has_right_checksum }
 
+// A range that has a tremor in it, or on an endpoint, is never called empty.
+pub fn hides_no_tremor(times: [Int], extra_bits: ExtraBits, from: Int, to: Int) -> Bool {
+  claim if succeeds and any time in times { from <= time <= to or to <= time <= from } { result }
+
+  build(times, extra_bits).might_hold(from, to)
+}
+
 // A range that's wholly outside a file's events is called empty, and one that holds its first or
 // last event isn't.
 pub fn is_exact_at_the_ends(times: [Int], extra_bits: ExtraBits, from: Int, to: Int) -> Bool {

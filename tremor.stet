@@ -12,11 +12,14 @@
 
 pub module
 
+must not panic
+
 import crc
 import cursor
 import ./model/forks { is_in_order }
 import ./trie/build { trie_of }
-import ./trie/keys { key_of }
+import ./trie/keys { key_of, keys_of }
+import ./trie/level { holds }
 import ./trie/saved { Malformed, read_trie, write_trie }
 import ./trie/trie { Trie }
 
@@ -35,7 +38,15 @@ const marked_version: u8 = 0x80 | format_version
 pub type Filter { events: Events? }
 
 // The first and last times are kept exactly, so there are no false alarms outside a file's span.
-data Events { first: Int, last: Int, trie: Trie }
+type Events { first: Int, last: Int, trie: Trie }
+  claim @trie.largest_key == @last - @first
+
+// One of the filter's leaves stands for this time.
+internal spec fn Filter.has_time(self, time: Int) -> Bool {
+  @events is some(events)
+    and events.first <= time <= events.last
+    and holds(events.trie.levels, 0, key_of(time, events.first))
+}
 
 // How many bits of each time are kept past the byte where it's cut off. Each costs up to a bit for
 // every event, and about halves the false alarms. At 56 nothing is cut off, so there are none.
@@ -72,8 +83,8 @@ pub fn build(times: [Int], extra_bits: ExtraBits = default_extra_bits) -> Filter
   claim fails == any index in 1..times.size { times[index] < times[index - 1] }
   claim if fails problem { is_first_fall(times, problem.index) }
 
-  tested claim if succeeds {
-    every time in times { result.might_hold(time, time) }
+  claim if succeeds {
+    every time in times { result.has_time(time) }
   }
 
   if times.is_empty() { return Filter { events: none } }
@@ -81,6 +92,13 @@ pub fn build(times: [Int], extra_bits: ExtraBits = default_extra_bits) -> Filter
   proof if is_in_order(times) { forks.order_carries(times, 0, times.size - 1) }
   if last < first { fail first_out_of_order(times) }
   trie = trie_of(times, first, extra_bits) else fail first_out_of_order(times)
+  prove every index, time in times {
+    first <= time <= last and keys_of(times, first)[index] == key_of(time, first)
+  } by {
+    forks.order_carries(times, 0, index)
+    forks.order_carries(times, index, times.size - 1)
+  }
+
   Filter { events: Events { first, last, trie } }
 }
 
@@ -102,6 +120,10 @@ fn first_out_of_order(times: [Int]) -> OutOfOrder {
 // Returns false only if there's certainly no event between two instants, or at either of them. True
 // may be a false alarm. The instants can be given in either order.
 pub inline fn Filter.might_hold(self, from: Int, to: Int) -> Bool {
+  claim every time: Int {
+    if min(from, to) <= time <= max(from, to) and @has_time(time) { result }
+  }
+
   events = @events else return false
   early = min(from, to)
   late = max(from, to)

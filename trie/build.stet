@@ -21,6 +21,10 @@ import ./trie { Trie, is_small_front }
 pub fn trie_of(times: [Int], first: Int, extra_bits: Size) -> Trie? {
   proved require times.size > 0 and first <= times[0]
   claim (result is not none) == is_in_order(times)
+  claim if result is some(trie) {
+    trie.largest_key == key_of(times[times.size - 1], first)
+      and every key in keys_of(times, first) { holds(trie.levels, 0, key) }
+  }
 
   Trie.new(try levels_of(times, first, extra_bits), key_of(times[times.size - 1], first))
 }
@@ -237,6 +241,8 @@ fn level_of(take share: Share, cut: Cut, node_count: Size, is_dense: Bool) -> Le
 // Bitmaps are quicker to search, so they may take a sixteenth of a bit more for each key. That also
 // keeps a thin root, such as one stray time makes, from turning the busy levels below it sparse.
 fn is_worth_bitmaps(node_count: Size, edge_count: Size, key_count: Size) -> Bool {
+  proved require node_count <= 1 << 48
+
   dense_bits = 320 * node_count                  // A bitmap and its rank counts.
   sparse_bits = 9 * edge_count + 2 * node_count  // Labels, their marks, and select's samples.
   dense_bits <= sparse_bits + key_count / 16

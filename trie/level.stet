@@ -149,7 +149,7 @@ pub fn Labels.edge_count(self) -> Size {
   }
 }
 
-pub fn Level.memory_size(self) -> Int {
+pub fn Level.memory_size(self) -> Size {
   labels_size = match @labels {
     :dense(dense) => dense.bitmaps.memory_size()
     :sparse(sparse) => sparse.memory_size()

@@ -17,7 +17,7 @@ pub simd fn of_flags(items: [u8], count: Size, is_set: fn(u8) -> Bool) -> Bits {
 }
 
 inline fn mask_of(items: [u8], word: Size, is_set: fn(u8) -> Bool) -> u64 {
-  proved require 64 * word + 64 <= items.size
+  require 64 * word + 64 <= items.size
   claim every k in 0..64 { has_bit(result, k) == is_set(items[64 * word + k]) }
 
   lanes = items[64 * word..64 * word + 64]

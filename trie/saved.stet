@@ -19,7 +19,7 @@ import leb128
 import ./bits { Bits }
 import ./dense { Dense, node_bits }
 import ./keys { root_byte }
-import ./level { Cut, Labels, Level, Shift, Targets }
+import ./level { Cut, Labels, Level, Shift, Targets, are_linked, nodes_at, one_more_is_linked }
 import ./rank { Ranked }
 import ./sparse { Sparse, copy_labels }
 import ./trie { Trie }
@@ -67,14 +67,20 @@ fn write_targets(targets: Targets, edit out: List<u8>) {
 // Checks all that a search relies on to stay in bounds: every child has a node, every leaf has its
 // extra bits, and no path is longer than a key.
 pub fn read_trie(edit input: Cursor, largest_key: u64) -> Trie {
+  claim if succeeds { result.largest_key == largest_key }
+
   extra_bits = input.u8()
   var levels = List<Level>(), shift = 8 * root_byte(largest_key), node_count: Size = 1
   if extra_bits > shift { fail Malformed {} }
   loop {
     decreases shift
+    invariant 0 <= shift == 8 * root_byte(largest_key) - 8 * levels.size
+    invariant 0 < node_count == nodes_at(levels, levels.size, 1)
+    invariant are_linked(levels, 1, 8 * root_byte(largest_key), extra_bits)
 
     level = read_level(edit input, Cut(shift, extra_bits), node_count)
     node_count = level.targets.has_child.ones
+    proof one_more_is_linked(levels, level, 8 * root_byte(largest_key), extra_bits)
     levels.push(level)
     if node_count == 0 { return Trie.new(levels, largest_key) }
     shift = Shift.of(shift - 8) else fail Malformed {}
@@ -82,6 +88,9 @@ pub fn read_trie(edit input: Cursor, largest_key: u64) -> Trie {
 }
 
 fn read_level(edit input: Cursor, cut: Cut, node_count: Size) -> Level {
+  proved require 0 < node_count <= 1 << 54
+  claim if succeeds { result.fits(node_count, cut.shift, cut.extra) }
+
   labels = read_labels(edit input, node_count)
   edge_count = labels.edge_count()
   has_child = Ranked.new(read_row(edit input, edge_count))
@@ -90,6 +99,9 @@ fn read_level(edit input: Cursor, cut: Cut, node_count: Size) -> Level {
 }
 
 fn read_labels(edit input: Cursor, node_count: Size) -> Labels {
+  proved require 0 < node_count <= 1 << 54
+  claim if succeeds { result.has_nodes(node_count) }
+
   labels = input.length_prefixed()
   if labels.is_empty() {
     return :dense(Dense { bitmaps: Ranked.new(read_row(edit input, node_count * node_bits)) })
@@ -102,6 +114,9 @@ fn read_labels(edit input: Cursor, node_count: Size) -> Labels {
 
 // Nothing is allocated until the input is known to have that many bits.
 fn read_row(edit input: Cursor, size: Int) -> Bits {
+  proved require size >= 0
+  claim if succeeds { result.size == size }
+
   bytes = input.bytes(size.ceil_div(8))
   Bits.from_bytes(bytes, size) else fail Malformed {}
 }

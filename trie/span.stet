@@ -7,6 +7,7 @@ pub data Span { first: Int, count: Int, has_low: Bool, has_high: Bool }
 // one is on neither end's path, since all of that one's keys are in the range.
 pub inline fn Span.is_open(self) -> Bool {
   proved require @count > Int.min_value()
+  claim result == (1 <= @count <= Int(@has_low) + Int(@has_high))
 
   // One comparison makes one branch: a count of 0 wraps around to the largest number.
   u64.wrap(@count - 1) < u64(Int(@has_low) + Int(@has_high))

@@ -22,6 +22,14 @@ pub spec fn Sparse.has_edge(self, node: Int, label: u8, edge: Int) -> Bool {
   @labels().get(edge) == label and node_of(@starts.bits.flags(), edge) == node
 }
 
+// A span catches each of a node's edges whose label is in `low..=high`, if the node's labels rise.
+pub spec fn Sparse.spans(self, span: Span, start: Int, size: Int, low: u8, high: u8) -> Bool {
+  not is_rising(@labels(), start, start + size) or every edge in start..start + size {
+    label = @labels()[edge]
+    if low <= label <= high { span.catches(edge, label == low, label == high) }
+  }
+}
+
 pub fn Sparse.new(take labels: List<u8>, take starts: Bits) -> Sparse {
   require labels.size == starts.size
   claim result.labels() == labels and result.starts.bits == starts
@@ -80,12 +88,7 @@ pub inline fn Sparse.span(self, node: Int, low: u8, high: u8) -> Span {
 pub inline fn Sparse.span_among(self, start: Int, size: Size, low: u8, high: u8) -> Span {
   proved require 0 <= start and start + size <= @starts.bits.size
   claim result.fits(@starts.bits.size)
-  claim every edge in start..start + size {
-    label = @labels()[edge]
-    if is_rising(@labels(), start, start + size) and low <= label <= high {
-      result.catches(edge, label == low, label == high)
-    }
-  }
+  claim @spans(result, start, size, low, high)
 
   var (lower, not_higher) = count_below(@padded_labels, start, size, low, high)
   if size > lanes {

@@ -1,39 +1,112 @@
 // A trie of keys, each written highest byte first and cut off once it differs from its neighbours.
 // A leaf keeps a few extra bits of what was cut off. It stands for every key that begins with its
 // bytes and those bits, which is where false alarms come from.
-import ./directory { Directory }
+must not panic
+
+part proofs/trie
+
+import ../model/edges { is_node }
+import ../model/flags { is_set, ones_in, rank_of }
+import ../model/paths { path_of, tail_has_limits }
+import ./directory { Directory, links_of }
 import ./front { Front, bitmap_count, max_slots }
-import ./level { Level, Targets }
+import ./keys { root_byte }
+import ./level { Level, Targets, admits, are_complete, holds, is_between }
 import ./span { Span }
+import ./walk { bitmaps_of, is_dense_to }
 
 // With no top, searches start from the root, and `lower` has every level.
-pub data Trie { top: Top?, lower: List<Level> }
+pub type Trie {
+  pub readonly top: Top?,
+  pub readonly lower: List<Level>,
+  pub readonly levels: ProofOnly<List<Level>>,  // What it was made from.
+  pub readonly largest_key: ProofOnly<u64>,
+}
+  claim is_trie(@levels, @largest_key)
+  claim if @top is some(top) {
+    top.is_of(@levels, @lower, @largest_key) and top.is_over(@lower)
+  } else {
+    @lower == @levels
+  }
 
 // The front, where its edges lead, and the levels above it, which are only kept to be saved.
 pub data Top { front: Front, directory: Directory?, targets: Targets, above: List<Level> }
 
+// The levels go down from one root, on the highest byte of the largest key.
+pub spec fn is_trie(levels: [Level], largest_key: u64) -> Bool {
+  claim if result { levels.size <= 8 } by {
+    prove if result { levels[levels.size - 1].targets.cut.shift >= 0 }
+  }
+
+  levels.size > 0
+    and are_complete(levels, 1, 8 * root_byte(largest_key), levels[0].targets.cut.extra)
+}
+
+// Between them, it and `lower` have all that the levels do.
+pub spec fn Top.is_of(self, levels: [Level], lower: [Level], largest_key: u64) -> Bool {
+  depth = @above.size
+  depth < levels.size
+    and @above == levels[..depth]
+    and @targets == levels[depth].targets
+    and lower == levels[depth + 1..]
+    and levels[depth].labels is :dense(_)
+    and @front.bitmaps() == bitmaps_of(levels[depth]).whole_words()
+    and @front.covers(largest_key)
+    and @front.finds_all(levels, depth, largest_key)
+}
+
 // Takes the levels from the root down.
 pub fn Trie.new(take levels: List<Level>, largest_key: u64) -> Trie {
-  depth = front_depth(levels, largest_key) else return Trie { top: none, lower: levels }
-  front = Front.of(levels, depth, largest_key) else return Trie { top: none, lower: levels }
+  proved require is_trie(levels, largest_key)
+  claim result.levels == levels and result.largest_key == largest_key
+
+  spec all = levels
+  top = take_top(edit levels, largest_key)
+  Trie { top, lower: levels, levels: proof_only(all), largest_key: proof_only(largest_key) }
+}
+
+// Takes the front and the levels above it, if there's a front, and leaves those below.
+fn take_top(edit levels: List<Level>, largest_key: u64) -> Top? {
+  proved require is_trie(levels, largest_key)
+  claim if result is some(top) {
+    top.is_of(old levels, levels, largest_key) and top.is_over(levels)
+  } else {
+    levels == old levels
+  }
+
+  depth = try front_depth(levels, largest_key)
+  proof root_has_all(largest_key)
+  front = try Front.of(levels, depth, largest_key)
+  proof rest_are_below(levels, depth, 1, 8 * root_byte(largest_key), levels[0].targets.cut.extra)
   lower = levels.split_off(depth + 1)
-  level = levels.remove(depth)
-  levels.shrink_to_fit()
-  found = directory_for(front, level.targets, lower)
-  Trie { top: Top { front, directory: found, targets: take level.targets, above: levels }, lower }
+  var above = replace(edit levels, lower)
+  last = above.remove(depth)
+  above.shrink_to_fit()
+  found = directory_for(front, last.targets, levels)
+  Top { front, directory: found, targets: take last.targets, above }
 }
 
 fn directory_for(front: Front, targets: Targets, lower: [Level]) -> Directory? {
+  proved require ones_in(front.edges()) == targets.edge_count() and are_below(targets, lower)
+  claim if result is some(nodes) { is_directory(nodes, front, targets, lower) }
+
+  proof first_is_below(targets, lower)
   :sparse(sparse) = (try lower.first()).labels else return none
   if not directory.is_worth_having(front.slot_count(), sparse.starts.bits.size) { return none }
   Directory.of(front, targets.has_child, sparse.starts)
 }
 
 // The front is the deepest dense level where bitmaps for the missing paths cost little.
-fn front_depth(levels: [Level], largest_key: u64) -> Int? {
+fn front_depth(levels: [Level], largest_key: u64) -> Size? {
+  proved require levels.size <= 8
+  claim if result is some(depth) { can_be_front(levels, depth, largest_key) }
+
   key_count = levels.sum(level => level.targets.leaf_count())
-  var depth: Int? = none, node_count = 1
+  var depth: Size? = none, node_count: Size = 1
   for index, level in levels {
+    invariant every above in 0..index { levels[above].labels is :dense(_) }
+    invariant if depth is some(found) { can_be_front(levels, found, largest_key) }
+
     if level.labels is not :dense(_) { break }
     count = bitmap_count(largest_key, level.targets.cut.shift)
     if count > max_slots / 256 { break }
@@ -49,23 +122,39 @@ fn front_depth(levels: [Level], largest_key: u64) -> Int? {
 
 // A small filter is one of many that are asked in turn, so its time goes on cache misses. Its front
 // may take a byte for each key, up to 8 KB, as that saves most of them.
-pub fn is_small_front(bitmap_count: Size, key_count: Size) -> Bool {
+pub fn is_small_front(bitmap_count: Size, key_count: Int) -> Bool {
   32 * bitmap_count <= min(key_count, 8192)
 }
 
 pub fn Trie.memory_size(self) -> Int {
-  lower_size = @lower.sum(level => level.memory_size())
+  claim 0 <= result <= 1 << 62
+
+  lower_size = size_of_levels(@lower)
   top = @top else return lower_size
   lower_size
     + (top.directory?.memory_size() else 0)
     + top.front.memory_size()
     + top.targets.memory_size()
-    + top.above.sum(level => level.memory_size())
+    + size_of_levels(top.above)
+}
+
+fn size_of_levels(levels: [Level]) -> Int {
+  proved require levels.size <= 8
+  claim 0 <= result <= 1 << 59
+
+  levels.sum(level => level.memory_size())
 }
 
 // Says whether a leaf stands for some key in `low..=high`, which mustn't pass the largest key.
 pub inline fn Trie.overlaps(self, low: u64, high: u64) -> Bool {
-  require low <= high
+  proved require low <= high <= @largest_key
+  claim every key: u64 {
+    if low <= key <= high and holds(@levels, 0, key) { result }
+  } by {
+    top_finds_key(self, key)
+  }
+
+  proof top_finds_key(self, high)
 
   // This much is inlined in the caller's loop, and is kept short. The processor then gets several
   // filters ahead while it waits for the first one's word. A front with a directory is too busy to
@@ -78,38 +167,92 @@ pub inline fn Trie.overlaps(self, low: u64, high: u64) -> Bool {
 }
 
 simd fn Trie.search(self, low: u64, high: u64) -> Bool {
-  require low <= high
-  decreases high - low
-
-  top = @top else return node_overlaps(@lower, 0, low, high)
-  nodes = top.directory else return top.front_overlaps(@lower, low, high)
-  (from, to) = (low >> top.front.shift, high >> top.front.shift)
-  if from != to {
-    if to - from > 1 { return top.front_overlaps(@lower, low, high) }
-
-    // The longer part is likelier to settle it, and is picked without a branch.
-    middle = to << top.front.shift
-    early = (low, middle - 1)
-    late = (middle, high)
-    (longer, shorter) = if high - middle >= middle - low { (late, early) } else { (early, late) }
-
-    // allow(deep-input): each part is inside one slot, so it isn't split again
-    return @search(longer.0, longer.1) or @search(shorter.0, shorter.1)
+  proved require low <= high <= @largest_key
+  claim every key: u64 {
+    if low <= key <= high and holds(@levels, 0, key) { result }
+  } by {
+    top_finds_key(self, key)
+    key_is_between(low, key, high, @largest_key)
   }
 
-  level = @lower[0]
-  :sparse(sparse) = level.labels else panic("a directory is for a sparse level")
-  sparse.prefetch(nodes.estimate(Int(from)))
-  (start, size) = nodes.node_at(Int(from))
-  if size == 0 { return top.front_overlaps(@lower, low, high) }
-  level.targets.has_child.prefetch(start)
-  cut = level.targets.cut
-  span = sparse.span_among(start, size, cut.label_of(low), cut.label_of(high))
-  span_overlaps(span, level.targets, @lower[1..], low, high)
+  proof top_finds_key(self, high)
+  proof root_is_a_node(@levels, @largest_key)
+  top = @top else return node_overlaps(@lower, 0, low, high)
+  if top.directory is none { return top.front_overlaps(@lower, low, high) }
+  (from, to) = (low >> top.front.shift, high >> top.front.shift)
+  if from == to { return top.slot_overlaps(@lower, low, high) }
+  proof slots_meet(low, high, top.front.shift)
+  if to - from > 1 { return top.front_overlaps(@lower, low, high) }
+
+  // The longer part is likelier to settle it, and is picked without a branch.
+  middle = to << top.front.shift
+  early = (low, middle - 1)
+  late = (middle, high)
+  (longer, shorter) = if high - middle >= middle - low { (late, early) } else { (early, late) }
+  top.slot_overlaps(@lower, longer.0, longer.1) or top.slot_overlaps(@lower, shorter.0, shorter.1)
+}
+
+// Searches a range that's inside one slot, by way of the directory.
+simd fn Top.slot_overlaps(self, lower: [Level], low: u64, high: u64) -> Bool {
+  proved require @is_over(lower) and @directory is not none
+  proved require low <= high and @front.covers(high) and low >> @front.shift == high >> @front.shift
+  claim every key: u64 {
+    if low <= key <= high and @front.finds(@targets, lower, key) { result }
+  } by {
+    slot_leads_to_node(self, lower, low, key, high)
+  }
+
+  nodes = @directory else never
+  :sparse(sparse) = lower[0].labels else never
+  proof paths.path_steps(high, @front.shift)
+  slot = Int(low >> @front.shift)
+  proof directory.node_is_found(
+    nodes,
+    links_of(@front, @targets.has_child, sparse.starts),
+    sparse.labels(),
+    slot,
+  )
+  proof first_is_below(@targets, lower)
+  sparse.prefetch(nodes.estimate(slot))
+  (start, size) = nodes.node_at(slot)
+  if size == 0 { return @front_overlaps(lower, low, high) }
+  listed_overlaps(lower, start, size, low, high)
+}
+
+// Searches the node of a sparse level that has `size` edges from `start`.
+inline fn listed_overlaps(levels: [Level], start: Int, size: Size, low: u64, high: u64) -> Bool {
+  proved require has_node(levels, 0) and levels[0].labels is :sparse(_)
+  proved require 0 <= start and start + size <= levels[0].labels.edge_count()
+  claim every key: u64 {
+    if lists_key(levels, start, size, key)
+        and is_between(low, key, high, levels[0].targets.cut.shift + 8) {
+      result
+    }
+  }
+
+  targets = levels[0].targets
+  :sparse(sparse) = levels[0].labels else never
+  targets.has_child.prefetch(start)
+  span = sparse.span_among(start, size, targets.cut.label_of(low), targets.cut.label_of(high))
+  prove every key: u64 {
+    if lists_key(levels, start, size, key) and is_between(low, key, high, targets.cut.shift + 8) {
+      leads_to(span, targets, levels[1..], low, key, high)
+    }
+  } by {
+    listed_span_leads(span, levels, start, size, low, key, high)
+  }
+
+  span_overlaps(span, targets, levels[1..], low, high)
 }
 
 simd fn Top.front_overlaps(self, lower: [Level], low: u64, high: u64) -> Bool {
+  proved require @is_over(lower) and low <= high and @front.covers(high)
+  claim every key: u64 {
+    if low <= key <= high and @front.finds(@targets, lower, key) { result }
+  }
+
   span = @front.span(low, high) else return true
+  proof front_span_leads(self, lower, span, low, high)
   @targets.prefetch_extras(span.first)
   lower.prefetch(0)
   span_overlaps(span, @targets, lower, low, high)
@@ -117,13 +260,38 @@ simd fn Top.front_overlaps(self, lower: [Level], low: u64, high: u64) -> Bool {
 
 // Searches a node of the first of `levels`. Only the keys' bytes from that level down count.
 simd fn node_overlaps(levels: [Level], node: Int, low: u64, high: u64) -> Bool {
+  require 0 < levels.size <= 8
   decreases levels.size
+  proved require has_node(levels, node)
+  claim every key: u64 {
+    if holds(levels, node, key) and is_between(low, key, high, levels[0].targets.cut.shift + 8) {
+      result
+    }
+  }
 
-  level = levels[0]
-  span_overlaps(level.span(node, low, high), level.targets, levels[1..], low, high)
+  targets = levels[0].targets
+  span = levels[0].span(node, low, high)
+  prove every key: u64 {
+    if holds(levels, node, key) and is_between(low, key, high, targets.cut.shift + 8) {
+      leads_to(span, targets, levels[1..], low, key, high)
+    }
+  } by {
+    unfold holds(levels, node, key)
+    unfold leads_to(span, targets, levels[1..], low, key, high)
+  }
+
+  span_overlaps(span, targets, levels[1..], low, high)
 }
 
 inline fn span_overlaps(span: Span, targets: Targets, below: [Level], low: u64, high: u64) -> Bool {
+  proved require span.fits(targets.edge_count()) and are_below(targets, below)
+  claim every key: u64 {
+    if leads_to(span, targets, below, low, key, high) { result }
+  } by {
+    unfold leads_to(span, targets, below, low, key, high)
+    tail_has_limits(key, targets.cut.shift)
+  }
+
   if not span.is_open() { return span.count != 0 }
 
   // An edge that's on just one end's path is in the range from that end on.
@@ -134,8 +302,19 @@ inline fn span_overlaps(span: Span, targets: Targets, below: [Level], low: u64, 
 }
 
 inline fn edge_overlaps(edge: Int, targets: Targets, below: [Level], low: u64, high: u64) -> Bool {
+  proved require 0 <= edge < targets.edge_count() and are_below(targets, below)
+  claim every key: u64 {
+    if targets.lead_to(below, edge, key) and is_between(low, key, high, targets.cut.shift) {
+      result
+    }
+  } by {
+    unfold targets.lead_to(below, edge, key)
+    level.extras_keep_order(targets.cut, low, key)
+    level.extras_keep_order(targets.cut, key, high)
+  }
+
+  proof first_is_below(targets, below)
   match targets.follow(edge) {
-    // allow(deep-input): a trie has at most eight levels
     :child(node) => node_overlaps(below, node, low, high)
     :leaf(leaf) => {
       extra = targets.extra_at(leaf)
