@@ -85,3 +85,41 @@ pub proof fn bit_of_byte(word: u64, byte: Int, k: Int) {
   require 0 <= byte < 8, 0 <= k < 8
   claim has_bit(byte_of(word, byte), k) == has_bit(word, 8 * byte + k)
 }
+
+// The bytes of some words, with the lowest first.
+pub spec fn bytes_of(words: [u64]) -> [u8] {
+  opaque
+
+  claim result.size == 8 * words.size
+  claim every at in 0..result.size { result[at] == byte_of(words[at / 8], at % 8) }
+
+  range_list(0, 8 * words.size).map(at => byte_of(words[at / 8], at % 8))
+}
+
+pub proof fn bytes_join(early: [u64], late: [u64]) {
+  claim bytes_of(early + late) == bytes_of(early) + bytes_of(late)
+}
+
+pub proof fn same_bytes(a: u64, b: u64) {
+  require every k in 0..8 { byte_of(a, k) == byte_of(b, k) }
+  claim a == b
+}
+
+// The input starts with these bytes, or would if it hadn't been cut short.
+pub spec fn agrees(input: [u8], bytes: [u8]) -> Bool {
+  opaque
+
+  every at in 0..min(input.size, bytes.size) { input[at] == bytes[at] }
+}
+
+pub proof fn agrees_by_parts(input: [u8], early: [u8], late: [u8]) {
+  require agrees(input, early + late)
+  claim agrees(input, early)
+  claim if early.size <= input.size {
+    input[..early.size] == early and agrees(input[early.size..], late)
+  }
+
+  unfold agrees(input, early + late)
+  unfold agrees(input, early)
+  if early.size <= input.size { unfold agrees(input[early.size..], late) }
+}

@@ -1,6 +1,7 @@
 // A growing row of bits, packed into words with the lowest bit first.
 must not panic
 
+import ../model/fields { bytes_of }
 import ../model/flags { bit_at, count_lowest, is_set, lowest, ones_in, rank_of, unpacked }
 
 pub type Width = Int where 0 <= it < 64
@@ -188,21 +189,75 @@ pub fn Bits.shrink_to_fit(edit self) { @words.shrink_to_fit() }
 
 pub fn Bits.memory_size(self) -> Int { 8 * @words.size }
 
+pub spec fn Bits.encoding(self) -> [u8] { bytes_of(@words)[..@size.ceil_div(8)] }
+
 // Appends the bits, padded with zeros to a whole byte.
 pub fn Bits.write(self, edit out: List<u8>) {
-  out.put_le64s(@words[..@size / 64], word => word)
-  out.extend(@words[@size / 64].le_bytes()[..(@size & 63).ceil_div(8)])
+  claim out == old out + @encoding()
+
+  put_words(edit out, @words[..@size / 64])
+  last = @words[@size / 64].le_bytes()
+  prove every k in 0..8 { last[k] == bytes_of(@words)[@size / 64 * 8 + k] }
+  prove @encoding() == bytes_of(@words[..@size / 64]) + last[..(@size & 63).ceil_div(8)]
+  out.extend(last[..(@size & 63).ceil_div(8)])
+}
+
+pub inline fn put_words(edit out: List<u8>, words: [u64]) {
+  claim out == old out + bytes_of(words)
+
+  out.put_le64s(words, word => word)
+  spec added = out[old out.size..]
+  prove every at in 0..added.size { added[at] == byte_of(words[at / 8], at % 8) } by {
+    prove has_le64(added, 8 * (at / 8), words[at / 8])
+    cases at % 8
+  }
+
+  prove added == bytes_of(words)
 }
 
 // Undoes `write`. Returns none if the padding isn't zero, since rank and select would count it.
 pub fn Bits.from_bytes(bytes: [u8], size: Size) -> Bits? {
   require bytes.size == size.ceil_div(8)
   claim if result is some(bits) { bits.size == size }
+  claim every saved: Bits {
+    if saved.size == size and bytes == saved.encoding() { result == saved }
+  } by {
+    words_read_back(saved, bytes)
+  }
 
   whole = bytes[..size / 64 * 8]
   last = bytes[whole.size..].load_le64_padded()
   if last >> (size & 63) != 0 { return none }
   Bits.of_words(size, index => whole.load_le64(8 * index), last)
+}
+
+proof fn words_read_back(saved: Bits, bytes: [u8]) {
+  require bytes == saved.encoding()
+
+  spec count = saved.size / 64
+  spec last = saved.words[count]
+  claim every index in 0..count {
+    bytes[..8 * count].load_le64(8 * index) == saved.words[index]
+  } by {
+    prove every k in 0..8 { bytes[8 * index + k] == byte_of(saved.words[index], k) }
+    fields.same_bytes(bytes[..8 * count].load_le64(8 * index), saved.words[index])
+  }
+
+  claim bytes[8 * count..].load_le64_padded() == last
+  claim last >> (saved.size & 63) == 0 and low_bits(last, saved.size & 63) == last
+
+  prove every k in 0..64 {
+    has_bit(low_bits(last, saved.size & 63), k) == has_bit(last, k)
+  } by {
+    prove has_bit(last, k) == bit_at(saved.words, 64 * count + k)
+  }
+
+  flags.same_bits(low_bits(last, saved.size & 63), last)
+  prove every k in 0..8 { (bytes[8 * count..].get(k) else 0) == byte_of(last, k) } by {
+    prove if 8 * k >= saved.size & 63 { byte_of(low_bits(last, saved.size & 63), k) == 0 }
+  }
+
+  fields.same_bytes(bytes[8 * count..].load_le64_padded(), last)
 }
 
 // Takes each whole word from `word_at`, and any bits that are left from the low end of `last`.

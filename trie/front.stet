@@ -6,9 +6,10 @@ must not panic
 
 part proofs/front
 
+import ../model/fields { bytes_join, bytes_of }
 import ../model/flags { bit_at, count_lowest, is_set, ones_in, rank_grows, rank_of, unpacked }
 import ../model/paths as keys { path_of }
-import ./bits { Bits, count_word, low_bits }
+import ./bits { Bits, count_word, low_bits, put_words }
 import ./level { Level, Shift, Targets, holds }
 import ./span { Span }
 import ./walk {
@@ -279,15 +280,29 @@ pub inline fn Front.edges_in_word(self, word: Size) -> u64 {
 
 // Appends the bitmaps of the level's nodes, as a dense level's are saved.
 pub fn Front.write(self, edit out: List<u8>) {
+  claim out == old out + bytes_of(@bitmaps())
+
+  spec bare = edge_words(@words, @heads)
+  spec var written: List<u64> = []
   var start = 0
   for index, head in @heads {
+    invariant 0 <= start <= 4 * index and out == old out + bytes_of(written)
+    invariant nodes_in(bare, index) == written + @words[start..4 * index]
+
     if is_early_leaf(head) or @words.chunk(index, 4).all(word => word == 0) {
-      out.put_le64s(@words[start..4 * index], word => word)
+      prove is_empty(bare, index)
+      proof bytes_join(written, @words[start..4 * index])
+      spec written = written + @words[start..4 * index]
+      put_words(edit out, @words[start..4 * index])
       start = 4 * index + 4
+    } else {
+      prove bare[4 * index..4 * index + 4] == @words[4 * index..4 * index + 4]
+      prove not is_empty(bare, index)
     }
   }
 
-  out.put_le64s(@words[start..], word => word)
+  proof bytes_join(written, @words[start..])
+  put_words(edit out, @words[start..])
 }
 
 // Says whether one word shows that no leaf stands for a key in `low..=high`.

@@ -306,3 +306,10 @@ proof fn extra_is_top_of_tail(cut: Cut, key: u64) {
   paths.path_steps(flags.lowest(key, cut.shift), cut.shift - cut.extra)
   prove cut.extra_of(key) == flags.lowest(key, cut.shift) >> (cut.shift - cut.extra) by bits
 }
+
+pub proof fn saved_parts_decide(a: Targets, b: Targets) {
+  require a.cut == b.cut, a.has_child.bits == b.has_child.bits, a.extras == b.extras
+  claim a == b
+
+  rank.bits_decide_counts(a.has_child, b.has_child)
+}

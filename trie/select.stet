@@ -199,3 +199,13 @@ proof fn table_is_right(byte: u8, n: Int) {
   spec bit = Int(ones_in_byte[8 * Int(byte) + n])
   claim bit < 8 and has_bit(byte, bit) and lowest(byte, bit).count_ones() == n
 }
+
+pub proof fn bits_decide_samples(a: Selectable, b: Selectable) {
+  require a.bits == b.bits
+  claim a == b
+
+  prove every n in 0..a.samples.size { a.samples[n] == b.samples[n] } by {
+    flags.rank_grows(a.bits.flags(), a.samples[n], b.samples[n])
+    flags.rank_grows(a.bits.flags(), b.samples[n], a.samples[n])
+  }
+}

@@ -138,3 +138,10 @@ inline fn count_below(padded: [u8], start: Int, size: Size, low: u8, high: u8) -
   proof count_lowest(u64(at_most), min(size, lanes), are_less(padded, high + 1), start)
   ((~u64(at_least) & in_node).count_ones(), (u64(at_most) & in_node).count_ones())
 }
+
+pub proof fn saved_parts_decide(a: Sparse, b: Sparse) {
+  require a.labels() == b.labels(), a.starts.bits == b.starts.bits
+  claim a == b
+
+  select.bits_decide_samples(a.starts, b.starts)
+}
