@@ -23,6 +23,7 @@ pub fn trie_of(times: [Int], first: Int, extra_bits: Size) -> Trie? {
   claim (result is not none) == is_in_order(times)
   claim if result is some(trie) {
     trie.largest_key == key_of(times[times.size - 1], first)
+      and trie.is_remade()
       and every key in keys_of(times, first) { holds(trie.levels, 0, key) }
   }
 

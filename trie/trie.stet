@@ -65,6 +65,9 @@ pub fn Trie.new(take levels: List<Level>, largest_key: u64) -> Trie {
   Trie { top, lower: levels, levels: proof_only(all), largest_key: proof_only(largest_key) }
 }
 
+// It's what `new` makes of its levels, so saving those loses nothing.
+pub spec fn Trie.is_remade(self) -> Bool { identical(self, Trie.new(@levels, @largest_key)) }
+
 // Takes the front and the levels above it, if there's a front, and leaves those below.
 fn take_top(edit levels: List<Level>, largest_key: u64) -> Top? {
   proved require is_trie(levels, largest_key)
