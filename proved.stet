@@ -1,6 +1,6 @@
 // Laws about several calls. This file is only here for its proofs, and users can't import it.
 import crc
-import ./tremor { ExtraBits, build, has_right_checksum }
+import ./tremor { ExtraBits, Filter, build, has_right_checksum, load }
 
 // A range that has a tremor in it, or on an endpoint, is never called empty.
 pub fn hides_no_tremor(times: [Int], extra_bits: ExtraBits, from: Int, to: Int) -> Bool {
@@ -21,6 +21,25 @@ pub fn is_exact_at_the_ends(times: [Int], extra_bits: ExtraBits, from: Int, to: 
   last = times[times.size - 1]
   if to < first or from > last { return not answer }
   answer or not (from <= first <= to or from <= last <= to)
+}
+
+// Any filter that's saved can be loaded, and then gives the same answers.
+pub fn reloads_with_same_answers(filter: Filter, from: Int, to: Int) -> Bool {
+  claim succeeds and result
+
+  load(filter.save()).might_hold(from, to) == filter.might_hold(from, to)
+}
+
+// A saved filter that's cut short anywhere is refused.
+pub fn is_refused_when_cut_short(filter: Filter, lost: Size) -> Bool {
+  require lost > 0
+  claim result
+
+  saved = filter.save()
+  part = saved[..max(saved.size - lost, 0)]
+  prove filter.is_cut_to(part)
+  _ = load(part) catch _ { return true }
+  false
 }
 
 // Whatever `load` accepts, it refuses once any one byte is changed.

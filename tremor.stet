@@ -14,13 +14,17 @@ pub module
 
 must not panic
 
+part proofs/tremor
+
 import crc
 import cursor
+import ./model/fields { agrees, agrees_by_parts }
 import ./model/forks { is_in_order }
+import ./trie/bits { put_words }
 import ./trie/build { trie_of }
 import ./trie/keys { key_of, keys_of }
 import ./trie/level { holds }
-import ./trie/saved { Malformed, read_trie, write_trie }
+import ./trie/saved { Malformed, read_trie, trie_bytes, write_trie }
 import ./trie/trie { Trie }
 
 const magic = "TRMR"
@@ -39,7 +43,7 @@ pub type Filter { events: Events? }
 
 // The first and last times are kept exactly, so there are no false alarms outside a file's span.
 type Events { first: Int, last: Int, trie: Trie }
-  claim @trie.largest_key == @last - @first
+  claim @trie.largest_key == @last - @first and @trie.is_remade()
 
 // One of the filter's leaves stands for this time.
 internal spec fn Filter.has_time(self, time: Int) -> Bool {
@@ -143,18 +147,44 @@ pub fn Filter.memory_size(self) -> Int {
 
 // Returns the filter as bytes that `load` reads, on any machine.
 pub fn Filter.save(self) -> List<u8> {
+  claim @is_saved_as(result)
+
   var out = copy magic.bytes
   out.push(@version())
-  if @events is some(events) {
-    // A level is larger in memory than saved, so with this much room the bytes are never moved.
-    out.reserve_exact(span_size + 1 + events.trie.memory_size() + checksum_size)
-    out.put_le64(u64.wrap(events.first))
-    out.put_le64(u64.wrap(events.last))
-    write_trie(events.trie, edit out)
-  }
-
+  if @events is some(events) { write_events(events, edit out) }
+  spec checked = out
   out.put_le32(crc.crc32(0, out))
+  prove out[..out.size - checksum_size] == checked
   out
+}
+
+// This is the format that's described at the top of the file.
+internal spec fn Filter.is_saved_as(self, saved: [u8]) -> Bool {
+  has_right_checksum(saved)
+    and saved[..saved.size - checksum_size] == magic.bytes + [@version()] + @body()
+}
+
+spec fn Filter.body(self) -> [u8] {
+  if @events is some(events) { events.bytes() } else { [] }
+}
+
+spec fn Events.bytes(self) -> [u8] {
+  opaque
+
+  claim result.size > span_size
+
+  @span_bytes() + trie_bytes(@trie.levels)
+}
+
+spec fn Events.span_bytes(self) -> [u8] { fields.bytes_of([u64.wrap(@first), u64.wrap(@last)]) }
+
+fn write_events(events: Events, edit out: List<u8>) {
+  claim out == old out + events.bytes() by { unfold events.bytes() }
+
+  // A level is larger in memory than saved, so with this much room the bytes are never moved.
+  out.reserve_exact(span_size + 1 + events.trie.memory_size() + checksum_size)
+  put_words(edit out, [u64.wrap(events.first), u64.wrap(events.last)])
+  write_trie(events.trie, edit out)
 }
 
 fn Filter.version(self) -> u8 {
@@ -166,6 +196,19 @@ fn Filter.version(self) -> u8 {
 // has to be opened, or its filter built again.
 pub fn load(saved: [u8]) -> Filter fails LoadError {
   claim if succeeds { has_right_checksum(saved) }
+
+  // A filter that was saved loads as it was, and is refused if it's been cut short.
+  claim every original: Filter {
+    if original.is_saved_as(saved) { succeeds and identical(result, original) }
+  } by {
+    saved_parts_are(original, saved)
+  }
+
+  claim every original: Filter {
+    if original.is_cut_to(saved) { fails }
+  } by {
+    cut_parts_are(original, saved)
+  }
 
   if not saved.starts_with(magic) { fail :not_a_filter }
   if saved.size < header_size + checksum_size { fail :damaged }
@@ -188,10 +231,24 @@ internal spec fn has_right_checksum(saved: [u8]) -> Bool {
   saved.size >= 4 and crc.crc32_of(0, saved[..saved.size - 4]) == saved.load_le32(saved.size - 4)
 }
 
+// These bytes are the start of the saved filter, but not all of it.
+internal spec fn Filter.is_cut_to(self, part: [u8]) -> Bool {
+  checked = magic.bytes + [@version()] + @body()
+  part.size < checked.size + checksum_size and agrees(part, checked)
+}
+
 fn read_events(bytes: [u8]) -> Events {
+  claim every saved: Events {
+    if agrees(bytes, saved.bytes()) {
+      succeeds == (bytes.size == saved.bytes().size) and (fails or identical(result, saved))
+    }
+  } by {
+    span_reads_back(saved, bytes)
+  }
+
   var input = cursor.new(bytes)
-  first = Int.wrap(input.le64())
-  last = Int.wrap(input.le64())
+  span = input.bytes(span_size)
+  (first, last) = (Int.wrap(span.load_le64(0)), Int.wrap(span.load_le64(8)))
   if last < first { fail Malformed {} }
   trie = read_trie(edit input, key_of(last, first))
   if not input.is_at_end() { fail Malformed {} }

@@ -1,0 +1,48 @@
+// What `load` finds in a saved filter, and in one that's been cut short.
+part of tremor
+
+proof fn span_reads_back(events: Events, bytes: [u8]) {
+  require agrees(bytes, events.bytes())
+  claim events.bytes().size == span_size + trie_bytes(events.trie.levels).size
+  claim if bytes.size >= span_size {
+    Int.wrap(bytes[..span_size].load_le64(0)) == events.first
+      and Int.wrap(bytes[..span_size].load_le64(8)) == events.last
+      and agrees(bytes[span_size..], trie_bytes(events.trie.levels))
+  }
+
+  unfold events.bytes()
+  agrees_by_parts(bytes, events.span_bytes(), trie_bytes(events.trie.levels))
+  fields.same_bytes(events.span_bytes().load_le64(0), u64.wrap(events.first))
+  fields.same_bytes(events.span_bytes().load_le64(8), u64.wrap(events.last))
+}
+
+proof fn saved_parts_are(filter: Filter, saved: [u8]) {
+  require filter.is_saved_as(saved)
+  claim saved.size == header_size + filter.body().size + checksum_size
+  claim saved[..magic.size] == magic.bytes and saved[magic.size] == filter.version()
+  claim agrees(saved[header_size..saved.size - checksum_size], filter.body())
+
+  unfold agrees(saved[header_size..saved.size - checksum_size], filter.body())
+}
+
+proof fn cut_parts_are(filter: Filter, part: [u8]) {
+  require filter.is_cut_to(part)
+
+  spec end = part.size - checksum_size
+  claim if end > header_size { agrees(part[header_size..end], filter.body()) }
+
+  // If it's left with the size and version of a filter with no events, its checksum is wrong.
+  claim if end == header_size and part[magic.size] == format_version {
+    not has_right_checksum(part)
+  }
+
+  unfold agrees(part, magic.bytes + [filter.version()] + filter.body())
+  if end > header_size { unfold agrees(part[header_size..end], filter.body()) }
+  if end == header_size and part[magic.size] == format_version and filter.events is some(events) {
+    unfold events.bytes()
+    prove part[..end] == magic.bytes + [format_version]
+    prove crc.crc32_of(0, magic.bytes + [format_version]) == empty_checksum
+    prove every k in 0..4 { part[end + k] == byte_of(u64.wrap(events.first), k) }
+    prove part.load_le32(end) == u32.wrap(events.first)
+  }
+}
