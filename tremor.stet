@@ -83,6 +83,8 @@ LoadError is Shown {
 
 // Builds the filter for a file's event times, which have to be in order and may repeat.
 pub fn build(times: [Int], extra_bits: ExtraBits = default_extra_bits) -> Filter fails OutOfOrder {
+  claim terminates
+
   // It refuses exactly the lists that are out of order, and names the first time that is.
   claim fails == any index in 1..times.size { times[index] < times[index - 1] }
   claim if fails problem { is_first_fall(times, problem.index) }
@@ -124,6 +126,7 @@ fn first_out_of_order(times: [Int]) -> OutOfOrder {
 // Returns false only if there's certainly no event between two instants, or at either of them. True
 // may be a false alarm. The instants can be given in either order.
 pub inline fn Filter.might_hold(self, from: Int, to: Int) -> Bool {
+  claim terminates
   claim every time: Int {
     if min(from, to) <= time <= max(from, to) and @has_time(time) { result }
   }
@@ -147,6 +150,7 @@ pub fn Filter.memory_size(self) -> Int {
 
 // Returns the filter as bytes that `load` reads, on any machine.
 pub fn Filter.save(self) -> List<u8> {
+  claim terminates
   claim @is_saved_as(result)
 
   var out = copy magic.bytes
@@ -195,6 +199,7 @@ fn Filter.version(self) -> u8 {
 // Reads what `save` returned. A damaged filter could hide tremors, so it's refused. Its file then
 // has to be opened, or its filter built again.
 pub fn load(saved: [u8]) -> Filter fails LoadError {
+  claim terminates
   claim if succeeds { has_right_checksum(saved) }
 
   // A filter that was saved loads as it was, and is refused if it's been cut short.

@@ -55,6 +55,8 @@ pub fn Sparse.labels(self) -> [u8] { @padded_labels[..@starts.bits.size] }
 
 // Starts fetching three cache lines, around the labels of a node that starts near `edge`.
 pub inline fn Sparse.prefetch(self, edge: Int) {
+  proved require 0 <= edge <= 1 << 56
+
   for line in -1..=1 { @padded_labels.prefetch(edge + lanes / 2 + 64 * line) }
 }
 

@@ -59,6 +59,8 @@ pub spec fn Top.is_of(self, levels: [Level], lower: [Level], largest_key: u64) -
 pub fn Trie.new(take levels: List<Level>, largest_key: u64) -> Trie {
   proved require is_trie(levels, largest_key)
   claim result.levels == levels and result.largest_key == largest_key
+  claim never panics
+  claim terminates
 
   spec all = levels
   top = take_top(edit levels, largest_key)
@@ -264,7 +266,7 @@ simd fn Top.front_overlaps(self, lower: [Level], low: u64, high: u64) -> Bool {
 // Searches a node of the first of `levels`. Only the keys' bytes from that level down count.
 simd fn node_overlaps(levels: [Level], node: Int, low: u64, high: u64) -> Bool {
   require 0 < levels.size <= 8
-  decreases levels.size
+  decreases 3 * levels.size
   proved require has_node(levels, node)
   claim every key: u64 {
     if holds(levels, node, key) and is_between(low, key, high, levels[0].targets.cut.shift + 8) {
@@ -287,6 +289,7 @@ simd fn node_overlaps(levels: [Level], node: Int, low: u64, high: u64) -> Bool {
 }
 
 inline fn span_overlaps(span: Span, targets: Targets, below: [Level], low: u64, high: u64) -> Bool {
+  decreases 3 * below.size + 2
   proved require span.fits(targets.edge_count()) and are_below(targets, below)
   claim every key: u64 {
     if leads_to(span, targets, below, low, key, high) { result }
@@ -305,6 +308,7 @@ inline fn span_overlaps(span: Span, targets: Targets, below: [Level], low: u64, 
 }
 
 inline fn edge_overlaps(edge: Int, targets: Targets, below: [Level], low: u64, high: u64) -> Bool {
+  decreases 3 * below.size + 1
   proved require 0 <= edge < targets.edge_count() and are_below(targets, below)
   claim every key: u64 {
     if targets.lead_to(below, edge, key) and is_between(low, key, high, targets.cut.shift) {
