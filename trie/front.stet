@@ -139,7 +139,7 @@ inline fn spread(nodes: Bits, paths: [u64], count: Size) -> (List<u64>, List<Hea
     invariant every done in 0..node { not is_empty(nodes.words, done) }
 
     proof gap_is_empty(nodes, paths, node, heads.size, path + 1)
-    heads.grow_to(Int(path) + 1, u32(2 * edges))
+    push_until(edit heads, Int(path) + 1, u32(2 * edges))
     ones = copy_bitmap(edit words, Int(path), nodes, node)
     if ones == 0 { return none }
     edges += ones
@@ -149,6 +149,14 @@ inline fn spread(nodes: Bits, paths: [u64], count: Size) -> (List<u64>, List<Hea
   heads.grow_to(count, u32(2 * edges))
   proof unfold is_spread(words, heads, nodes, paths)
   (words, heads)
+}
+
+// It usually adds just one head, and then it's quicker than `grow_to`.
+inline fn push_until(edit heads: List<Head>, size: Size, head: Head) {
+  claim heads.size == max(old heads.size, size)
+  claim every index, found in heads { found == ((old heads).get(index) else head) }
+
+  while heads.size < size { heads.push(head) }
 }
 
 // Returns how many ones the bitmap has.
