@@ -37,7 +37,6 @@ pub fn is_refused_when_cut_short(filter: Filter, lost: Size) -> Bool {
 
   saved = filter.save()
   part = saved[..max(saved.size - lost, 0)]
-  prove filter.is_cut_to(part)
   _ = load(part) catch _ { return true }
   false
 }

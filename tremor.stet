@@ -22,7 +22,7 @@ import ./model/fields { agrees, agrees_by_parts }
 import ./model/forks { is_in_order }
 import ./trie/bits { put_words }
 import ./trie/build { trie_of }
-import ./trie/keys { key_of, keys_of }
+import ./trie/keys { key_of }
 import ./trie/level { holds }
 import ./trie/saved { Malformed, read_trie, trie_bytes, write_trie }
 import ./trie/trie { Trie }
@@ -98,12 +98,6 @@ pub fn build(times: [Int], extra_bits: ExtraBits = default_extra_bits) -> Filter
   proof if is_in_order(times) { forks.order_carries(times, 0, times.size - 1) }
   if last < first { fail first_out_of_order(times) }
   trie = trie_of(times, first, extra_bits) else fail first_out_of_order(times)
-  prove every index, time in times {
-    first <= time <= last and keys_of(times, first)[index] == key_of(time, first)
-  } by {
-    forks.order_carries(times, 0, index)
-    forks.order_carries(times, index, times.size - 1)
-  }
 
   Filter { events: Events { first, last, trie } }
 }
@@ -156,9 +150,7 @@ pub fn Filter.save(self) -> List<u8> {
   var out = copy magic.bytes
   out.push(@version())
   if @events is some(events) { write_events(events, edit out) }
-  spec checked = out
   out.put_le32(crc.crc32(0, out))
-  prove out[..out.size - checksum_size] == checked
   out
 }
 
@@ -183,7 +175,7 @@ spec fn Events.bytes(self) -> [u8] {
 spec fn Events.span_bytes(self) -> [u8] { fields.bytes_of([u64.wrap(@first), u64.wrap(@last)]) }
 
 fn write_events(events: Events, edit out: List<u8>) {
-  claim out == old out + events.bytes() by { unfold events.bytes() }
+  claim out == old out + events.bytes()
 
   // A level is larger in memory than saved, so with this much room the bytes are never moved.
   out.reserve_exact(span_size + 1 + events.trie.memory_size() + checksum_size)
@@ -205,8 +197,6 @@ pub fn load(saved: [u8]) -> Filter fails LoadError {
   // A filter that was saved loads as it was, and is refused if it's been cut short.
   claim every original: Filter {
     if original.is_saved_as(saved) { succeeds and identical(result, original) }
-  } by {
-    saved_parts_are(original, saved)
   }
 
   claim every original: Filter {

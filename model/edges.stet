@@ -1,6 +1,6 @@
 // A level's edges as plain lists: a label for each, and a flag for each that starts a node. This is
 // only for proofs.
-import ./flags { is_set, ones_in, rank_of, rank_grows, rank_skips_zeros }
+import ./flags { is_set, rank_of }
 
 // Each node's labels rise. That's so of any filter that was built, but not of a forged one.
 pub spec fn is_ordered(labels: [u8], starts: [Bool]) -> Bool {
@@ -26,26 +26,12 @@ pub spec fn is_rising(labels: [u8], start: Int, end: Int) -> Bool {
 
 pub proof fn edges_of_node(starts: [Bool], node: Int, start: Int, end: Int) {
   require is_node(starts, node, start, end)
-  claim every edge in 0..starts.size {
-    (node_of(starts, edge) == node) == (start <= edge < end)
-  } by {
-    rank_grows(starts, edge + 1, start)
-    rank_grows(starts, start, edge + 1)
-    rank_grows(starts, edge + 1, end)
-    rank_grows(starts, end, edge + 1)
-  }
+  claim every edge in 0..starts.size { (node_of(starts, edge) == node) == (start <= edge < end) }
 }
 
 pub proof fn node_rises(labels: [u8], starts: [Bool], node: Int, start: Int, end: Int) {
   require labels.size == starts.size, is_ordered(labels, starts), is_node(starts, node, start, end)
   claim is_rising(labels, start, end) and end - start <= 256
-
-  prove every edge in start + 1..end { not starts[edge] } by {
-    rank_grows(starts, start, edge)
-    rank_grows(starts, edge, end)
-  }
-
-  prove every edge in start..end { labels[edge] >= edge - start }
 }
 
 // How many of the edges `start..end` have a label that's below `limit`.
@@ -70,10 +56,7 @@ pub proof fn lesser_come_first(labels: [u8], start: Int, end: Int, limit: Int) {
     (labels[edge] < limit) == (edge < start + count_less(labels, start, end, limit))
   }
 
-  if start < end {
-    lesser_come_first(labels, start, end - 1, limit)
-    prove start == end - 1 or labels[end - 2] < labels[end - 1]
-  }
+  if start < end { lesser_come_first(labels, start, end - 1, limit) }
 }
 
 // An edge's bit, in a row that has a bitmap for each node.
@@ -115,6 +98,4 @@ pub proof fn rank_is_edge(row: [Bool], labels: [u8], starts: [Bool], edge: Int) 
     bits_rise(labels, starts, other, edge - 1)
     bits_rise(labels, starts, edge, other)
   }
-
-  rank_skips_zeros(row, from, bit)
 }

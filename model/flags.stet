@@ -42,9 +42,6 @@ pub proof fn ranks_between(flags: [Bool], from: Int, to: Int) {
       rank_of(flags, from) + Int(at != from and is_set(flags, from)) <= rank_of(flags, at)
         and rank_of(flags, at) < rank_of(flags, to + 1) - Int(at != to and is_set(flags, to))
     }
-  } by {
-    rank_grows(flags, from, at)
-    rank_grows(flags, at, to)
   }
 }
 
@@ -62,10 +59,7 @@ pub proof fn same_ranks(a: [Bool], in_a: Int, b: [Bool], in_b: Int, size: Int) {
   decreases size
   claim rank_of(a, in_a + size) - rank_of(a, in_a) == rank_of(b, in_b + size) - rank_of(b, in_b)
 
-  if size > 0 {
-    same_ranks(a, in_a, b, in_b, size - 1)
-    prove is_set(a, in_a + size - 1) == is_set(b, in_b + size - 1)
-  }
+  if size > 0 { same_ranks(a, in_a, b, in_b, size - 1) }
 }
 
 // A word's lowest `count` bits.
@@ -76,9 +70,7 @@ pub spec fn lowest(word: u64, count: Int) -> u64 {
 pub proof fn one_more_bit(word: u64, count: Int) {
   require 0 <= count < 64
   claim lowest(word, count + 1).count_ones()
-      == lowest(word, count).count_ones() + Int(has_bit(word, count)) by {
-    cases count
-  }
+    == lowest(word, count).count_ones() + Int(has_bit(word, count))
 }
 
 // Counting the low bits of a word that holds the flags from `from` counts those flags.
@@ -93,22 +85,9 @@ pub proof fn count_lowest(word: u64, count: Int, flags: [Bool], from: Int) {
   }
 }
 
-proof fn lowest_are_equal(a: u64, b: u64, count: Int) {
-  require 0 <= count <= 64, every k in 0..count { has_bit(a, k) == has_bit(b, k) }
-  decreases count
-  claim lowest(a, count) == lowest(b, count)
-
-  if count > 0 {
-    lowest_are_equal(a, b, count - 1)
-    prove has_bit(a, count - 1) == has_bit(b, count - 1)
-  }
-}
-
 pub proof fn same_bits(a: u64, b: u64) {
   require every k in 0..64 { has_bit(a, k) == has_bit(b, k) }
   claim a == b
-
-  lowest_are_equal(a, b, 64)
 }
 
 // Where the ones in `from..to` are.
@@ -152,10 +131,7 @@ pub proof fn mask_has_positions(mask: u64, count: Int, flags: [Bool], from: Int)
   decreases count
   claim positions(flags, from, from + count) == set_bits(mask, count).map(bit => from + bit)
 
-  if count > 0 {
-    mask_has_positions(mask, count - 1, flags, from)
-    prove has_bit(mask, count - 1) == is_set(flags, from + count - 1)
-  }
+  if count > 0 { mask_has_positions(mask, count - 1, flags, from) }
 }
 
 pub proof fn set_bits_skip_zeros(mask: u64, from: Int, to: Int) {

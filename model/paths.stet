@@ -23,9 +23,6 @@ pub proof fn path_steps(key: u64, shift: Int) {
   claim path_of(key, shift) == key >> shift
   claim path_of(key, shift + 8) == path_of(key, shift) / 256
   claim u8.wrap(key >> shift) == path_of(key, shift) % 256
-
-  unfold path_of(key, shift)
-  unfold path_of(key, shift + 8)
 }
 
 pub proof fn paths_keep_order(early: u64, late: u64, shift: Int) {
@@ -33,11 +30,6 @@ pub proof fn paths_keep_order(early: u64, late: u64, shift: Int) {
   claim if early <= late and path_of(early, shift) == path_of(late, shift) and shift >= 0 {
     tail_of(early, shift) <= tail_of(late, shift)
   }
-
-  unfold path_of(early, shift)
-  unfold path_of(late, shift)
-  unfold tail_of(early, shift)
-  unfold tail_of(late, shift)
 }
 
 pub proof fn tails_keep_order(early: u64, late: u64, shift: Int) {
@@ -55,8 +47,4 @@ pub proof fn tails_keep_order(early: u64, late: u64, shift: Int) {
 
 pub proof fn tail_has_limits(key: u64, shift: Int) {
   claim tail_of(0, shift) <= tail_of(key, shift) <= tail_of(u64.max_value(), shift)
-
-  unfold tail_of(0, shift)
-  unfold tail_of(key, shift)
-  unfold tail_of(u64.max_value(), shift)
 }

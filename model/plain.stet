@@ -78,7 +78,6 @@ pub proof fn rows_join(keys: [u64], byte: Int, extra_bits: Size, from: Int, midd
   positions_join(leaves, from, middle, to)
   (early, late) =
     (keys_at(keys, positions(leaves, from, middle)), keys_at(keys, positions(leaves, middle, to)))
-  prove keys_at(keys, positions(leaves, from, to)) == early + late
   width = min(extra_bits, 8 * byte)
   fields.packed_join(early, late, 8 * byte - width, width)
 }
@@ -99,5 +98,4 @@ pub proof fn rows_need_edges(keys: [u64], byte: Int, extra_bits: Size, from: Int
   claim if rows.labels.size == 0 { rows == Rows {} }
 
   unfold rows_of(keys, byte, extra_bits, from, to)
-  leaves_are_edges(keys, byte, from, to)
 }

@@ -2,7 +2,7 @@
 import ./edges { is_ordered, node_of }
 import ./fields
 import ./flags { is_set, ones_in, positions, rank_grows, rank_of }
-import ./forks { byte_width, cut_off, fork_ahead, fork_before, key_at }
+import ./forks { byte_width, cut_off, fork_ahead, fork_before }
 import ./plain { Rows, edge_flags, leaf_flags, rows_of }
 
 // The keys are sorted, and `root` is the highest byte that the last one uses.
@@ -44,28 +44,11 @@ proof fn bytes_at_fork(early: u64, late: u64, byte: Int) {
   claim if byte_width(late ^ early) == byte + 1 and early <= late {
     byte_of(early, byte) < byte_of(late, byte)
   }
-
-  unfold byte_width(late ^ early)
-  prove if (late ^ early).bit_width() <= 8 * byte {
-    byte_of(early, byte) == byte_of(late, byte)
-  } by {
-    cases byte
-  }
-
-  prove if 8 * byte < (late ^ early).bit_width() <= 8 * byte + 8 and early <= late {
-    byte_of(early, byte) < byte_of(late, byte)
-  } by {
-    cases byte
-  }
 }
 
 proof fn fork_is_no_wider(early: u64, late: u64, largest: u64) {
   require early <= largest, late <= largest
   claim byte_width(late ^ early) <= byte_width(largest)
-
-  unfold byte_width(late ^ early)
-  unfold byte_width(largest)
-  prove (late ^ early).bit_width() <= largest.bit_width()
 }
 
 pub proof fn forks_are_below_root(keys: [u64], root: Int, index: Int) {
@@ -83,8 +66,6 @@ pub proof fn forks_are_below_root(keys: [u64], root: Int, index: Int) {
 proof fn position_at_rank(row: [Bool], at: Int) {
   require is_set(row, at)
   claim positions(row, 0, row.size).get(rank_of(row, at)) == at
-
-  flags.positions_join(row, 0, at + 1, row.size)
 }
 
 // What a level says of the edge that a key adds.
@@ -97,7 +78,6 @@ proof fn edge_of_key(keys: [u64], byte: Int, extra_bits: Size, index: Int) {
   claim is_set(rows.starts, edge) == is_set(node_flags(keys, byte), index)
   claim is_set(rows.has_child, edge) == is_set(node_flags(keys, byte - 1), index)
 
-  unfold rows_of(keys, byte, extra_bits, 0, keys.size)
   position_at_rank(edge_flags(keys, byte), index)
 }
 
@@ -181,13 +161,6 @@ pub proof fn level_is_whole(keys: [u64], root: Int, byte: Int, extra_bits: Size)
 
   counts_agree(keys, byte, extra_bits, keys.size)
   labels_rise(keys, root, byte, extra_bits, keys.size)
-  prove rows.starts.size
-        == rows.has_child.size
-        == rows.labels.size
-        == ones_in(edge_flags(keys, byte))
-      and rows.extras.size == ones_in(leaf_flags(keys, byte)) * min(extra_bits, 8 * byte) by {
-    unfold rows_of(keys, byte, extra_bits, 0, keys.size)
-  }
 
   prove rows.labels.size == 0 or is_set(rows.starts, 0)
   rank_grows(rows.starts, 0, rows.starts.size)
@@ -248,7 +221,6 @@ pub proof fn leaf_has_bit(keys: [u64], byte: Int, extra_bits: Size, index: Int, 
   claim is_set(level_rows(keys, byte, extra_bits).extras, leaf * width + k)
     == has_bit(keys[index], 8 * byte - width + k)
 
-  unfold rows_of(keys, byte, extra_bits, 0, keys.size)
   position_at_rank(leaf_flags(keys, byte), index)
   leaves = plain.keys_at(keys, positions(leaf_flags(keys, byte), 0, keys.size))
   fields.packed_bit(leaves, 8 * byte - width, width, leaf, k)

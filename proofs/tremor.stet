@@ -16,15 +16,6 @@ proof fn span_reads_back(events: Events, bytes: [u8]) {
   fields.same_bytes(events.span_bytes().load_le64(8), u64.wrap(events.last))
 }
 
-proof fn saved_parts_are(filter: Filter, saved: [u8]) {
-  require filter.is_saved_as(saved)
-  claim saved.size == header_size + filter.body().size + checksum_size
-  claim saved[..magic.size] == magic.bytes and saved[magic.size] == filter.version()
-  claim agrees(saved[header_size..saved.size - checksum_size], filter.body())
-
-  unfold agrees(saved[header_size..saved.size - checksum_size], filter.body())
-}
-
 proof fn cut_parts_are(filter: Filter, part: [u8]) {
   require filter.is_cut_to(part)
 

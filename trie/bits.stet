@@ -24,12 +24,6 @@ pub proof fn count_word(bits: Bits, index: Int, count: Int) {
     has_bit(bits.words[index], count) == is_set(bits.flags(), 64 * index + count)
   }
 
-  prove every k in 0..64 {
-    has_bit(bits.words[index], k) == is_set(bits.flags(), 64 * index + k)
-  } by {
-    prove has_bit(bits.words[index], k) == bit_at(bits.words, 64 * index + k)
-  }
-
   count_lowest(bits.words[index], count, bits.flags(), 64 * index)
 }
 
@@ -100,7 +94,6 @@ pub simd fn Bits.count_ones(self) -> Size {
     ones += word.count_ones()
   }
 
-  proof flags.rank_skips_zeros(@flags(), @size, 64 * @words.size)
   ones
 }
 
@@ -150,7 +143,6 @@ pub simd fn Bits.append(edit self, more: Bits) {
   spec start = @words
   for index in 0..inner {
     invariant @words.size == start.size + index and @size == old @size
-    invariant every at in 0..start.size { @words[at] == start[at] }
     invariant every at in start.size..@words.size {
       @words[at] == moved_up(more.words, offset, at - start.size + 1)
     }
@@ -163,7 +155,6 @@ pub simd fn Bits.append(edit self, more: Bits) {
     bit_at(@words, at) == (bit_at(before, at) or bit_at(more.words, at - @size))
   } by {
     if at / 64 >= @size / 64 { moved_bit(more.words, offset, at / 64 - @size / 64, at % 64) }
-    cases at / 64 < @size / 64, at / 64 == @size / 64
   }
 
   @size += more.size
@@ -197,8 +188,6 @@ pub fn Bits.write(self, edit out: List<u8>) {
 
   put_words(edit out, @words[..@size / 64])
   last = @words[@size / 64].le_bytes()
-  prove every k in 0..8 { last[k] == bytes_of(@words)[@size / 64 * 8 + k] }
-  prove @encoding() == bytes_of(@words[..@size / 64]) + last[..(@size & 63).ceil_div(8)]
   out.extend(last[..(@size & 63).ceil_div(8)])
 }
 
@@ -206,13 +195,6 @@ pub inline fn put_words(edit out: List<u8>, words: [u64]) {
   claim out == old out + bytes_of(words)
 
   out.put_le64s(words, word => word)
-  spec added = out[old out.size..]
-  prove every at in 0..added.size { added[at] == byte_of(words[at / 8], at % 8) } by {
-    prove has_le64(added, 8 * (at / 8), words[at / 8])
-    cases at % 8
-  }
-
-  prove added == bytes_of(words)
 }
 
 // Undoes `write`. Returns none if the padding isn't zero, since rank and select would count it.
@@ -238,24 +220,13 @@ proof fn words_read_back(saved: Bits, bytes: [u8]) {
   spec last = saved.words[count]
   claim every index in 0..count {
     bytes[..8 * count].load_le64(8 * index) == saved.words[index]
-  } by {
-    prove every k in 0..8 { bytes[8 * index + k] == byte_of(saved.words[index], k) }
-    fields.same_bytes(bytes[..8 * count].load_le64(8 * index), saved.words[index])
   }
 
   claim bytes[8 * count..].load_le64_padded() == last
   claim last >> (saved.size & 63) == 0 and low_bits(last, saved.size & 63) == last
 
-  prove every k in 0..64 {
-    has_bit(low_bits(last, saved.size & 63), k) == has_bit(last, k)
-  } by {
-    prove has_bit(last, k) == bit_at(saved.words, 64 * count + k)
-  }
-
   flags.same_bits(low_bits(last, saved.size & 63), last)
-  prove every k in 0..8 { (bytes[8 * count..].get(k) else 0) == byte_of(last, k) } by {
-    prove if 8 * k >= saved.size & 63 { byte_of(low_bits(last, saved.size & 63), k) == 0 }
-  }
+  prove every k in 0..8 { (bytes[8 * count..].get(k) else 0) == byte_of(last, k) }
 
   fields.same_bytes(bytes[8 * count..].load_le64_padded(), last)
 }

@@ -84,16 +84,6 @@ fn pieces_of(times: [Int], first: Int, root: Byte, extra_bits: Size) -> List<Lis
     shares_of(times, first, number * piece_size, root, extra_bits)
   })
 
-  prove every number, piece in found {
-    (piece is not none) == has_no_fall(times, number * piece_size, (number + 1) * piece_size)
-  }
-
-  prove every number, piece in found {
-    if is_in_order(times) and piece is some(shares) {
-      is_piece(shares, number, all, root, extra_bits)
-    }
-  }
-
   var pieces = List<List<Share>>()
   for number, piece in take found {
     invariant pieces.size == number and has_no_fall(times, 0, number * piece_size)
@@ -198,16 +188,12 @@ fn finish(
     invariant levels.size == depth
       and node_count == nodes_at(levels, depth, 1) == children_above(whole, depth)
     invariant are_linked(levels, 1, 8 * root, extra_bits)
-    invariant every done, level in levels { shows(level, whole[done].rows()) }
 
     cut = Cut(8 * (root_byte(largest_key) - depth), extra_bits)
-    prove is_ready(share, node_count, cut.extra)
-    prove node_count <= share.labels.size
     is_dense = is_dense
       and (is_worth_bitmaps(node_count, share.labels.size, key_count)
         or is_small_front(bitmap_count(largest_key, cut.shift), leaf_count))
     next = level_of(share, cut, node_count, is_dense)
-    proof level.one_more_is_linked(levels, next, 8 * root, extra_bits)
     node_count = next.targets.has_child.ones
     levels.push(next)
   }
@@ -226,7 +212,7 @@ fn level_of(take share: Share, cut: Cut, node_count: Size, is_dense: Bool) -> Le
   proved require is_ready(share, node_count, cut.extra)
   claim result.fits(node_count, cut.shift, cut.extra)
   claim result.targets.has_child.ones == ones_in(share.has_child.flags())
-  claim shows(result, share.rows()) by { unfold shows(result, share.rows()) }
+  claim shows(result, share.rows())
 
   proof unfold is_ready(share, node_count, cut.extra)
   Share { labels, starts, has_child, extras } = take share

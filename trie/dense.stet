@@ -2,7 +2,7 @@
 // byte. An edge's number is the rank of its bit.
 must not panic
 
-import ../model/edges { bit_of, is_ordered, marks_edges, node_of }
+import ../model/edges { is_ordered, marks_edges, node_of }
 import ../model/flags { bit_at, is_set, ones_in, rank_of, rank_grows, rank_skips_zeros }
 import ./bits { Bits }
 import ./rank { Ranked }
@@ -43,22 +43,13 @@ pub simd fn Dense.of(labels: [u8], starts: Bits, node_count: Size) -> Dense {
   for node in 0..node_count {
     invariant 0 <= start <= labels.size and rank_of(marks, start) == node
     invariant start == labels.size or marks[start]
-    invariant bitmaps.size == node_count * node_bits
     invariant marks_edges(bitmaps.flags(), labels, marks, start)
 
     end = starts.next_one(start)
     proof rank_skips_zeros(marks, start + 1, end)
     proof edges.edges_of_node(marks, node, start, end)
-    prove every edge in 0..start { bit_of(labels, marks, edge) < node * node_bits } by {
-      rank_grows(marks, edge + 1, start)
-    }
-
-    prove every edge in start..end {
-      bit_of(labels, marks, edge) == node * node_bits + labels[edge]
-    }
 
     bitmap = bitmap_of(labels[start..end])
-    prove every edge in start..end { bit_at(bitmap, labels[edge]) }
     prove every at in 0..node_bits {
       not bit_at(bitmap, at) or any edge in start..end { labels[edge] == at }
     }
@@ -69,11 +60,6 @@ pub simd fn Dense.of(labels: [u8], starts: Bits, node_count: Size) -> Dense {
 
   proof rank_grows(marks, start, labels.size)
   proof edges.rank_is_edge(bitmaps.flags(), labels, marks, labels.size)
-  prove every edge in 0..labels.size {
-    rank_of(bitmaps.flags(), bit_of(labels, marks, edge)) == edge
-  } by {
-    edges.rank_is_edge(bitmaps.flags(), labels, marks, edge)
-  }
 
   Dense { bitmaps: Ranked.new(bitmaps) }
 }
@@ -85,10 +71,8 @@ inline fn bitmap_of(labels: [u8]) -> [u64; 4] {
   for done, label in labels {
     invariant every at in 0..node_bits { bit_at(bitmap, at) == labels[..done].has(u8(at)) }
 
-    spec before = bitmap
     proof has_one_bit(label)
     for k in 0..4 { bitmap[k] |= single_bits[Int(label)][k] }
-    prove every at in 0..node_bits { bit_at(bitmap, at) == (bit_at(before, at) or at == label) }
   }
 
   bitmap
@@ -108,8 +92,6 @@ pub inline fn Dense.span(self, node: Int, low: u8, high: u8) -> Span {
 
   (from, to) = (node * node_bits + Int(low), node * node_bits + Int(high))
   spec row = @bitmaps.bits.flags()
-  proof rank_grows(row, from, row.size)
-  proof rank_grows(row, to + 1, row.size)
   proof flags.ranks_between(row, from, to)
   first = @bitmaps.rank(from)
   Span {

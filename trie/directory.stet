@@ -58,11 +58,10 @@ pub fn is_worth_having(slot_count: Size, edge_count: Size) -> Bool { 8 * slot_co
 pub fn Directory.of(front: Front, has_child: Ranked, starts: Selectable) -> Directory {
   spec links = links_of(front, has_child, starts)
   proved require links.are_whole()
-  claim result.is_for(links) by { unfold result.is_for(links) }
+  claim result.is_for(links)
 
   var positions = List.filled(front.slot_count() + 1, u16.wrap(starts.bits.size))
   find_all_nodes(front, has_child, starts, edit positions[..front.slot_count()])
-  proof starts_at(links, front.slot_count(), starts.bits.size)
   bases = bases_of(positions, proof_only(links))
   Directory { positions, bases }
 }
@@ -76,9 +75,6 @@ fn bases_of(positions: [u16], links: ProofOnly<Links>) -> List<Size> {
 
   var bases = List.filled(positions.size.ceil_div(slots_per_base), Size(0)), base = 0
   for index in 0..bases.size {
-    invariant is_base(base, links, max(index - 1, 0)) or index == 0 == base
-    invariant every done in 0..index { is_base(bases[done], links, done) }
-
     proof next_base(links, index, base)
     base += Int(positions[index * slots_per_base] -% u16.wrap(base))
     bases[index] = base
@@ -120,7 +116,6 @@ simd fn find_nodes(
     spec start = first_slot + 64 * word
 
     invariant edge == rank_of(links.edges, start) and at == links.position(start)
-    invariant every index in 0..64 * word { positions[index] == links.low_bits(first_slot + index) }
 
     has_edge = front.edges_in_word(first_slot / 64 + word)
     edit chunk = positions.chunk(word, 64)
@@ -181,12 +176,7 @@ pub proof fn node_is_found(nodes: Directory, links: Links, labels: [u8], slot: I
 
   unfold nodes.is_for(links)
   slot_is_linked(links, slot)
-  slot_is_linked(links, slot + 1)
   positions_grow(links, slot / 32 * 32, slot)
   positions_grow(links, slot, slot + 1)
-  prove is_base(nodes.bases[slot / 32], links, slot / 32)
-  wraps_to(nodes.bases[slot / 32], links.position(slot))
-  wraps_to(links.position(slot), links.position(slot + 1))
-  if not links.has_node(slot) { starts_at(links, slot + 1, links.position(slot)) }
   if is_ordered(labels, links.starts) { ordered_nodes_are_narrow(links, labels) }
 }

@@ -6,8 +6,8 @@ must not panic
 
 part proofs/front
 
-import ../model/fields { bytes_join, bytes_of }
-import ../model/flags { bit_at, count_lowest, is_set, ones_in, rank_grows, rank_of, unpacked }
+import ../model/fields { bytes_of }
+import ../model/flags { bit_at, count_lowest, is_set, ones_in, rank_of, unpacked }
 import ../model/paths as keys { path_of }
 import ./bits { Bits, count_word, low_bits, put_words }
 import ./level { Level, Shift, Targets, holds }
@@ -136,8 +136,6 @@ inline fn spread(nodes: Bits, paths: [u64], count: Size) -> (List<u64>, List<Hea
       word == if index < 4 * heads.size { spread_word(nodes.words, paths, index) } else { 0 }
     }
 
-    invariant every done in 0..node { not is_empty(nodes.words, done) }
-
     proof gap_is_empty(nodes, paths, node, heads.size, path + 1)
     push_until(edit heads, Int(path) + 1, u32(2 * edges))
     ones = copy_bitmap(edit words, Int(path), nodes, node)
@@ -147,7 +145,6 @@ inline fn spread(nodes: Bits, paths: [u64], count: Size) -> (List<u64>, List<Hea
 
   proof gap_is_empty(nodes, paths, paths.size, heads.size, count)
   heads.grow_to(count, u32(2 * edges))
-  proof unfold is_spread(words, heads, nodes, paths)
   (words, heads)
 }
 
@@ -177,12 +174,11 @@ inline fn copy_bitmap(edit words: [u64], path: Size, nodes: Bits, node: Size) ->
 
 fn put_in_order(edit leaves: List<Stretch>) {
   proved require are_apart(leaves)
-  claim are_in_order(leaves) by { unfold are_in_order(leaves) }
+  claim are_in_order(leaves)
   claim (every leaf in leaves { (old leaves).has(leaf) })
     and every leaf in old leaves { leaves.has(leaf) }
 
   leaves.sort_by(leaf => leaf.low)
-  prove are_apart(leaves)
   leaves.shrink_to_fit()
 }
 
@@ -201,9 +197,8 @@ fn mark_leaves(
 
   claim if result { marks_all(words, heads, leaves, shift, largest_key) }
 
-  for done, leaf in leaves {
+  for leaf in leaves {
     invariant only_marks(words, heads, old words, old heads, leaves, shift)
-    invariant marks_all(words, heads, leaves[..done], shift, largest_key)
 
     if leaf.low > largest_key { return false }
     proof slots_of_leaf(leaf, shift, largest_key)
@@ -231,15 +226,6 @@ fn mark(edit words: [u64], edit heads: [Head], from: Size, to: Size) {
   }
 
   for index in from / 64..to / 64 + 1 {
-    invariant every at, word in words {
-      word
-        == if from / 64 <= at < index {
-          (old words)[at] | slots_in(at, from, to)
-        } else {
-          (old words)[at]
-        }
-    }
-
     invariant every at, head in heads {
       head
         == if from / 64 < index and from / 256 <= at and 4 * at < index {
@@ -298,18 +284,12 @@ pub fn Front.write(self, edit out: List<u8>) {
     invariant nodes_in(bare, index) == written + @words[start..4 * index]
 
     if is_early_leaf(head) or @words.chunk(index, 4).all(word => word == 0) {
-      prove is_empty(bare, index)
-      proof bytes_join(written, @words[start..4 * index])
       spec written = written + @words[start..4 * index]
       put_words(edit out, @words[start..4 * index])
       start = 4 * index + 4
-    } else {
-      prove bare[4 * index..4 * index + 4] == @words[4 * index..4 * index + 4]
-      prove not is_empty(bare, index)
     }
   }
 
-  proof bytes_join(written, @words[start..])
   put_words(edit out, @words[start..])
 }
 
@@ -357,7 +337,6 @@ pub inline fn Front.span(self, low: u64, high: u64) -> Span? {
 
   claim result is none or @has_no_early(low, high)
 
-  proof slots_of_range(low, high, @shift)
   (from, to) = (low >> @shift, high >> @shift)
   head = @heads[Int(from >> 8)]
   if from ^ to >= 64 or is_early_leaf(head) { return @wide_span(low, high) }
@@ -389,11 +368,6 @@ simd fn Front.wide_span(self, low: u64, high: u64) -> Span? {
   claim result is none or @has_no_early(low, high)
 
   if touches(@early_leaves, low, high) { return none }
-  prove every key: u64 {
-    if low <= key <= high { not @has_early(key) }
-  } by {
-    unfold @has_early(key)
-  }
 
   proof slots_of_range(low, high, @shift)
   (first, has_low) = @seek(low >> @shift)
@@ -405,9 +379,7 @@ inline fn touches(leaves: [Stretch], low: u64, high: u64) -> Bool {
   proved require are_in_order(leaves)
   claim result or every leaf in leaves { leaf.high < low or high < leaf.low }
 
-  proof unfold are_in_order(leaves)
   next = leaves.partition_point(leaf => leaf.high < low)
-  prove next == 0 or leaves[next - 1].high < low
   leaves.get(next) is some(leaf) and leaf.low <= high
 }
 

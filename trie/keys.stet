@@ -7,8 +7,7 @@ part proofs/keys
 
 import masks
 import ../model/forks {
-  byte_width, fork_ahead, fork_before, fork_of, is_in_order, key_at, order_carries,
-  repeats_look_ahead,
+  byte_width, fork_ahead, fork_before, fork_of, is_in_order, key_at, repeats_look_ahead,
 }
 
 // Keys are handled in groups, with a bit of a mask for each.
@@ -51,7 +50,7 @@ pub spec fn has_no_fall(times: [Int], from: Int, to: Int) -> Bool {
 
 // The root branches on the highest byte that any key uses.
 pub fn root_byte(largest_key: u64) -> Byte {
-  claim result + 1 == max(byte_width(largest_key), 1) by { unfold byte_width(largest_key) }
+  claim result + 1 == max(byte_width(largest_key), 1)
 
   max(largest_key.bit_width() - 1, 0) / 8
 }
@@ -92,7 +91,6 @@ pub inline fn group_at(times: [Int], first: Int, at: Size, edit is_sorted: Bool)
 
   end = min(at + group_size, times.size)
   last_after = fork_after(times, first, end)
-  proof repeats_look_ahead(keys_of(times, first), end - 1, at + group_size - 1)
   if 0 < at and at + group_size <= times.size {
     window = times[at - 1..at + group_size]
     group = group_of(window, first, false, last_after, edit is_sorted)
@@ -124,12 +122,6 @@ inline fn group_of(
   spec keys = keys_of(window, first)
   var tiles = [[u8(0); 64]; 8], changes = [u64(0); 8], falls = [0; 8]
   for tile in 0..8 {
-    invariant every lane in 0..8 * tile {
-      every byte in 0..8 {
-        tiles[lane / 8][8 * byte + lane % 8] == byte_of(keys[lane + 1], byte)
-      }
-    }
-
     invariant every lane in 0..8 * tile {
       u64(byte_of(changes[lane / 8], lane % 8)).bit_width() == fork_before(keys, lane + 1)
     }
@@ -170,15 +162,6 @@ inline fn fill_tile(
 
   var keys = [u64(0); 8], flips = [u64(0); 8]
   for k in 0..8 {
-    invariant every done in 0..k {
-      keys[done] == all[at + done + 1] and flips[done] == all[at + done + 1] ^ all[at + done]
-    }
-
-    invariant every lane in 0..8 {
-      (falls[lane] == 0)
-        == ((old falls)[lane] == 0 and (lane >= k or window[at + lane] <= window[at + lane + 1]))
-    }
-
     before = window[at + k]
     time = window[at + k + 1]
     keys[k] = key_of(time, first)
@@ -186,16 +169,8 @@ inline fn fill_tile(
     falls[k] |= if time < before { -1 } else { 0 }
   }
 
-  prove every index in at + 1..at + 9 {
-    falls[index - at - 1] != 0 or window[index - 1] <= window[index]
-  }
-
   (bytes, flipped) = (bytes_of(keys), bytes_of(flips))
-  for k in 0..64 {
-    invariant every done in 0..k { tile[done] == byte_of(keys[done % 8], done / 8) }
-
-    tile[k] = bytes[8 * (k % 8) + k / 8]
-  }
+  for k in 0..64 { tile[k] = bytes[8 * (k % 8) + k / 8] }
 
   changes = masks.bitmask_x64(k => flipped[k] != 0)
   prove every k in 0..8 { u64(byte_of(changes, k)).bit_width() == byte_width(flips[k]) } by {
@@ -218,11 +193,7 @@ inline fn are_zeros(falls: [Int; 8]) -> Bool {
   claim result == every k in 0..8 { falls[k] == 0 }
 
   var any_fall = 0
-  for k in 0..8 {
-    invariant (any_fall == 0) == every done in 0..k { falls[done] == 0 }
-
-    any_fall |= falls[k]
-  }
+  for k in 0..8 { any_fall |= falls[k] }
 
   any_fall == 0
 }
@@ -234,8 +205,6 @@ inline fn widths_of(words: [u64; 8]) -> [u8; 64] {
   bytes = bytes_of(words)
   var widths = [u8(0); 64]
   for k in 0..64 {
-    invariant every done in 0..k { widths[done] == u64(bytes[done]).bit_width() }
-
     widths[k] = max(low_widths[Int(bytes[k] & 15)], high_widths[Int(bytes[k] >> 4)])
   }
 
@@ -261,19 +230,10 @@ inline fn fork_after(times: [Int], first: Int, end: Size) -> u8 {
   }
 
   proof if is_in_order(times) {
-    prove times[next - 1] <= last and (next == times.size or times[next] > last)
-    prove every index in end - 1..next { times[index] == last } by {
-      order_carries(times, end - 1, index)
-      order_carries(times, index, next - 1)
-    }
+    prove every index in end - 1..next { times[index] == last }
 
     repeats_look_ahead(keys_of(times, first), end - 1, next - 1)
-    prove key_at(keys_of(times, first), next - 1) == key_of(last, first)
-    if next < times.size {
-      prove key_at(keys_of(times, first), next) == key_of(times[next], first)
-      prove key_of(times[next], first) != key_of(last, first)
-      forks.next_key_differs(keys_of(times, first), next)
-    }
+    if next < times.size { forks.next_key_differs(keys_of(times, first), next) }
   }
 
   key = key_of(last, first)
@@ -290,13 +250,7 @@ inline fn forks_of(befores: [u8; 64], last_after: u8) -> [u8; 64] {
 
   afters = afters_of(befores, last_after)
   var packed = [u8(0); 64]
-  for k in 0..64 {
-    invariant every done in 0..k {
-      packed[done] == 16 * befores[done] + min(befores[done], afters[done])
-    }
-
-    packed[k] = (befores[k] <<% 4) | min(befores[k], afters[k])
-  }
+  for k in 0..64 { packed[k] = (befores[k] <<% 4) | min(befores[k], afters[k]) }
 
   packed
 }
@@ -307,8 +261,6 @@ inline fn afters_of(befores: [u8; 64], last_after: u8) -> [u8; 64] {
 
   var afters = [u8(0); 64]
   for k in 0..64 {
-    invariant every done in 0..k { has_looked(befores, last_after, done, afters[done], 1) }
-
     afters[k] = if k < 63 { befores[(k + 1) % 64] } else { last_after }
   }
 

@@ -133,7 +133,6 @@ pub fn Targets.new(cut: Cut, take has_child: Ranked, take extras: Bits) -> Targe
   proved require extras.size == (has_child.bits.size - has_child.ones) * cut.extra
   claim result.cut == cut and result.has_child == has_child and result.extras == extras
 
-  prove extras.size <= 56 * has_child.bits.size
   extras_per_edge = u64((i128(extras.size) << 16) / max(has_child.bits.size, 1))
   Targets { cut, has_child, extras, extras_per_edge }
 }
@@ -174,7 +173,6 @@ pub inline fn Level.span(self, node: Int, low: u64, high: u64) -> Span {
       }
     }
   } by {
-    unfold @has_edge(node, key, edge)
     labels_admit(result, edge, low, key, high, cut)
   }
 
@@ -225,7 +223,6 @@ pub inline fn Targets.extra_at(self, leaf: Int) -> u64 {
     extra_is_kept(self, leaf, key, result)
   }
 
-  prove 0 <= leaf * @cut.extra <= @extras.size - @cut.extra
   @extras.field(leaf * @cut.extra, @cut.extra)
 }
 
@@ -239,16 +236,7 @@ proof fn extra_is_kept(targets: Targets, leaf: Int, key: u64, extra: u64) {
 
   claim extra == cut.extra_of(key)
 
-  unfold targets.keeps(leaf, key)
-  prove every k in 0..64 { has_bit(extra, k) == has_bit(cut.extra_of(key), k) } by {
-    bit_of_extra(cut, key, k)
-  }
-
   flags.same_bits(extra, cut.extra_of(key))
-}
-
-proof fn bit_of_extra(cut: Cut, key: u64, k: bits.Width) {
-  claim has_bit(cut.extra_of(key), k) == (k < cut.extra and has_bit(key, cut.shift - cut.extra + k))
 }
 
 pub spec fn Labels.has_node(self, node: Int) -> Bool {
@@ -291,25 +279,14 @@ pub proof fn extras_keep_order(cut: Cut, early: u64, late: u64) {
 
   extra_is_top_of_tail(cut, early)
   extra_is_top_of_tail(cut, late)
-  paths.paths_keep_order(
-    flags.lowest(early, cut.shift),
-    flags.lowest(late, cut.shift),
-    cut.shift - cut.extra,
-  )
 }
 
 proof fn extra_is_top_of_tail(cut: Cut, key: u64) {
   claim tail_of(key, cut.shift) == flags.lowest(key, cut.shift)
   claim cut.extra_of(key) == paths.path_of(flags.lowest(key, cut.shift), cut.shift - cut.extra)
-
-  unfold tail_of(key, cut.shift)
-  paths.path_steps(flags.lowest(key, cut.shift), cut.shift - cut.extra)
-  prove cut.extra_of(key) == flags.lowest(key, cut.shift) >> (cut.shift - cut.extra) by bits
 }
 
 pub proof fn saved_parts_decide(a: Targets, b: Targets) {
   require a.cut == b.cut, a.has_child.bits == b.has_child.bits, a.extras == b.extras
   claim a == b
-
-  rank.bits_decide_counts(a.has_child, b.has_child)
 }

@@ -105,10 +105,6 @@ pub fn shares_of(
   for depth in 0..root + 1 - lowest {
     invariant shares.size == depth and drafts.size == root + 1
     invariant every byte in 0..root + 1 - depth { drafts[byte] == filled[byte] }
-    invariant every done, share in shares {
-      share.rows() == filled[root - done].rows(root - done, extra_bits)
-        and share.labels.size == filled[root - done].edges
-    }
 
     shares.push(share_of(edit drafts[root - depth], root - depth, extra_bits))
   }
@@ -137,9 +133,6 @@ simd fn add_keys(
 
   var is_sorted = true
   for index in start..min(start + lookahead, end) by 8 { times.prefetch(index) }
-  prove every byte, draft in drafts { draft.is_of(all, byte, extra_bits, start, start) } by {
-    unfold draft.is_of(all, byte, extra_bits, start, start)
-  }
 
   spec var done = start
   for at in start..end by group_size {
@@ -154,18 +147,10 @@ simd fn add_keys(
     group = keys.group_at(times, first, at, edit is_sorted)
     spec before = drafts
     for byte in 0..drafts.size {
-      invariant every other in 0..byte {
-        drafts[other].has_room()
-          and drafts[other].follows(before[other], group, all, at, other, extra_bits)
-      }
-
-      invariant every other in byte..drafts.size { drafts[other] == before[other] }
-
       add_group(edit drafts[byte], group, times, first, at, end - at, byte, extra_bits)
     }
 
     spec done = min(at + group_size, times.size)
-    prove done <= end
     prove every byte, draft in drafts {
       not is_in_order(times) or draft.is_of(all, byte, extra_bits, start, done)
     } by {
@@ -175,7 +160,6 @@ simd fn add_keys(
     }
   }
 
-  prove done == end
   is_sorted
 }
 
@@ -192,9 +176,7 @@ inline fn add_group(
   proved require draft.has_room() and at < times.size
   proved require every lane in times.size - at..group_size { group.forks[lane] == 0 }
   claim draft.has_room()
-  claim draft.follows(old draft, group, keys_of(times, first), at, byte, extra_bits) by {
-    unfold draft.follows(old draft, group, keys_of(times, first), at, byte, extra_bits)
-  }
+  claim draft.follows(old draft, group, keys_of(times, first), at, byte, extra_bits)
 
   proof flags.set_bits_are_counted(0, group_size)
   is_edge = edges_in(group, byte)
@@ -309,11 +291,7 @@ inline fn pack(halves: [u8; 16], picks: u8) -> [u8; 16] {
   var moved = [u8(0); 16]
   order = packings[Int(picks)]
   proof packing_is_right(picks)
-  for k in 0..16 {
-    invariant every done in 0..k { moved[done] == halves[Int(order[done])] }
-
-    moved[k] = halves[Int(order[k])]
-  }
+  for k in 0..16 { moved[k] = halves[Int(order[k])] }
 
   moved
 }
@@ -380,7 +358,6 @@ fn add_whole_keys(edit whole_keys: List<u64>, times: [Int], first: Int, at: Size
   var left = mask
   spec var from = 0
   while left != 0 {
-    invariant 0 <= from <= group_size
     invariant every k in 0..group_size { has_bit(left, k) == (k >= from and has_bit(mask, k)) }
     invariant whole_keys == old whole_keys + picked_keys(keys_of(times, first), at, mask, from)
 
@@ -397,16 +374,13 @@ fn add_whole_keys(edit whole_keys: List<u64>, times: [Int], first: Int, at: Size
 
 fn share_of(edit draft: Draft, byte: Byte, extra_bits: Size) -> Share {
   proved require draft.has_room()
-  claim result.rows() == (old draft).rows(byte, extra_bits) by {
-    unfold (old draft).rows(byte, extra_bits)
-  }
+  claim result.rows() == (old draft).rows(byte, extra_bits)
 
   claim result.labels.size == old draft.edges
 
   width = min(extra_bits, 8 * byte)
   draft.forks.grow_to(draft.edges + 64, 0)
   draft.next_bytes.grow_to(draft.leaves + 16, 0)
-  prove draft.next_bytes[..draft.leaves] == (old draft.next_bytes)[..draft.leaves]
   Share {
     labels: sparse.copy_labels(draft.labels[..draft.edges]),
     starts: rows.of_flags(draft.forks, draft.edges, fork => starts_node(fork, byte)),

@@ -78,7 +78,3 @@ pub inline fn Ranked.prefetch(self, at: Int) {
 pub fn Ranked.memory_size(self) -> Int {
   @bits.memory_size() + 8 * @before_block.size + 2 * @before_word.size
 }
-
-pub proof fn bits_decide_counts(a: Ranked, b: Ranked) {
-  claim if a.bits == b.bits { a == b }
-}

@@ -31,11 +31,8 @@ pub simd fn of_high_bits(edit items: [u8], count: Size, width: Size) -> Bits {
   proved require count + 16 <= items.size
   claim result.flags() == high_bits((old items)[..count], width)
 
-  spec row = high_bits(items[..count], width)
   squeeze_all(edit items[..count.round_up(8)], count, width)
   size = count * width
-  prove size <= 8 * count and row.size == size
-  prove every at in 0..size { bit_in(items, at) == row[at] }
   first_bits(items, size)
 }
 
@@ -48,7 +45,6 @@ inline fn first_bits(bytes: [u8], size: Size) -> Bits {
   }
 
   whole = bytes[..size / 64 * 8]
-  prove every index in 0..size / 64 { whole.load_le64(8 * index) == bytes.load_le64(8 * index) }
   Bits.of_words(size, index => whole.load_le64(8 * index), bytes.load_le64(whole.size))
 }
 
@@ -67,11 +63,9 @@ inline fn squeeze_all(edit words: [u8], _count: Size, width: Size) {
 
   for index in 0..words.size / 8 {
     invariant every done in 0..index { has_fields(words.load_le64(8 * done), row, done, width) }
-    invariant every at in 8 * index..words.size { words[at] == (old words)[at] }
 
     spec before = words
     word = squeeze(words.load_le64(8 * index), width)
-    prove words.load_le64(8 * index) == (old words).load_le64(8 * index)
     proof squeezed_has_fields(word, old words, _count, index, width)
     words.store_le64(8 * index, word)
     prove every done in 0..index { words.load_le64(8 * done) == before.load_le64(8 * done) }
@@ -84,7 +78,6 @@ inline fn squeeze_all(edit words: [u8], _count: Size, width: Size) {
 
     prove index * width <= 8 * index
     prove words.load_le64(8 * index) == squeezed.load_le64(8 * index)
-    proof unfold has_fields(squeezed.load_le64(8 * index), row, index, width)
     store(edit words, index * width, words.load_le64(8 * index))
   }
 }
@@ -94,8 +87,6 @@ inline fn store(edit bytes: [u8], start: Size, word: u64) {
   claim every at in 0..8 * start + 64 {
     bit_in(bytes, at)
       == if at < 8 * start { bit_in(old bytes, at) } else { has_bit(word, at - 8 * start) }
-  } by {
-    if at >= 8 * start { loaded_bit(bytes, start, at - 8 * start) }
   }
 
   claim every at in start + 8..bytes.size { bytes[at] == (old bytes)[at] }
@@ -106,7 +97,7 @@ inline fn store(edit bytes: [u8], start: Size, word: u64) {
 // Packs the highest `width` bits of each of a word's bytes into its low end.
 inline fn squeeze(bytes: u64, width: Size) -> u64 {
   require width <= 8
-  claim is_squeezed(result, bytes, width) by { cases width }
+  claim is_squeezed(result, bytes, width)
 
   // Each step closes the gap between two neighbouring fields, in lanes of twice the size.
   var word = (bytes >> (8 - width)) & (each_byte * ((u64(1) << width) - 1))
@@ -125,9 +116,7 @@ spec fn is_squeezed(word: u64, bytes: u64, width: Size) -> Bool {
 
 proof fn squeezed_bit(word: u64, bytes: u64, width: Size, byte: Int, k: Int) {
   require is_squeezed(word, bytes, width), 0 <= byte < 8, 0 <= k < width <= 8
-  claim has_bit(word, byte * width + k) == has_bit(bytes, 8 * byte + 8 - width + k) by {
-    cases byte, k
-  }
+  claim has_bit(word, byte * width + k) == has_bit(bytes, 8 * byte + 8 - width + k)
 }
 
 // A word starts with the row's fields from `8 * index`, as far as the row goes.
@@ -148,13 +137,10 @@ proof fn squeezed_has_fields(word: u64, items: [u8], count: Size, index: Size, w
   claim has_fields(word, row, index, width)
 
   start = 8 * (index * width)
-  unfold has_fields(word, row, index, width)
   prove every at in start..min(start + 8 * width, row.size) {
     row[at] == has_bit(word, at - start)
   } by {
-    fields.packed_at(items[..count].map(item => u64(item)), 8 - width, width, at)
     (byte, k) = (at / width - 8 * index, at % width)
-    prove 0 <= byte < 8 and 0 <= k < width and at - start == byte * width + k by { cases width }
     squeezed_bit(word, items.load_le64(8 * index), width, byte, k)
     loaded_bit(items, 8 * index, 8 * byte + 8 - width + k)
   }

@@ -22,9 +22,7 @@ import ../model/fields { agrees, agrees_by_parts, bytes_of }
 import ./bits { Bits }
 import ./dense { Dense, node_bits }
 import ./keys { root_byte }
-import ./level {
-  Cut, Labels, Level, Shift, Targets, are_complete, are_linked, nodes_at, one_more_is_linked,
-}
+import ./level { Cut, Labels, Level, Shift, Targets, are_complete, nodes_at, one_more_is_linked }
 import ./rank { Ranked }
 import ./sparse { Sparse, copy_labels }
 import ./trie { Top, Trie, is_trie }
@@ -117,10 +115,7 @@ fn root_cut(trie: Trie) -> Cut {
 }
 
 fn write_level(level: Level, edit out: List<u8>) {
-  claim out == old out + level_bytes(level) by {
-    unfold level_bytes(level)
-    unfold labels_bytes(level.labels)
-  }
+  claim out == old out + level_bytes(level) by { unfold level_bytes(level) }
 
   match level.labels {
     :dense(dense) => {
@@ -137,7 +132,7 @@ fn write_level(level: Level, edit out: List<u8>) {
 }
 
 fn write_targets(targets: Targets, edit out: List<u8>) {
-  claim out == old out + targets_bytes(targets) by { unfold targets_bytes(targets) }
+  claim out == old out + targets_bytes(targets)
 
   targets.has_child.bits.write(edit out)
   targets.extras.write(edit out)
@@ -180,7 +175,6 @@ fn read_levels(edit input: Cursor, root: Cut) -> List<Level> {
     decreases shift
     invariant shift == root.shift - 8 * levels.size
     invariant 0 < node_count == nodes_at(levels, levels.size, 1)
-    invariant are_linked(levels, 1, root.shift, root.extra)
     invariant every saved: List<Level> {
       if are_saved(saved, root, old input.rest) {
         has_read(levels, saved, old input.rest, input.rest)
@@ -213,7 +207,6 @@ fn read_level(edit input: Cursor, cut: Cut, node_count: Size) -> Level {
       takes(level_bytes(saved), old input.rest, succeeds, input.rest) and (fails or result == saved)
     }
   } by {
-    unfold level_bytes(saved)
     agrees_by_parts(old input.rest, labels_bytes(saved.labels), targets_bytes(saved.targets))
   }
 
@@ -273,11 +266,7 @@ fn read_listed(edit input: Cursor) -> [u8] {
       takes(with_length(saved), old input.rest, succeeds, input.rest) and (fails or result == saved)
     }
   } by {
-    agrees_by_parts(old input.rest, leb128.encoding(saved.size), saved)
     length_reads_back(old input.rest, saved.size)
-    if succeeds {
-      agrees_by_parts((old input.rest)[leb128.encoding(saved.size).size..], saved, [])
-    }
   }
 
   input.length_prefixed()
@@ -291,8 +280,6 @@ fn read_row(edit input: Cursor, size: Int) -> Bits {
     if saved.size == size and agrees(old input.rest, saved.encoding()) {
       takes(saved.encoding(), old input.rest, succeeds, input.rest) and (fails or result == saved)
     }
-  } by {
-    agrees_by_parts(old input.rest, saved.encoding(), [])
   }
 
   bytes = input.bytes(size.ceil_div(8))

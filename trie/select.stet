@@ -2,8 +2,8 @@
 // forward from a sample.
 must not panic
 
-import ../model/flags { is_set, lowest, ones_in, rank_of, rank_grows }
-import ./bits { Bits, count_word, low_bits }
+import ../model/flags { is_set, lowest, ones_in, rank_of }
+import ./bits { Bits, count_word }
 
 const ones_per_sample = 32
 const each_byte: u64 = 0x0101_0101_0101_0101
@@ -36,7 +36,6 @@ pub simd fn Selectable.new(take bits: Bits) -> Selectable {
     ones_after = ones + word.count_ones()
     while samples.size * ones_per_sample < ones_after {
       invariant ones <= samples.size * ones_per_sample < ones_after + ones_per_sample
-      invariant every n, sample in samples { is_nth(row, n * ones_per_sample, sample) }
 
       bit = select_in_word(word, samples.size * ones_per_sample - ones)
       proof count_word(bits, index, bit)
@@ -67,7 +66,6 @@ pub inline fn Selectable.select(self, n: Int) -> Int {
   spec var from = sample & 63
   proof flags.rank_skips_zeros(row, @bits.size, 64 * @bits.words.size)
   while to_skip >= word.count_ones() {
-    invariant 0 <= index < @bits.words.size and 0 <= from < 64 and 0 <= to_skip < ones_per_sample
     invariant word == @bits.words[index] & (u64.max_value() <<% from)
     invariant rank_of(row, 64 * index + from) + to_skip == n
 
@@ -98,7 +96,6 @@ proof fn count_between(bits: Bits, index: Int, from: Int, to: Int) {
     count_between(bits, index, from, to - 1)
     count_word(bits, index, to - 1)
     flags.one_more_bit(word, to - 1)
-    prove has_bit(word, to - 1) == has_bit(bits.words[index], to - 1)
   }
 }
 
@@ -171,9 +168,7 @@ inline fn bytes_passed(totals: u64, n: Int) -> Int {
 proof fn count_into_byte(word: u64, byte: Int, bits: Int) {
   require 0 <= byte < 8, 0 <= bits <= 8
   claim lowest(word, 8 * byte + bits).count_ones()
-      == lowest(word, 8 * byte).count_ones() + lowest(byte_of(word, byte), bits).count_ones() by {
-    cases byte
-  }
+    == lowest(word, 8 * byte).count_ones() + lowest(byte_of(word, byte), bits).count_ones()
 
   claim bits == 8 or has_bit(word, 8 * byte + bits) == has_bit(byte_of(word, byte), bits)
 }

@@ -4,7 +4,7 @@ must not panic
 
 import masks
 import ../model/edges { are_less, count_less, is_rising, node_of }
-import ../model/flags { count_lowest, rank_grows, rank_skips_zeros }
+import ../model/flags { count_lowest, rank_grows }
 import ./bits { Bits, low_bits }
 import ./select { Selectable }
 import ./span { Span }
@@ -74,13 +74,7 @@ pub inline fn Sparse.span(self, node: Int, low: u8, high: u8) -> Span {
 
   start = @starts.select(node)
   end = @starts.bits.next_one(start)
-  proof {
-    rank_skips_zeros(@starts.bits.flags(), start + 1, end)
-    edges.edges_of_node(@starts.bits.flags(), node, start, end)
-    if @is_ordered() {
-      edges.node_rises(@labels(), @starts.bits.flags(), node, start, end)
-    }
-  }
+  proof { edges.edges_of_node(@starts.bits.flags(), node, start, end) }
 
   @span_among(start, end - start, low, high)
 }
@@ -107,8 +101,6 @@ pub inline fn Sparse.span_among(self, start: Int, size: Size, low: u8, high: u8)
   }
 
   proof {
-    prove lower == count_less(@padded_labels, start, start + size, low)
-    prove not_higher == count_less(@padded_labels, start, start + size, high + 1)
     rank_grows(are_less(@padded_labels, low), start, start + size)
     rank_grows(are_less(@padded_labels, high + 1), start, start + size)
     if is_rising(@labels(), start, start + size) {

@@ -6,14 +6,14 @@ must not panic
 part proofs/trie
 
 import ../model/edges { is_node }
-import ../model/flags { is_set, ones_in, rank_of }
+import ../model/flags { ones_in, rank_of }
 import ../model/paths { path_of, tail_has_limits }
 import ./directory { Directory, links_of }
 import ./front { Front, bitmap_count, max_slots }
 import ./keys { root_byte }
 import ./level { Level, Targets, admits, are_complete, holds, is_between }
 import ./span { Span }
-import ./walk { bitmaps_of, is_dense_to }
+import ./walk { bitmaps_of }
 
 // With no top, searches start from the root, and `lower` has every level.
 pub type Trie {
@@ -82,7 +82,6 @@ fn take_top(edit levels: List<Level>, largest_key: u64) -> Top? {
   depth = try front_depth(levels, largest_key)
   proof root_has_all(largest_key)
   front = try Front.of(levels, depth, largest_key)
-  proof rest_are_below(levels, depth, 1, 8 * root_byte(largest_key), levels[0].targets.cut.extra)
   lower = levels.split_off(depth + 1)
   var above = replace(edit levels, lower)
   last = above.remove(depth)
@@ -95,7 +94,6 @@ fn directory_for(front: Front, targets: Targets, lower: [Level]) -> Directory? {
   proved require ones_in(front.edges()) == targets.edge_count() and are_below(targets, lower)
   claim if result is some(nodes) { is_directory(nodes, front, targets, lower) }
 
-  proof first_is_below(targets, lower)
   :sparse(sparse) = (try lower.first()).labels else return none
   if not directory.is_worth_having(front.slot_count(), sparse.starts.bits.size) { return none }
   Directory.of(front, targets.has_child, sparse.starts)
@@ -110,7 +108,6 @@ fn front_depth(levels: [Level], largest_key: u64) -> Size? {
   var depth: Size? = none, node_count: Size = 1
   for index, level in levels {
     invariant every above in 0..index { levels[above].labels is :dense(_) }
-    invariant if depth is some(found) { can_be_front(levels, found, largest_key) }
 
     if level.labels is not :dense(_) { break }
     count = bitmap_count(largest_key, level.targets.cut.shift)
@@ -159,8 +156,6 @@ pub inline fn Trie.overlaps(self, low: u64, high: u64) -> Bool {
     top_finds_key(self, key)
   }
 
-  proof top_finds_key(self, high)
-
   // This much is inlined in the caller's loop, and is kept short. The processor then gets several
   // filters ahead while it waits for the first one's word. A front with a directory is too busy to
   // rule much out.
@@ -180,7 +175,6 @@ simd fn Trie.search(self, low: u64, high: u64) -> Bool {
     key_is_between(low, key, high, @largest_key)
   }
 
-  proof top_finds_key(self, high)
   proof root_is_a_node(@levels, @largest_key)
   top = @top else return node_overlaps(@lower, 0, low, high)
   if top.directory is none { return top.front_overlaps(@lower, low, high) }
@@ -209,7 +203,6 @@ simd fn Top.slot_overlaps(self, lower: [Level], low: u64, high: u64) -> Bool {
 
   nodes = @directory else never
   :sparse(sparse) = lower[0].labels else never
-  proof paths.path_steps(high, @front.shift)
   slot = Int(low >> @front.shift)
   proof directory.node_is_found(
     nodes,
@@ -276,13 +269,12 @@ simd fn node_overlaps(levels: [Level], node: Int, low: u64, high: u64) -> Bool {
 
   targets = levels[0].targets
   span = levels[0].span(node, low, high)
+
+  // This is the heart of the main rule: the span has the edge of each key that's in the range.
   prove every key: u64 {
     if holds(levels, node, key) and is_between(low, key, high, targets.cut.shift + 8) {
       leads_to(span, targets, levels[1..], low, key, high)
     }
-  } by {
-    unfold holds(levels, node, key)
-    unfold leads_to(span, targets, levels[1..], low, key, high)
   }
 
   span_overlaps(span, targets, levels[1..], low, high)
@@ -294,7 +286,6 @@ inline fn span_overlaps(span: Span, targets: Targets, below: [Level], low: u64, 
   claim every key: u64 {
     if leads_to(span, targets, below, low, key, high) { result }
   } by {
-    unfold leads_to(span, targets, below, low, key, high)
     tail_has_limits(key, targets.cut.shift)
   }
 
@@ -315,7 +306,6 @@ inline fn edge_overlaps(edge: Int, targets: Targets, below: [Level], low: u64, h
       result
     }
   } by {
-    unfold targets.lead_to(below, edge, key)
     level.extras_keep_order(targets.cut, low, key)
     level.extras_keep_order(targets.cut, key, high)
   }

@@ -62,12 +62,7 @@ pub inline fn walk_down(levels: [Level], depth: Size) -> (List<u64>, List<Stretc
   claim loses_no_key(result.0, result.1, levels, depth, top)
 
   var paths: List<u64> = [0], leaves = List<Stretch>()
-  proof starts_at_root(levels, top)
   for above in 0..depth {
-    invariant paths.size == nodes_at(levels, above, 1)
-      and is_frontier(paths, leaves, top - 8 * above)
-    invariant loses_no_key(paths, leaves, levels, above, top)
-
     spec earlier = leaves
     proof level_can_be_walked(levels, above, paths, leaves)
     below = paths_below(levels[above], paths, edit leaves)

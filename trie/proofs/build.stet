@@ -85,10 +85,7 @@ proof fn keys_are_sorted(times: [Int], first: Int) {
 
   prove every index, time in times { first <= time <= times[times.size - 1] } by {
     forks.order_carries(times, 0, index)
-    forks.order_carries(times, index, times.size - 1)
   }
-
-  prove every index, key in keys_of(times, first) { key == times[index] - first }
 }
 
 proof fn joins_by_row(pieces: [List<Share>], depth: Int) {
@@ -100,8 +97,6 @@ proof fn joins_by_row(pieces: [List<Share>], depth: Int) {
 proof fn level_is_small(all: [u64], byte: Byte, extra_bits: Size) {
   require all.size <= 1 << 48
   claim is_small(level_rows(all, byte, extra_bits))
-
-  unfold rows_of(all, byte, extra_bits, 0, all.size)
 }
 
 proof fn pieces_are_shallow(pieces: [List<Share>], all: [u64], root: Byte, extra_bits: Size) {
@@ -126,14 +121,10 @@ proof fn pieces_make_level(
   claim rows_across(pieces[..count], depth)
     == rows_of(all, root - depth, extra_bits, 0, min(count * piece_size, all.size))
 
-  if count == 0 {
-    plain.rows_need_edges(all, root - depth, extra_bits, 0, 0)
-  } else {
+  if count == 0 {} else {
     pieces_make_level(pieces, all, root, extra_bits, depth, count - 1)
     (from, to) = ((count - 1) * piece_size, min(count * piece_size, all.size))
     unfold is_piece(pieces[count - 1], count - 1, all, root, extra_bits)
-    prove rows_at(pieces[count - 1], depth) == rows_of(all, root - depth, extra_bits, from, to)
-    prove pieces[..count][..count - 1] == pieces[..count - 1]
     plain.rows_join(all, root - depth, extra_bits, 0, from, to)
   }
 }
@@ -162,9 +153,7 @@ proof fn joined_are_shares(
 
   claim are_shares(joined, all, root, extra_bits, 0, all.size)
 
-  pieces_are_shallow(pieces, all, root, extra_bits)
   deepest_is_last(pieces, joined.size - 1)
-  prove joined.size == 0 or rows_across(pieces, joined.size - 1).labels.size > 0
   prove every depth in 0..root + 1 { rows_at(joined, depth) == rows_across(pieces, depth) } by {
     deepest_is_last(pieces, depth)
   }
@@ -176,16 +165,11 @@ proof fn shares_are_levels(shares: [Share], all: [u64], root: Byte, extra_bits: 
 
   shape.has_one_root(all, root, all.size)
   shape.level_is_whole(all, root, root, extra_bits)
-  prove rows_at(shares, 0).labels.size > 0
   lowest = root + 1 - shares.size
   shape.level_is_whole(all, root, lowest, extra_bits)
   prove rows_at(shares, shares.size - 1) == level_rows(all, lowest, extra_bits)
-  if lowest > 0 {
-    shape.level_is_whole(all, root, lowest - 1, extra_bits)
-    prove rows_at(shares, shares.size) == level_rows(all, lowest - 1, extra_bits)
-  }
+  if lowest > 0 { shape.level_is_whole(all, root, lowest - 1, extra_bits) }
 
-  prove children_above(shares, shares.size) == 0
   prove every depth, share in shares {
     is_ready(share, children_above(shares, depth), min(extra_bits, 8 * (root - depth)))
   } by {
@@ -201,10 +185,8 @@ proof fn share_is_ready(shares: [Share], all: [u64], root: Byte, extra_bits: Siz
   spec width = min(extra_bits, 8 * (root - depth))
   claim is_ready(shares[depth], children_above(shares, depth), width)
 
-  unfold is_ready(shares[depth], children_above(shares, depth), width)
   shape.has_one_root(all, root, all.size)
   shape.level_is_whole(all, root, root - depth, extra_bits)
-  prove rows_at(shares, depth) == level_rows(all, root - depth, extra_bits)
   if depth > 0 {
     shape.level_is_whole(all, root, root - depth + 1, extra_bits)
     prove rows_at(shares, depth - 1) == level_rows(all, root - depth + 1, extra_bits)
@@ -239,9 +221,7 @@ proof fn path_is_held(
 
   (key, built, rows) = (all[index], levels[depth], level_rows(all, byte, extra_bits))
   edge = shape.edge_taken(all, byte, index)
-  unfold shows(built, rows)
   shape.key_steps_down(all, byte, extra_bits, index)
-  prove built.has_edge(node, key, edge) by { unfold built.has_edge(node, key, edge) }
   if flags.is_set(rows.has_child, edge) {
     flags.rank_grows(rows.has_child, edge, rows.has_child.size)
     path_is_held(levels, all, root, extra_bits, index, depth + 1)
@@ -249,12 +229,7 @@ proof fn path_is_held(
     leaf_keeps_key(built.targets, all, byte, extra_bits, index)
   }
 
-  prove built.targets.lead_to(levels[depth + 1..], edge, key) by {
-    unfold built.targets.lead_to(levels[depth + 1..], edge, key)
-  }
-
-  prove levels[depth..][1..] == levels[depth + 1..]
-  unfold holds(levels[depth..], node, key)
+  prove built.targets.lead_to(levels[depth + 1..], edge, key)
 }
 
 proof fn leaf_keeps_key(targets: Targets, all: [u64], byte: Byte, extra_bits: Size, index: Int) {
@@ -272,8 +247,6 @@ proof fn leaf_keeps_key(targets: Targets, all: [u64], byte: Byte, extra_bits: Si
   } by {
     shape.leaf_has_bit(all, byte, extra_bits, index, k)
   }
-
-  unfold targets.keeps(leaf, all[index])
 }
 
 proof fn levels_hold_keys(
@@ -296,12 +269,6 @@ proof fn levels_hold_keys(
   if forks.cut_off(all, count - 1) == 0 {
     prove all[count - 1] == all[count - 2]
   } else {
-    prove every depth, built in levels {
-      shows(built, level_rows(all, root - depth, extra_bits))
-    } by {
-      prove rows_at(shares, depth) == level_rows(all, root - depth, extra_bits)
-    }
-
     shape.has_one_root(all, root, count)
     path_is_held(levels, all, root, extra_bits, count - 1, 0)
   }

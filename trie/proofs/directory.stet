@@ -68,10 +68,8 @@ proof fn slot_is_linked(links: Links, slot: Int) {
     <= ones_in(links.starts)
   claim is_start(links.starts, links.node(slot), links.position(slot))
 
-  rank_grows(links.edges, slot, links.edges.size)
   rank_grows(links.has_child, rank_of(links.edges, slot), links.has_child.size)
   start_is_found(links.starts, links.node(slot), links.starts.size)
-  unfold links.position(slot)
 }
 
 proof fn starts_at(links: Links, slot: Int, at: Int) {
@@ -79,8 +77,6 @@ proof fn starts_at(links: Links, slot: Int, at: Int) {
   claim links.position(slot) == at
 
   slot_is_linked(links, slot)
-  rank_grows(links.starts, at, links.position(slot))
-  rank_grows(links.starts, links.position(slot), at)
 }
 
 proof fn positions_grow(links: Links, from: Int, to: Int) {
@@ -94,17 +90,8 @@ proof fn positions_grow(links: Links, from: Int, to: Int) {
   if from < to {
     positions_grow(links, from, to - 1)
     slot_is_linked(links, to - 1)
-    slot_is_linked(links, to)
     rank_grows(links.starts, links.position(to), links.position(to - 1))
-    unfold links.are_narrow()
   }
-}
-
-proof fn wraps_to(base: Int, position: Int) {
-  require 0 <= base <= position
-
-  spec step = Int(u16(position % 65_536) -% u16(base % 65_536))
-  claim base + step <= position and (base + step == position or position - base >= 65_536)
 }
 
 proof fn next_base(links: Links, index: Int, base: Int) {
@@ -118,7 +105,6 @@ proof fn next_base(links: Links, index: Int, base: Int) {
 
   starts_at(links, 0, 0)
   positions_grow(links, slots_per_base * max(index - 1, 0), slots_per_base * index)
-  wraps_to(base, links.position(slots_per_base * index))
 }
 
 proof fn ordered_nodes_are_narrow(links: Links, labels: [u8]) {
@@ -129,8 +115,6 @@ proof fn ordered_nodes_are_narrow(links: Links, labels: [u8]) {
     links.position(slot + 1) <= links.position(slot) + 256
   } by {
     slot_is_linked(links, slot)
-    slot_is_linked(links, slot + 1)
-    positions_grow(links, slot, slot + 1)
     if links.has_node(slot) {
       edges.node_rises(
         labels,
@@ -139,10 +123,6 @@ proof fn ordered_nodes_are_narrow(links: Links, labels: [u8]) {
         links.position(slot),
         links.position(slot + 1),
       )
-    } else {
-      starts_at(links, slot + 1, links.position(slot))
     }
   }
-
-  unfold links.are_narrow()
 }

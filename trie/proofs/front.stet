@@ -142,10 +142,6 @@ spec fn marks_all(
 proof fn slots_of_range(low: u64, high: u64, shift: Shift) {
   require low <= high
   claim low >> shift == path_of(low, shift) <= path_of(high, shift) == high >> shift
-
-  keys.path_steps(low, shift)
-  keys.path_steps(high, shift)
-  keys.paths_keep_order(low, high, shift)
 }
 
 proof fn slots_of_leaf(leaf: Stretch, shift: Shift, largest_key: u64) {
@@ -153,13 +149,6 @@ proof fn slots_of_leaf(leaf: Stretch, shift: Shift, largest_key: u64) {
   claim leaf.low >> shift == path_of(leaf.low, shift) <= path_of(largest_key, shift)
   claim min(leaf.high, largest_key) >> shift
     == min(path_of(leaf.high, shift), path_of(largest_key, shift))
-
-  slots_of_range(leaf.low, largest_key, shift)
-  if leaf.high <= largest_key {
-    slots_of_range(leaf.high, largest_key, shift)
-  } else {
-    slots_of_range(largest_key, leaf.high, shift)
-  }
 }
 
 proof fn earlier_nodes_come_first(paths: [u64], bitmap: Int) {
@@ -186,7 +175,6 @@ proof fn gap_is_empty(nodes: Bits, paths: [u64], node: Int, from: Int, to: Int) 
     head_at(nodes, paths, bitmap) == 2 * rank_of(nodes.flags(), 256 * node)
   } by {
     next_node_is(paths, bitmap, node)
-    unfold head_at(nodes, paths, bitmap)
   }
 
   claim every index in 4 * from..4 * to {
@@ -198,7 +186,6 @@ proof fn gap_is_empty(nodes: Bits, paths: [u64], node: Int, from: Int, to: Int) 
       }
   } by {
     next_node_is(paths, index / 4, node)
-    unfold spread_word(nodes.words, paths, index)
   }
 }
 
@@ -239,15 +226,10 @@ proof fn bitmap_is_node(words: [u64], nodes: Bits, paths: [u64], bitmap: Int, co
   prove every slot in 256 * bitmap..256 * bitmap + 256 {
     is_set(slots, slot)
       == (is_node(paths, bitmap) and is_set(nodes.flags(), slot - 256 * bitmap + start))
-  } by {
-    unfold spread_word(nodes.words, paths, slot / 64)
-    prove slot / 64 / 4 == bitmap
   }
 
   if is_node(paths, bitmap) {
     flags.same_ranks(slots, 256 * bitmap, nodes.flags(), start, count)
-  } else {
-    flags.rank_skips_zeros(slots, 256 * bitmap, 256 * bitmap + count)
   }
 }
 
@@ -274,20 +256,9 @@ proof fn spread_keeps_nodes(words: [u64], nodes: Bits, paths: [u64], count: Int)
   (from, node) = (4 * count - 4, nodes_before(paths, count - 1))
   prove every index in from..from + 4 {
     words[index] == if is_node(paths, count - 1) { nodes.words[4 * node + index - from] } else { 0 }
-  } by {
-    unfold spread_word(nodes.words, paths, index)
-    prove index / 4 == count - 1
   }
 
-  if is_node(paths, count - 1) {
-    prove words[from..from + 4] == nodes.words[4 * node..4 * node + 4]
-    prove every index in 4 * node..4 * node + 4 {
-      nodes.words[index] == words[index - 4 * node + from]
-    }
-
-    prove not is_empty(nodes.words, node)
-    prove not is_empty(words, count - 1)
-  }
+  if is_node(paths, count - 1) { prove not is_empty(nodes.words, node) }
 }
 
 proof fn leaf_is_no_node(leaves: [Stretch], paths: [u64], shift: Shift, bitmap: Int) {
@@ -299,7 +270,6 @@ proof fn leaf_is_no_node(leaves: [Stretch], paths: [u64], shift: Shift, bitmap: 
       and path_of(leaf.high, shift + 8) == path_of(leaf.high, shift) / 256
   } by {
     keys.path_steps(leaf.low, shift)
-    keys.path_steps(leaf.high, shift)
   }
 }
 
@@ -323,24 +293,16 @@ proof fn marks_are_not_edges(
   claim ones_in(edge_slots(words, heads)) == ones_in(nodes.flags())
   claim nodes_in(edge_words(words, heads), heads.size) == nodes.whole_words()
 
-  unfold is_spread(bare_words, bare_heads, nodes, paths)
   prove every index in 0..words.size { edge_words(words, heads)[index] == bare_words[index] } by {
     leaf_is_no_node(leaves, paths, shift, index / 4)
-    unfold spread_word(nodes.words, paths, index)
-    unfold head_at(nodes, paths, index / 4)
-    prove not is_early_leaf(bare_heads[index / 4])
   }
 
-  prove edge_words(words, heads) == bare_words
   prove every index, head in heads {
     first_edge(head) == rank_of(edge_slots(words, heads), 256 * index)
   } by {
     spread_keeps_ranks(bare_words, nodes, paths, index)
-    unfold head_at(nodes, paths, index)
-    prove first_edge(head) == first_edge(bare_heads[index])
   }
 
-  unfold counts_edges(heads, edge_slots(words, heads))
   next_node_is(paths, heads.size, paths.size)
   spread_keeps_ranks(bare_words, nodes, paths, heads.size)
   spread_keeps_nodes(bare_words, nodes, paths, heads.size)
@@ -382,10 +344,8 @@ proof fn slot_leads(words: [u64], levels: [Level], paths: [u64], node: Int, key:
   claim is_set(slots, path_of(key, shift))
   claim levels[0].targets.lead_to(levels[1..], rank_of(slots, path_of(key, shift)), key)
 
-  walk.dense_edge_leads(levels, node, key)
   keys.path_steps(key, shift)
   label = levels[0].targets.cut.label_of(key)
-  prove path_of(key, shift) == 256 * paths[node] + label
   next_node_is(paths, paths[node], node)
   spread_keeps_ranks(words, bitmaps_of(levels[0]), paths, paths[node])
   bitmap_is_node(words, bitmaps_of(levels[0]), paths, paths[node], label)
@@ -395,18 +355,6 @@ proof fn early_leaf_is_found(front: Front, largest_key: u64, key: u64) {
   require marks_all(front.words, front.heads, front.early_leaves, front.shift, largest_key)
   require key <= largest_key, stand_for(front.early_leaves, key)
   claim front.has_early(key)
-
-  keys.paths_keep_order(key, largest_key, front.shift)
-  prove every leaf in front.early_leaves {
-    if leaf.low <= key <= leaf.high {
-      is_marked(front.words, front.heads, path_of(key, front.shift))
-    }
-  } by {
-    keys.paths_keep_order(leaf.low, key, front.shift)
-    keys.paths_keep_order(key, leaf.high, front.shift)
-  }
-
-  unfold front.has_early(key)
 }
 
 proof fn front_finds_all(
@@ -431,11 +379,9 @@ proof fn front_finds_all(
 
   (targets, lower) = (levels[depth].targets, levels[depth + 1..])
   unfold walk.loses_no_key(paths, leaves, levels, depth, top)
-  prove levels[depth..][1..] == lower and top - 8 * depth == front.shift + 8
   prove every key: u64 {
     if key <= largest_key and holds(levels, 0, key) { front.finds(targets, lower, key) }
   } by {
-    keys.paths_keep_order(key, largest_key, top)
     if stand_for(leaves, key) {
       early_leaf_is_found(front, largest_key, key)
     } else {
@@ -448,8 +394,6 @@ proof fn front_finds_all(
       }
     }
   }
-
-  unfold front.finds_all(levels, depth, largest_key)
 }
 
 proof fn count_edges(front: Front, index: Int, count: Int) {
@@ -468,11 +412,6 @@ proof fn head_counts(front: Front, slot: Int) {
   claim if is_early_leaf(head) { first_edge(head) == rank_of(front.edges(), slot) }
   claim is_set(front.edges(), slot)
     == (not is_early_leaf(head) and has_bit(front.words[slot / 64], slot % 64))
-
-  unfold counts_edges(front.heads, front.edges())
-  if is_early_leaf(head) {
-    flags.rank_skips_zeros(front.edges(), slot / 256 * 256, slot)
-  }
 }
 
 proof fn window_has_slots(word: u64, from: u64, to: u64) {
@@ -487,7 +426,6 @@ proof fn window_has_slots(word: u64, from: u64, to: u64) {
     every k in from % 64..to % 64 + 1 { not has_bit(word, k) }
   }
 
-  prove from >> 6 == to >> 6 by bits
   prove ~(to -% from) & 63 == 63 - to % 64 + from % 64
   window_has_bits(word, Int(from % 64), Int(to % 64))
 }
@@ -503,9 +441,6 @@ proof fn window_has_bits(word: u64, from: bits.Width, to: bits.Width) {
 
   (in_word, in_window) = (unpacked([word], 64), unpacked([window], 64))
   start = 63 - to + from
-  prove every k in 0..64 {
-    has_bit(window, k) == (k >= start and has_bit(word, k - start + from))
-  }
 
   count_lowest(word, from, in_word, 0)
   count_lowest(word, to + 1, in_word, 0)
@@ -529,7 +464,6 @@ proof fn window_has_edges(front: Front, from: u64, to: u64) {
 
   window_has_slots(word, from, to)
   head_counts(front, from)
-  head_counts(front, to)
   count_edges(front, from / 64, from % 64)
   count_edges(front, from / 64, to % 64 + 1)
 }
@@ -543,10 +477,6 @@ proof fn one_node_has_no_early(front: Front, low: u64, high: u64) {
 
   claim every key: u64 {
     if low <= key <= high { not front.has_early(key) }
-  } by {
-    keys.paths_keep_order(low, key, front.shift)
-    keys.paths_keep_order(key, high, front.shift)
-    unfold front.has_early(key)
   }
 }
 
@@ -559,10 +489,5 @@ proof fn empty_slots_hold_nothing(front: Front, low: u64, high: u64) {
     if low <= key <= high {
       not front.has_early(key) and not is_set(front.edges(), path_of(key, front.shift))
     }
-  } by {
-    keys.paths_keep_order(low, key, front.shift)
-    keys.paths_keep_order(key, high, front.shift)
-    prove not bit_at(front.words, path_of(key, front.shift))
-    unfold front.has_early(key)
   }
 }

@@ -46,10 +46,6 @@ proof fn changes_give_width(changes: u64, k: Byte, flips: u64) {
 
   claim u64(byte_of(changes, k)).bit_width() == byte_width(flips)
 
-  prove every byte in 0..8 {
-    has_bit(byte_of(changes, k), byte) == has_bit(changes, 8 * k + byte)
-  }
-
   flags_give_width(byte_of(changes, k), flips)
 }
 
@@ -57,7 +53,6 @@ proof fn flags_give_width(changed: u8, flips: u64) {
   require every byte in 0..8 { has_bit(changed, byte) == (byte_of(flips, byte) != 0) }
   claim u64(changed).bit_width() == byte_width(flips)
 
-  unfold byte_width(flips)
   prove u64(changed).bit_width() == (flips.bit_width() + 7) / 8 by bits
 }
 
@@ -67,10 +62,7 @@ proof fn next_fork_is_ahead(befores: [u8], last_after: u8, all: [u64], at: Int, 
   decreases 64 - k
   claim next_fork(befores, last_after, k) == fork_ahead(all, at + k)
 
-  if k < 63 {
-    next_fork_is_ahead(befores, last_after, all, at, k + 1)
-    prove befores[k + 1] == fork_before(all, at + k + 1)
-  }
+  if k < 63 { next_fork_is_ahead(befores, last_after, all, at, k + 1) }
 }
 
 proof fn window_is_right(
@@ -97,14 +89,11 @@ proof fn window_is_right(
   }
 
   prove every k in 0..group_size { key_at(near, k + 1) == key_at(all, at + k) }
-  prove every k in 0..group_size { befores[k] == fork_before(all, at + k) } by {
-    prove at + k == 0 or key_at(near, k) == key_at(all, at + k - 1)
-  }
+  prove every k in 0..group_size { befores[k] == fork_before(all, at + k) }
 
   if last_after == fork_ahead(all, at + 63) {
     prove every k in 0..group_size { group.forks[k] == fork_of(all, at + k) } by {
       next_fork_is_ahead(befores, last_after, all, at, k)
-      unfold fork_of(all, at + k)
     }
   }
 }

@@ -124,8 +124,6 @@ proof fn fork_tells(all: [u64], index: Int, byte: Byte) {
   claim starts_node(fork, byte) == (fork_before(all, index) > byte + 1)
   claim has_child(fork, byte) == (cut_off(all, index) <= byte)
 
-  unfold fork_of(all, index)
-  prove fork & 15 == cut_off(all, index)
   prove if index >= all.size > 0 { fork_before(all, index) == 0 }
 }
 
@@ -155,7 +153,6 @@ proof fn mask_picks(
   claim keys_at(all, after) == keys_at(all, before) + picked_keys(all, at, mask, group_size)
 
   end = min(at + group_size, row.size)
-  flags.rank_skips_zeros(row, end, at + group_size)
   flags.positions_join(row, from, end, at + group_size)
   flags.positions_join(row, from, at, at + group_size)
   flags.mask_has_positions(mask, group_size, row, at)
@@ -177,9 +174,6 @@ proof fn draft_moves_on(
     after.follows(before, group, all, at, byte, extra_bits)
   claim after.is_of(all, byte, extra_bits, from, min(at + group_size, all.size))
 
-  unfold before.is_of(all, byte, extra_bits, from, at)
-  unfold after.follows(before, group, all, at, byte, extra_bits)
-  unfold after.is_of(all, byte, extra_bits, from, min(at + group_size, all.size))
   prove every k in 0..group_size {
     has_bit(edges_in(group, byte), k) == is_set(edge_flags(all, byte), at + k)
       and has_bit(leaves_found(group, byte), k) == is_set(leaf_flags(all, byte), at + k)
@@ -213,8 +207,6 @@ proof fn next_bytes_have_extras(all: [u64], leaves: [Int], byte: Byte, width: Si
   } by {
     fields.bit_of_byte(whole[index], byte - 1, 8 - width + k)
   }
-
-  fields.same_fields(bytes, 8 - width, whole, 8 * byte - width, width)
 }
 
 proof fn draft_has_rows(
@@ -231,7 +223,6 @@ proof fn draft_has_rows(
 
   unfold draft.is_of(all, byte, extra_bits, from, to)
   unfold draft.rows(byte, extra_bits)
-  unfold rows_of(all, byte, extra_bits, from, to)
   plain.rows_need_edges(all, byte, extra_bits, from, to)
   width = min(extra_bits, 8 * byte)
   if width <= 8 {
@@ -241,7 +232,5 @@ proof fn draft_has_rows(
   prove every n, index in positions(edge_flags(all, byte), from, to) {
     starts_node(draft.forks[n], byte) == (fork_before(all, index) > byte + 1)
       and has_child(draft.forks[n], byte) == (cut_off(all, index) <= byte)
-  } by {
-    fork_tells(all, index, byte)
   }
 }

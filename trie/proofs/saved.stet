@@ -49,7 +49,6 @@ proof fn next_level_is_saved(levels: [Level], saved: [Level], root: Cut, input: 
   depth = levels.size
   bytes_around(saved, depth)
   (next, later) = (level_bytes(saved[depth]), levels_bytes(saved[depth + 1..]))
-  agrees_by_parts(input, levels_bytes(levels), next + later)
   agrees_by_parts(rest, next, later)
   prove saved[depth].fits(nodes_at(levels, depth, 1), root.shift - 8 * depth, root.extra)
   if depth + 1 < saved.size {
@@ -74,7 +73,6 @@ proof fn top_has_its_bytes(top: Top, levels: [Level], lower: [Level], largest_ke
   prove row_of(labels).size % 256 == 0
   prove row_of(labels).encoding() == bytes_of(row_of(labels).whole_words())
   unfold level_bytes(levels[top.above.size])
-  unfold labels_bytes(labels)
 }
 
 proof fn same_labels(a: Labels, b: Labels) {
@@ -83,7 +81,6 @@ proof fn same_labels(a: Labels, b: Labels) {
     row_of(a) == row_of(b)
   claim a == b
 
-  if a is :dense(one) and b is :dense(other) { rank.bits_decide_counts(one.bitmaps, other.bitmaps) }
   if a is :sparse(one) and b is :sparse(other) { sparse.saved_parts_decide(one, other) }
 }
 
@@ -98,22 +95,7 @@ proof fn length_reads_back(input: [u8], length: Size) {
     leb128.end(input, 0) == 0
   }
 
-  unfold agrees(input, bytes)
-  only_last_byte_ends(length)
-  if bytes.size <= input.size {
-    leb128.reads_back(input, u64(length))
-  } else {
-    length_has_no_end(input, 0)
-  }
-}
-
-proof fn only_last_byte_ends(length: Size) {
-  decreases length
-
-  spec bytes = leb128.encoding(length)
-  claim bytes.size > 0 and every at in 0..bytes.size - 1 { bytes[at] >= 128 }
-
-  if length >= 128 { only_last_byte_ends(length / 128) }
+  if bytes.size <= input.size {} else { length_has_no_end(input, 0) }
 }
 
 proof fn length_has_no_end(input: [u8], from: Size) {

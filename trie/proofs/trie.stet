@@ -68,24 +68,6 @@ spec fn lists_key(levels: [Level], start: Int, size: Int, key: u64) -> Bool {
 proof fn rest_are_below(levels: [Level], depth: Int, node_count: Int, shift: Int, extra_bits: Int) {
   require are_complete(levels, node_count, shift, extra_bits), 0 <= depth < levels.size
   claim are_below(levels[depth].targets, levels[depth + 1..])
-
-  (targets, rest) = (levels[depth].targets, levels[depth + 1..])
-  prove every index in 0..rest.size + 1 {
-    level.nodes_at(rest, index, targets.has_child.ones)
-      == level.nodes_at(levels, depth + 1 + index, node_count)
-  }
-
-  prove every index, next in rest {
-    next.fits(
-      level.nodes_at(rest, index, targets.has_child.ones),
-      targets.cut.shift - 8 - 8 * index,
-      targets.cut.extra,
-    )
-  } by {
-    prove next == levels[depth + 1 + index]
-  }
-
-  unfold are_below(targets, rest)
 }
 
 proof fn first_is_below(targets: Targets, below: [Level]) {
@@ -96,9 +78,7 @@ proof fn first_is_below(targets: Targets, below: [Level]) {
       and below[0].fits(targets.has_child.ones, targets.cut.shift - 8, targets.cut.extra)
   }
 
-  unfold are_below(targets, below)
   if below.size > 0 {
-    prove below[below.size - 1].targets.cut.shift == targets.cut.shift - 8 * below.size
     rest_are_below(below, 0, targets.has_child.ones, targets.cut.shift - 8, targets.cut.extra)
   }
 }
@@ -112,9 +92,6 @@ proof fn root_is_a_node(levels: [Level], largest_key: u64) {
 
 proof fn root_has_all(largest_key: u64) {
   claim path_of(largest_key, 8 * root_byte(largest_key) + 8) == 0
-
-  paths.path_steps(largest_key, 8 * root_byte(largest_key))
-  prove largest_key >> (8 * root_byte(largest_key)) < 256 by bits
 }
 
 proof fn key_is_between(low: u64, key: u64, high: u64, largest_key: u64) {
@@ -123,10 +100,8 @@ proof fn key_is_between(low: u64, key: u64, high: u64, largest_key: u64) {
   spec shift = 8 * root_byte(largest_key) + 8
   claim is_between(low, key, high, shift)
 
-  root_has_all(largest_key)
   paths.paths_keep_order(low, key, shift)
   paths.paths_keep_order(key, high, shift)
-  paths.paths_keep_order(high, largest_key, shift)
 }
 
 proof fn top_finds_key(trie: Trie, key: u64) {
@@ -134,11 +109,6 @@ proof fn top_finds_key(trie: Trie, key: u64) {
   claim if trie.top is some(top) {
     top.front.covers(key)
       and (top.front.finds(top.targets, trie.lower, key) or not holds(trie.levels, 0, key))
-  }
-
-  if trie.top is some(top) {
-    paths.paths_keep_order(key, trie.largest_key, top.front.shift)
-    unfold top.front.finds_all(trie.levels, top.above.size, trie.largest_key)
   }
 }
 
@@ -150,9 +120,6 @@ proof fn slots_meet(low: u64, high: u64, shift: level.Shift) {
   claim low < middle <= high and middle >> shift == high >> shift
   claim (middle -% 1) >> shift == (high >> shift) - 1
   claim path_of(middle -% 1, shift) <= path_of(high, shift)
-
-  prove low < middle <= high and middle >> shift == high >> shift by bits
-  paths.paths_keep_order(middle -% 1, high, shift)
 }
 
 proof fn front_span_leads(top: Top, lower: [Level], span: Span, low: u64, high: u64) {
@@ -173,28 +140,13 @@ proof fn front_span_leads(top: Top, lower: [Level], span: Span, low: u64, high: 
     paths.paths_keep_order(key, high, top.front.shift)
     flags.rank_grows(top.front.edges(), from, slot)
     flags.rank_grows(top.front.edges(), slot, to)
-    prove admits(span, rank_of(top.front.edges(), slot), low, key, high, top.front.shift)
-    unfold leads_to(span, top.targets, lower, low, key, high)
   }
-
-  paths.paths_keep_order(low, high, top.front.shift)
-  flags.rank_grows(top.front.edges(), from, top.front.edges().size)
-  flags.rank_grows(top.front.edges(), to + 1, top.front.edges().size)
 }
 
 proof fn held_level_is_ordered(levels: [Level], node: Int, key: u64) {
   require holds(levels, node, key)
   claim levels.size > 0
   claim if levels[0].labels is :sparse(sparse) { sparse.is_ordered() }
-
-  unfold holds(levels, node, key)
-  if levels[0].labels is :sparse(sparse) {
-    prove every edge in 0..levels[0].targets.edge_count() {
-      if levels[0].has_edge(node, key, edge) { sparse.is_ordered() }
-    } by {
-      unfold levels[0].has_edge(node, key, edge)
-    }
-  }
 }
 
 proof fn slot_leads_to_node(top: Top, lower: [Level], low: u64, key: u64, high: u64) {
@@ -209,8 +161,6 @@ proof fn slot_leads_to_node(top: Top, lower: [Level], low: u64, key: u64, high: 
       and (size == 0 or lists_key(lower, start, size, key))
   }
 
-  paths.path_steps(low, top.front.shift)
-  paths.path_steps(high, top.front.shift)
   paths.paths_keep_order(low, key, top.front.shift)
   paths.paths_keep_order(key, high, top.front.shift)
   first_is_below(top.targets, lower)
@@ -218,11 +168,7 @@ proof fn slot_leads_to_node(top: Top, lower: [Level], low: u64, key: u64, high: 
     links = links_of(top.front, top.targets.has_child, sparse.starts)
     directory.node_is_found(nodes, links, sparse.labels(), slot)
     (start, size) = nodes.node_at(slot)
-    if size > 0 {
-      unfold top.targets.lead_to(lower, rank_of(top.front.edges(), slot), key)
-      held_level_is_ordered(lower, links.node(slot), key)
-      unfold lists_key(lower, start, size, key)
-    }
+    if size > 0 { held_level_is_ordered(lower, links.node(slot), key) }
   }
 }
 
@@ -249,17 +195,12 @@ proof fn listed_span_leads(
   if levels[0].labels is :sparse(sparse) {
     starts = sparse.starts.bits.flags()
     node = rank_of(starts, start)
-    held_level_is_ordered(levels, node, key)
     edges.edges_of_node(starts, node, start, start + size)
     edges.node_rises(sparse.labels(), starts, node, start, start + size)
     prove every edge in 0..levels[0].targets.edge_count() {
       if levels[0].has_edge(node, key, edge) { admits(span, edge, low, key, high, cut.shift) }
     } by {
-      unfold levels[0].has_edge(node, key, edge)
       level.labels_admit(span, edge, low, key, high, cut)
     }
-
-    unfold holds(levels, node, key)
-    unfold leads_to(span, levels[0].targets, levels[1..], low, key, high)
   }
 }

@@ -84,11 +84,7 @@ proof fn skips_to(level: Level, paths: [u64], index: Int, from: Int, to: Int) {
   claim stretches(level, paths, to) == stretches(level, paths, from)
   claim if has_bit(word, to - 64 * index) { is_set(row_of(level), to) }
 
-  if from < to {
-    skips_to(level, paths, index, from, to - 1)
-    prove not has_bit(word, to - 1 - 64 * index)
-    prove not is_set(row_of(level), to - 1)
-  }
+  if from < to { skips_to(level, paths, index, from, to - 1) }
 }
 
 proof fn path_fits(paths: [u64], shift: Int, bit: Int) {
@@ -97,11 +93,7 @@ proof fn path_fits(paths: [u64], shift: Int, bit: Int) {
   claim path_at(paths, bit) <= path_of(u64.max_value(), shift)
   claim bit == 0 or path_at(paths, bit - 1) < path_at(paths, bit)
 
-  unfold are_paths(paths, shift + 8)
-  unfold path_at(paths, bit)
   unfold path_at(paths, bit - 1)
-  keys.path_steps(u64.max_value(), shift)
-  prove u8.wrap(u64.max_value() >> shift) == 255
 }
 
 proof fn takes_edge(level: Level, paths: [u64], bit: Int) {
@@ -116,14 +108,12 @@ proof fn takes_edge(level: Level, paths: [u64], bit: Int) {
         == stretch_of(level.targets.cut, path, level.targets.extra_at(leaf_at(level, bit)))
   }
 
-  path_fits(paths, level.targets.cut.shift, bit)
   flags.rank_grows(row_of(level), bit, row_of(level).size)
   flags.rank_grows(
     level.targets.has_child.bits.flags(),
     rank_of(row_of(level), bit) + 1,
     level.targets.edge_count(),
   )
-  unfold stretch_at(level, paths, bit)
 }
 
 // All of a leaf's keys take this path.
@@ -137,9 +127,6 @@ proof fn stretch_is_on_path(cut: Cut, path: u64, extra: u64) {
   spec leaf = stretch_of(cut, path, extra)
   claim is_on_path(leaf, path, cut.shift)
 
-  keys.path_steps(u64.max_value(), cut.shift)
-  keys.path_steps(leaf.low, cut.shift)
-  keys.path_steps(leaf.high, cut.shift)
   prove if path <= u64.max_value() >> cut.shift {
     leaf.low >> cut.shift == path and leaf.high >> cut.shift == path
   } by bits
@@ -238,11 +225,6 @@ proof fn new_leaves_are_apart(level: Level, paths: [u64]) {
 
   leaves_rise(level, paths, 256 * paths.size)
   leaves_are_found(level, paths, 256 * paths.size)
-  prove every late in 0..found.size {
-    every early in 0..late { found[early].high < found[late].low }
-  } by {
-    keys.paths_keep_order(found[late].low, found[early].high, level.targets.cut.shift)
-  }
 }
 
 proof fn old_leaves_stay_clear(level: Level, paths: [u64], leaves: [Stretch]) {
@@ -268,9 +250,6 @@ proof fn old_leaves_stay_clear(level: Level, paths: [u64], leaves: [Stretch]) {
 
   prove every leaf in leaves {
     every other in found { leaf.high < other.low or other.high < leaf.low }
-  } by {
-    keys.paths_keep_order(other.low, leaf.high, shift)
-    keys.paths_keep_order(leaf.low, other.high, shift)
   }
 }
 
@@ -283,13 +262,9 @@ proof fn frontier_moves(level: Level, paths: [u64], leaves: [Stretch]) {
   spec found = stretches(level, paths, 256 * paths.size)
   claim is_frontier(below, leaves + found, shift)
 
-  unfold is_frontier(paths, leaves, shift + 8)
   new_leaves_are_apart(level, paths)
   old_leaves_stay_clear(level, paths, leaves)
-  prove are_apart(leaves + found)
-  prove are_clear(leaves + found, below, shift)
   children_rise(level, paths, 256 * paths.size)
-  unfold is_frontier(below, leaves + found, shift)
 }
 
 proof fn key_moves(levels: [Level], paths: [u64], node: Int, key: u64) {
@@ -304,17 +279,11 @@ proof fn key_moves(levels: [Level], paths: [u64], node: Int, key: u64) {
     or lead_on(child_paths(level, paths, 256 * paths.size), shift, levels[1..], key)
 
   bit = 256 * node + level.targets.cut.label_of(key)
-  edge = rank_of(row_of(level), bit)
   dense_edge_leads(levels, node, key)
-  unfold level.targets.lead_to(levels[1..], edge, key)
   takes_edge(level, paths, bit)
   keys.path_steps(key, shift)
-  prove path_at(paths, bit) == key >> shift
   edge_is_kept(level, paths, bit, 256 * paths.size)
-  if not is_child(level, bit) {
-    stretch_has_key(level.targets.cut, key)
-    prove stretch_at(level, paths, bit).low <= key <= stretch_at(level, paths, bit).high
-  }
+  if not is_child(level, bit) { stretch_has_key(level.targets.cut, key) }
 }
 
 // A dense level has just one edge that a key could take.
@@ -324,13 +293,6 @@ pub proof fn dense_edge_leads(levels: [Level], node: Int, key: u64) {
   spec bit = 256 * node + levels[0].targets.cut.label_of(key)
   spec row = bitmaps_of(levels[0]).flags()
   claim is_set(row, bit) and levels[0].targets.lead_to(levels[1..], rank_of(row, bit), key)
-
-  unfold holds(levels, node, key)
-  prove every edge in 0..levels[0].targets.edge_count() {
-    if levels[0].has_edge(node, key, edge) { is_set(row, bit) and edge == rank_of(row, bit) }
-  } by {
-    unfold levels[0].has_edge(node, key, edge)
-  }
 }
 
 proof fn edge_is_kept(level: Level, paths: [u64], bit: Int, count: Int) {
@@ -343,13 +305,6 @@ proof fn edge_is_kept(level: Level, paths: [u64], bit: Int, count: Int) {
   }
 
   if bit < count - 1 { edge_is_kept(level, paths, bit, count - 1) }
-}
-
-proof fn starts_at_root(levels: [Level], top: Int) {
-  claim is_frontier([0], [], top) and loses_no_key([0], [], levels, 0, top)
-
-  unfold is_frontier([0], [], top)
-  unfold loses_no_key([0], [], levels, 0, top)
 }
 
 proof fn level_can_be_walked(levels: [Level], depth: Int, paths: [u64], leaves: [Stretch]) {
@@ -379,8 +334,6 @@ proof fn steps_down(levels: [Level], depth: Int, paths: [u64], leaves: [Stretch]
   claim loses_no_key(below, leaves + found, levels, depth + 1, top)
 
   frontier_moves(levels[depth], paths, leaves)
-  unfold loses_no_key(paths, leaves, levels, depth, top)
-  prove levels[depth..][1..] == levels[depth + 1..]
   prove every key: u64 {
     every node in 0..paths.size {
       if paths[node] == path_of(key, shift + 8) and holds(levels[depth..], node, key) {
@@ -390,6 +343,4 @@ proof fn steps_down(levels: [Level], depth: Int, paths: [u64], leaves: [Stretch]
   } by {
     key_moves(levels[depth..], paths, node, key)
   }
-
-  unfold loses_no_key(below, leaves + found, levels, depth + 1, top)
 }
