@@ -24,3 +24,4 @@
 4. False alarms are rare enough that most files stay unopened, measured against a plain sorted list.
 5. Ten million events cost around two bytes each, and building their filter and asking it a million
    questions takes seconds at most.
+6. Building, saving, loading any bytes and asking never panic.

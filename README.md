@@ -84,22 +84,34 @@ minute of an event. One round takes about 170 ms:
 | Bytes an event, in memory | 2.10 | 2.47 |
 
 ## What's proved, and what's tested
-Proved, for calls that return:
-- `build` never refuses a list that's in order.
+Proved of the code that ships, for every input:
+- **A range that has a tremor in it or on an endpoint is never called empty,** whichever way round
+  its instants come, and with any number of extra bits.
 - A range that's wholly before or after a file's events is called empty, as is any range if it has
-  none. One that holds its first or last event isn't.
-- `load` only accepts bytes whose checksum is right, so it refuses them if any one byte is changed.
+  none.
+- `build` refuses exactly the lists that are out of order, and names the first time that is.
+- A filter that this release saves always loads, and gives the same answers.
+- It's refused if it's cut short anywhere, or if any one byte is changed. `load` only accepts bytes
+  whose checksum is right.
+- Building, saving, loading any bytes and asking never panic, and always end. That holds for a filter
+  that's forged with the right checksum too, though its answers may be wrong.
+
+The proofs don't cover running out of memory, and they take the claims of Stet's own libraries as
+given. They suppose that the code which a claim calls returns, so `stet prove` lists `Trie.new` as
+assumed, though that's proved to end without a panic. No guard is unproved. Those that need a claim
+for their proof are still tested at run time.
 
 Only tested:
-- **A range that holds any other tremor is never called empty.** The trie's answers are compared with
-  a sorted list, and have to equal those of a plain model of the cut-off keys, on generated events
-  and at every instant where an answer could change.
-- `build` refuses every list that's out of order.
-- A saved filter loads, and gives the same answers. Its bytes have to equal those of a plain writer,
-  and files from the first release still load, with the same answers.
-- A filter that's cut short is refused. One that's forged with the right checksum is refused or can
-  be asked without a panic, though its answers may be wrong.
+- That any range between a file's first and last events is ever called empty. The answers have to
+  equal those of a plain model of the cut-off keys, on generated events and at every instant where an
+  answer could change.
+- That the format stays the same from one release to the next. Saved bytes have to equal those of a
+  plain writer, and files from the first release still load, with the same answers.
+- That a filter with a byte added is refused. Damage to several bytes is left to the CRC-32.
 - On ten million events, the size stays under 2.25 bytes each, false alarms under 3%, and building
   with a million queries under 10 s (test/ten_million.stet).
 
-Indexes and sums that aren't proved safe are checked at run time.
+The rules are stated in proved.stet and tremor.stet. Behind them, model/ says in plain lists what
+each level should hold. The builder is proved to make those levels, those to have a path for every
+key, and the search to follow any such path. A module's longer lemmas are in proofs/ beside it.
+`stet add` takes a few minutes to check the package, but a program's builds after that take seconds.
