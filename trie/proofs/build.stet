@@ -121,7 +121,7 @@ proof fn pieces_make_level(
   claim rows_across(pieces[..count], depth)
     == rows_of(all, root - depth, extra_bits, 0, min(count * piece_size, all.size))
 
-  if count == 0 {} else {
+  if count > 0 {
     pieces_make_level(pieces, all, root, extra_bits, depth, count - 1)
     (from, to) = ((count - 1) * piece_size, min(count * piece_size, all.size))
     unfold is_piece(pieces[count - 1], count - 1, all, root, extra_bits)

@@ -95,7 +95,7 @@ proof fn length_reads_back(input: [u8], length: Size) {
     leb128.end(input, 0) == 0
   }
 
-  if bytes.size <= input.size {} else { length_has_no_end(input, 0) }
+  if input.size < bytes.size { length_has_no_end(input, 0) }
 }
 
 proof fn length_has_no_end(input: [u8], from: Size) {
