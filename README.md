@@ -114,4 +114,5 @@ Only tested:
 The rules are stated in proved.stet and tremor.stet. Behind them, model/ says in plain lists what
 each level should hold. The builder is proved to make those levels, those to have a path for every
 key, and the search to follow any such path. A module's longer lemmas are in proofs/ beside it.
-`stet add` takes a few minutes to check the package, but a program's builds after that take seconds.
+A machine's first check of the package, as in `stet add`, can take a few minutes. Builds after that
+take seconds.
