@@ -1,0 +1,15 @@
+// A caller that only loads and asks, and mustn't panic whatever bytes it's given.
+must not panic
+
+import tremor
+
+fn must_open(saved: [u8], from: Int, to: Int) -> Bool {
+  claim terminates
+
+  filter = tremor.load(saved) catch _ { return true }
+  filter.might_hold(from, to)
+}
+
+fn main() {
+  for saved in Env.args() { Console.print("{must_open(saved, 0, 60)}") }
+}
