@@ -117,10 +117,9 @@ inline fn select_in_word(word: u64, n: Int) -> Int {
   claim has_bit(word, result) and lowest(word, result).count_ones() == n
 
   totals = byte_totals(word)
-  shift = bytes_passed(totals, n) * 8
-  ones_passed = Int(u8.wrap((totals <<% 8) >> shift))
-  spec byte = shift / 8
-  prove ones_passed == if byte == 0 { 0 } else { byte_of(totals, byte - 1) }
+  byte = bytes_passed(totals, n)
+  shift = byte * 8
+  ones_passed = total_before(totals, byte)
   prove ones_passed == lowest(word, 8 * byte).count_ones()
   proof count_into_byte(word, byte, 8)
   proof table_is_right(byte_of(word, byte), n - ones_passed)
@@ -136,6 +135,14 @@ inline fn byte_totals(word: u64) -> u64 {
   pairs = word -% ((word >> 1) & 0x5555_5555_5555_5555)
   nibbles = (pairs & 0x3333_3333_3333_3333) +% ((pairs >> 2) & 0x3333_3333_3333_3333)
   ((nibbles +% (nibbles >> 4)) & 0x0f0f_0f0f_0f0f_0f0f) *% each_byte
+}
+
+// Returns the total of the bytes before this one.
+inline fn total_before(totals: u64, byte: Int) -> Int {
+  proved require 0 <= byte < 8
+  claim result == if byte == 0 { 0 } else { byte_of(totals, byte - 1) }
+
+  Int(u8.wrap((totals <<% 8) >> (8 * byte)))
 }
 
 // Counts the totals that are at most n.

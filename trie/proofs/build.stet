@@ -81,6 +81,9 @@ spec fn shows(built: Level, rows: Rows) -> Bool {
 
 proof fn keys_are_sorted(times: [Int], first: Int) {
   require times.size > 0, first <= times[0], is_in_order(times)
+
+  // A lemma's numbers have no limit, but `key_of` takes Ints.
+  require Int.min_value() <= first <= times[times.size - 1] <= Int.max_value()
   claim are_keys(keys_of(times, first), root_byte(key_of(times[times.size - 1], first)))
 
   prove every index, time in times { first <= time <= times[times.size - 1] } by {
