@@ -14,6 +14,10 @@
   9 bytes used to be a whole filter with no events. It's now saved with version 129 in place of 1,
   which earlier releases refuse. One that they saved still loads, but has that flaw until it's saved
   again.
+- **Does a caller need to say `must not panic`?** It's taken not to, and Stet refuses one that does.
+  A caller's line can't use a package's claims once one of those calls ordinary code with arithmetic
+  in it, as many of ours do. Allowing it would take a spec copy of each such helper, and a new proof
+  that a filter reloads. The README says what a caller can write instead.
 
 ## Rules that must always hold
 1. A range that contains a tremor is never called empty, even if the tremor is exactly on an
@@ -25,3 +29,4 @@
 5. Ten million events cost around two bytes each, and building their filter and asking it a million
    questions takes seconds at most.
 6. Building, saving, loading any bytes and asking never panic.
+7. A program that adds the package can be released.

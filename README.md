@@ -114,5 +114,14 @@ Only tested:
 The rules are stated in proved.stet and tremor.stet. Behind them, model/ says in plain lists what
 each level should hold. The builder is proved to make those levels, those to have a path for every
 key, and the search to follow any such path. A module's longer lemmas are in proofs/ beside it.
-A machine's first check of the package, as in `stet add`, can take a few minutes. Builds after that
-take seconds.
+
+## Releasing a program that uses it
+A machine's first check of the package, as in `stet add`, can take a few minutes, and so can a
+program's first release, which proves the package's claims again. Builds after that take seconds.
+
+Stet refuses to release a caller that says `must not panic`, as that line can't use this package's
+proofs. Write `must only panic explicitly` instead, and to cover the package's code too, give the
+calling function `claim never panics except ["deep recursion"]`. A search goes at most 8 levels deep.
+
+A proof that passes here can still fail in a caller. So after changing one, run
+slow/release_callers.sh, which releases the example above and three other callers.

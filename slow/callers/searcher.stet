@@ -1,9 +1,8 @@
-// A caller that only loads and asks, and mustn't panic whatever bytes it's given.
-must not panic
-
+// A caller that only loads and asks, and claims not to panic whatever bytes it's given.
 import tremor
 
 fn must_open(saved: [u8], from: Int, to: Int) -> Bool {
+  claim never panics except ["deep recursion"]  // This claim can't tell that a search is shallow.
   claim terminates
 
   filter = tremor.load(saved) catch _ { return true }
