@@ -10,17 +10,17 @@ pub fn hides_no_tremor(times: [Int], extra_bits: ExtraBits, from: Int, to: Int) 
 }
 
 // A range that's wholly outside a file's events is called empty, and one that holds its first or
-// last event isn't.
+// last event isn't, whichever way round its instants come.
 pub fn is_exact_at_the_ends(times: [Int], extra_bits: ExtraBits, from: Int, to: Int) -> Bool {
-  require from <= to
   claim if succeeds { result }
 
   answer = build(times, extra_bits).might_hold(from, to)
   if times.is_empty() { return not answer }
   first = times[0]
   last = times[times.size - 1]
-  if to < first or from > last { return not answer }
-  answer or not (from <= first <= to or from <= last <= to)
+  (early, late) = if from <= to { (from, to) } else { (to, from) }
+  if late < first or early > last { return not answer }
+  answer or not (early <= first <= late or early <= last <= late)
 }
 
 // Any filter that's saved can be loaded, and then gives the same answers.
