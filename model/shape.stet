@@ -162,7 +162,6 @@ pub proof fn level_is_whole(keys: [u64], root: Int, byte: Int, extra_bits: Size)
   counts_agree(keys, byte, extra_bits, keys.size)
   labels_rise(keys, root, byte, extra_bits, keys.size)
 
-  prove rows.labels.size == 0 or is_set(rows.starts, 0)
   rank_grows(rows.starts, 0, rows.starts.size)
 }
 

@@ -187,7 +187,7 @@ fn finish(
   for depth, share in take shares {
     invariant levels.size == depth
       and node_count == nodes_at(levels, depth, 1) == children_above(whole, depth)
-    invariant are_linked(levels, 1, 8 * root, extra_bits)
+    invariant are_linked(levels, 1, 8 * root, extra_bits)  // The levels so far fit together.
 
     cut = Cut(8 * (root_byte(largest_key) - depth), extra_bits)
     is_dense = is_dense

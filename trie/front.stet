@@ -369,7 +369,6 @@ simd fn Front.wide_span(self, low: u64, high: u64) -> Span? {
 
   if touches(@early_leaves, low, high) { return none }
 
-  proof slots_of_range(low, high, @shift)
   (first, has_low) = @seek(low >> @shift)
   (last, has_high) = @seek(high >> @shift)
   Span { first, count: last + Int(has_high) - first, has_low, has_high }

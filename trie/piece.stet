@@ -137,7 +137,7 @@ simd fn add_keys(
   spec var done = start
   for at in start..end by group_size {
     invariant done == at and (at - start) % group_size == 0
-    invariant is_sorted == has_no_fall(times, start, done)
+    invariant is_sorted == has_no_fall(times, start, done)  // No fall so far has been missed.
     invariant every draft in drafts { draft.has_room() }
     invariant every byte, draft in drafts {
       not is_in_order(times) or draft.is_of(all, byte, extra_bits, start, done)

@@ -192,7 +192,6 @@ proof fn share_is_ready(shares: [Share], all: [u64], root: Byte, extra_bits: Siz
   shape.level_is_whole(all, root, root - depth, extra_bits)
   if depth > 0 {
     shape.level_is_whole(all, root, root - depth + 1, extra_bits)
-    prove rows_at(shares, depth - 1) == level_rows(all, root - depth + 1, extra_bits)
   }
 }
 

@@ -378,7 +378,6 @@ proof fn front_finds_all(
   claim front.finds_all(levels, depth, largest_key)
 
   (targets, lower) = (levels[depth].targets, levels[depth + 1..])
-  unfold walk.loses_no_key(paths, leaves, levels, depth, top)
   prove every key: u64 {
     if key <= largest_key and holds(levels, 0, key) { front.finds(targets, lower, key) }
   } by {

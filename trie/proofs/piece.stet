@@ -204,8 +204,6 @@ proof fn next_bytes_have_extras(all: [u64], leaves: [Int], byte: Byte, width: Si
     every k in 0..width {
       has_bit(bytes[index], 8 - width + k) == has_bit(whole[index], 8 * byte - width + k)
     }
-  } by {
-    fields.bit_of_byte(whole[index], byte - 1, 8 - width + k)
   }
 }
 
@@ -223,7 +221,6 @@ proof fn draft_has_rows(
 
   unfold draft.is_of(all, byte, extra_bits, from, to)
   unfold draft.rows(byte, extra_bits)
-  plain.rows_need_edges(all, byte, extra_bits, from, to)
   width = min(extra_bits, 8 * byte)
   if width <= 8 {
     next_bytes_have_extras(all, positions(leaf_flags(all, byte), from, to), byte, width)

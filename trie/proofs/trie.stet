@@ -100,7 +100,6 @@ proof fn key_is_between(low: u64, key: u64, high: u64, largest_key: u64) {
   spec shift = 8 * root_byte(largest_key) + 8
   claim is_between(low, key, high, shift)
 
-  paths.paths_keep_order(low, key, shift)
   paths.paths_keep_order(key, high, shift)
 }
 
