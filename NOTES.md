@@ -8,7 +8,8 @@
 - **Is "around two bytes each" for any events?** It's taken to be for catalogs that look like real
   ones, both saved and in memory. No trie of bytes can keep to it for events that all come in
   near-identical pairs. Nor is it taken to bind a small file, which may spend up to 8 KB on being
-  quick to ask: a station's year of 5,000 events takes about 2.2 bytes each saved, and 2.5 in memory.
+  quick to ask: a station's year of 5,000 events takes about 2.2 bytes each saved, and 3 in memory
+  with its overhead.
 - **May a rare filter be unreadable by earlier releases?** If the low 32 bits of a file's first time
   equal the checksum of a filter with no events, as about one in four billion do, its filter's first
   9 bytes used to be a whole filter with no events. It's now saved with version 129 in place of 1,

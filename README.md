@@ -25,7 +25,7 @@ build it again if its file changes.
 | `filter.might_hold(from, to)` | Returns false only if the range is certainly empty. Both endpoints count, in either order. |
 | `filter.save()` | Returns the filter as bytes, with a checksum. The format is at the top of tremor.stet. |
 | `load(saved)` | Reads those bytes. If it fails with a `LoadError`, open the file or build its filter again. |
-| `filter.memory_size()` | Returns roughly how many bytes it takes in memory. |
+| `filter.memory_size()` | Returns how many bytes its trie takes in memory. That leaves out 1 to 3 KB of overhead, which is most of a small filter. The figures below leave it out too. |
 
 demo/main.stet searches an archive of 200 station files for one minute:
 
@@ -67,8 +67,8 @@ there about double when it's busy.
 
 As the last row shows, a range that just misses an event is usually a false alarm, since the event's
 last bits were cut off. The rate also depends on where the usual gap between events falls in a byte,
-and is nearly 3% if they're 4 s apart. Events that all come in near-identical pairs need longer
-paths, and can cost about 4 bytes each.
+and is nearly 3% if they're 4 s apart on average, or 6% if they're exactly that. Events that all come
+in near-identical pairs need longer paths, and can cost about 4 bytes each saved, and 4.5 in memory.
 
     stet build bench/archive.stet -o tmp/archive && tmp/archive
 
@@ -97,9 +97,9 @@ Proved of the code that ships, for every input:
   that's forged with the right checksum too, though its answers may be wrong.
 
 The proofs don't cover running out of memory, and they take the claims of Stet's own libraries as
-given. They suppose that the code which a claim calls returns, so `stet prove` lists `Trie.new` as
-assumed, though that's proved to end without a panic. No guard is unproved. Those that need a claim
-for their proof are still tested at run time.
+given. They suppose that the code which a claim calls returns, so `stet prove` lists `Trie.new` and
+`find_all_nodes` as assumed, though they're proved to end without a panic. No guard is unproved.
+Those that need a claim for their proof are still tested at run time.
 
 Only tested:
 - That any range between a file's first and last events is ever called empty. The answers have to
@@ -108,8 +108,9 @@ Only tested:
 - That the format stays the same from one release to the next. Saved bytes have to equal those of a
   plain writer, and files from the first release still load, with the same answers.
 - That a filter with a byte added is refused. Damage to several bytes is left to the CRC-32.
-- On ten million events, the size stays under 2.25 bytes each, false alarms under 3%, and building
-  with a million queries under 10 s (test/ten_million.stet).
+- On six made-up catalogs of ten million random events, the size stays under 2.25 bytes each, false
+  alarms for ranges placed at random under 3%, and building with a million queries under 10 s
+  (test/ten_million.stet).
 
 The rules are stated in proved.stet and tremor.stet. Behind them, model/ says in plain lists what
 each level should hold. The builder is proved to make those levels, those to have a path for every
