@@ -1,33 +1,45 @@
 # Notes
 
 ## Open questions about the spec
-- **What is an event time?** The spec names no unit. A time is any Int, in whichever unit the
-  archive uses, so nanoseconds fit. A filter doesn't record the unit.
-- **What if a range's instants come latest first?** It means the same range. Calling it empty would
-  make a caller's slip hide tremors.
-- **Is "around two bytes each" for any events?** It's taken to be for catalogs that look like real
-  ones, both saved and in memory. No trie of bytes can keep to it for events that all come in
-  near-identical pairs. Nor is it taken to bind a small file, which may spend up to 8 KB on being
-  quick to ask: a station's year of 5,000 events takes about 2.2 bytes each saved, and 3 in memory
-  with its overhead.
-- **May a rare filter be unreadable by earlier releases?** If the low 32 bits of a file's first time
-  equal the checksum of a filter with no events, as about one in four billion do, its filter's first
-  9 bytes used to be a whole filter with no events. It's now saved with version 129 in place of 1,
-  which earlier releases refuse. One that they saved still loads, but has that flaw until it's saved
-  again.
-- **Does a caller need to say `must not panic`?** It's taken not to, and Stet refuses one that does.
-  A caller's line can't use a package's claims once one of those calls ordinary code with arithmetic
-  in it, as many of ours do. Allowing it would take a spec copy of each such helper, and a new proof
-  that a filter reloads. The README says what a caller can write instead.
+- **Is an append refused if its new stamp equals the previous one?** It's taken not to be, as the
+  ticket lists the refusals. The times are added, so nothing is hidden.
+- **Do a grown file's figures hold for any events?** As with a lone filter, "realistic" is taken to
+  leave out events that all come in near-identical pairs. The 3 bytes don't cover a long name or
+  stamp, nor a file of under 5,000 events, whose latest appends can take 8 bytes each.
 
 ## Rules that must always hold
 1. A range that contains a tremor is never called empty, even if the tremor is exactly on an
    endpoint.
 2. A filter that's saved and reloaded gives the same answers, even if an earlier release saved it.
-3. Bad input never becomes a filter that hides tremors: times that are out of order are refused, and
-   so is a saved filter that's damaged or cut short.
+3. Bad input never becomes a filter or an index that hides tremors: times that are out of order are
+   refused, and so are saved bytes that are damaged or cut short.
 4. False alarms are rare enough that most files stay unopened, measured against a plain sorted list.
 5. Ten million events cost around two bytes each, and building their filter and asking it a million
    questions takes seconds at most.
-6. Building, saving, loading any bytes and asking never panic.
-7. A program that adds the package can be released.
+6. Building, saving, loading any bytes and asking never panic, for a filter or an index.
+7. A program that adds the package can be released, whether it uses filters or the index.
+8. A search never leaves out a listed file that has a tremor in the range or on an endpoint, after
+   any puts, appends, removals and refusals, so long as a file's stamp changes whenever its times do.
+9. Saving and loading an index changes no answer, then or after later appends.
+10. A refusal leaves the index as it was.
+
+## Other rules
+- A time is any Int, in whichever unit the archive uses. Neither a filter nor an index records it.
+- A range whose instants come latest first is the same range.
+- "Around two bytes each" is for catalogs that look like real ones, both saved and in memory. It
+  doesn't bind events that all come in near-identical pairs, nor a small file, which may spend up to
+  8 KB on being quick to ask.
+- About one filter in four billion is saved with version 129 in place of 1, which earlier releases
+  refuse. That's when the low 32 bits of its first time equal the checksum of a filter with no
+  events. Such a filter that an earlier release saved still loads, but passes for an empty one if
+  it's cut to exactly 9 bytes.
+- A caller can't say `must not panic`. The README says what it can write instead.
+- Bytes that are forged with the right checksum may load, and give wrong answers.
+- A file that was put, and has had no times appended, answers exactly as a lone filter would.
+- However a file grew, it raises no false alarm wholly before its first event or after its last, and
+  none at all with 56 extra bits.
+- With the default bits, a realistic file of 5,000 events or more that was appended one at a time
+  takes at most 3 bytes an event saved, and under 4% of empty ranges placed at random are false
+  alarms, even if the index was saved and loaded between appends.
+- A million single appends take seconds at most, as do 1,000 searches of 2,000 files.
+- A saved index is refused if it's added to, and never loads as a filter, nor a filter as an index.
