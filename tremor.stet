@@ -39,17 +39,19 @@ const checksum_size = 4
 const empty_checksum: u32 = crc.crc32(0, concat([magic, [format_version]]))
 const marked_version: u8 = 0x80 | format_version
 
-pub type Filter { events: Events? }
+pub type Filter { internal readonly events: Events? }
 
 // The first and last times are kept exactly, so there are no false alarms outside a file's span.
-type Events { first: Int, last: Int, trie: Trie }
+internal type Events { internal readonly first: Int, internal readonly last: Int, trie: Trie }
   claim @trie.largest_key == @last - @first and @trie.is_remade()
 
 // One of the filter's leaves stands for this time.
 internal spec fn Filter.has_time(self, time: Int) -> Bool {
-  @events is some(events)
-    and events.first <= time <= events.last
-    and holds(events.trie.levels, 0, key_of(time, events.first))
+  @events is some(events) and events.has_time(time)
+}
+
+internal spec fn Events.has_time(self, time: Int) -> Bool {
+  @first <= time <= @last and holds(@trie.levels, 0, key_of(time, @first))
 }
 
 // How many bits of each time are kept past the byte where it's cut off. Each costs up to a bit for
@@ -126,13 +128,17 @@ pub inline fn Filter.might_hold(self, from: Int, to: Int) -> Bool {
   }
 
   events = @events else return false
-  early = min(from, to)
-  late = max(from, to)
-  if early <= events.first or late >= events.last {
-    return late >= events.first and early <= events.last
+  events.might_hold(min(from, to), max(from, to))
+}
+
+internal inline fn Events.might_hold(self, early: Int, late: Int) -> Bool {
+  proved require early <= late
+  claim every time: Int {
+    if early <= time <= late and @has_time(time) { result }
   }
 
-  events.trie.overlaps(key_of(early, events.first), key_of(late, events.first))
+  if early <= @first or late >= @last { return late >= @first and early <= @last }
+  @trie.overlaps(key_of(early, @first), key_of(late, @first))
 }
 
 // Returns how many bytes the trie takes in memory. That leaves out a few hundred bytes of
