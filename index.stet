@@ -1,0 +1,61 @@
+// One index for a whole archive, which says which files to open for a range of times.
+//
+// It knows each file by a name and a stamp, which is any text that changes when the file does. It
+// opens no files. A call that's refused leaves it as it was.
+
+pub module
+
+must not panic
+
+import ./index/timeline { Timeline }
+import ./tremor { ExtraBits, OutOfOrder, default_extra_bits }
+
+pub type Index { extra_bits: ExtraBits, files: Map<Text, File> }
+
+type File { stamp: Text, timeline: Timeline }
+
+// A file that's in the archive now, with its present stamp.
+pub data Listed { name: Text, stamp: Text }
+
+// A file that has to be opened, and why.
+pub data ToOpen { name: Text, reason: Reason }
+
+pub type Reason = not_indexed | stale | might_hold
+
+Reason is Shown {
+  fn text(self) -> Text {
+    match self {
+      :not_indexed => "not indexed"
+      :stale => "stale"
+      :might_hold => "might hold"
+    }
+  }
+}
+
+pub fn Index.new(extra_bits: ExtraBits = default_extra_bits) -> Index {
+  Index { extra_bits, files: Map() }
+}
+
+// Records a file's times, which have to be in order and may repeat, in place of any that it had.
+pub fn Index.put(edit self, name: Str, stamp: Str, times: [Int]) fails OutOfOrder {
+  timeline = Timeline.of(times, @extra_bits)
+  @files[name] = File { stamp, timeline }
+}
+
+// Forgets a file, if it's known.
+pub fn Index.remove(edit self, name: Str) { @files.swap_remove(name) }
+
+// Returns the listed files that could have an event between two instants, or at either of them, in
+// the listing's order. The instants can be given in either order.
+pub fn Index.search(self, from: Int, to: Int, listing: [Listed]) -> List<ToOpen> {
+  listing.filter_map(listed => {
+    reason = try @reason_to_open(listed, from, to)
+    ToOpen { name: listed.name, reason }
+  })
+}
+
+fn Index.reason_to_open(self, listed: Listed, from: Int, to: Int) -> Reason? {
+  file = @files.get(listed.name) else return :not_indexed
+  if file.stamp != listed.stamp { return :stale }
+  if file.timeline.might_hold(min(from, to), max(from, to)) { :might_hold } else { none }
+}
