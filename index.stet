@@ -8,7 +8,7 @@ pub module
 must not panic
 
 import ./index/timeline { Timeline }
-import ./tremor { ExtraBits, OutOfOrder, default_extra_bits }
+import ./tremor { ExtraBits, OutOfOrder, default_extra_bits, first_out_of_order }
 
 pub type Index { extra_bits: ExtraBits, files: Map<Text, File> }
 
@@ -32,6 +32,21 @@ Reason is Shown {
   }
 }
 
+// An append is refused with the first of these that applies. The position of a time that's out of
+// order is among the new times, counting from 0.
+pub type AppendError = unknown_name | wrong_stamp | out_of_order(Size) | before_last
+
+AppendError is Shown {
+  fn text(self) -> Text {
+    match self {
+      :unknown_name => "the index has no file with this name"
+      :wrong_stamp => "the previous stamp isn't the one that the index recorded"
+      :out_of_order(at) => "the new time at position {at} is earlier than the one before it"
+      :before_last => "a new time is earlier than the file's last"
+    }
+  }
+}
+
 pub fn Index.new(extra_bits: ExtraBits = default_extra_bits) -> Index {
   Index { extra_bits, files: Map() }
 }
@@ -40,6 +55,18 @@ pub fn Index.new(extra_bits: ExtraBits = default_extra_bits) -> Index {
 pub fn Index.put(edit self, name: Str, stamp: Str, times: [Int]) fails OutOfOrder {
   timeline = Timeline.of(times, @extra_bits)
   @files[name] = File { stamp, timeline }
+}
+
+// Records the times that a file gained when its stamp changed. They have to be in order, and may
+// repeat or equal its last time.
+pub fn Index.append(edit self, name: Str, previous_stamp: Str, stamp: Str, times: [Int])
+    fails AppendError {
+  edit file = @files.get(name) else fail :unknown_name
+  if file.stamp != previous_stamp { fail :wrong_stamp }
+  if not times.is_sorted() { fail :out_of_order(first_out_of_order(times).index) }
+  if not file.timeline.can_precede(times) { fail :before_last }
+  file.timeline.append(times, @extra_bits)
+  file.stamp = stamp
 }
 
 // Forgets a file, if it's known.

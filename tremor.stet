@@ -108,7 +108,7 @@ spec fn is_first_fall(times: [Int], index: Int) -> Bool {
   0 < index < times.size and times[index] < times[index - 1] and is_in_order(times[..index])
 }
 
-fn first_out_of_order(times: [Int]) -> OutOfOrder {
+internal fn first_out_of_order(times: [Int]) -> OutOfOrder {
   proved require not is_in_order(times)
   claim is_first_fall(times, result.index)
 

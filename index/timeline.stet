@@ -1,16 +1,60 @@
 // What an index keeps of one file's times.
+//
+// A filter can't be added to, or merged with another, as it has cut its times off. So a file that
+// grows is a row of segments, each of which is a filter's events. Its latest times wait in a plain
+// list until there are enough of them for another segment.
 must not panic
 
 import ../tremor { Events, ExtraBits, OutOfOrder }
 
-pub type Timeline { events: Events? }
+pub type Timeline { segments: List<Events>, waiting: List<Int> }
+
+// A segment spends about 40 bytes on its ends and levels, and a time that waits takes 8. This size
+// keeps their sum lowest for a file of 5,000 events.
+const min_segment_size = 256
 
 pub fn Timeline.of(times: [Int], extra_bits: ExtraBits) -> Timeline fails OutOfOrder {
-  Timeline { events: tremor.build(times, extra_bits).events }
+  events = tremor.build(times, extra_bits).events else return Timeline { segments: [], waiting: [] }
+  Timeline { segments: [events], waiting: [] }
+}
+
+pub fn Timeline.last(self) -> Int? { @waiting.last() else @segments.last()?.last }
+
+// Says whether some times that are in order can be appended.
+pub fn Timeline.can_precede(self, times: [Int]) -> Bool {
+  last = @last() else return true
+  times.is_empty() or last <= times[0]
+}
+
+pub fn Timeline.append(edit self, times: [Int], extra_bits: ExtraBits) {
+  proved require times.is_sorted() and @can_precede(times)
+
+  @waiting.extend(times)
+
+  // Segments get longer as a file grows, since each has a few KB of overhead in memory.
+  if @waiting.size >= max(min_segment_size, 8 * @segments.size) {
+    @segments.push(segment_of(@waiting, extra_bits))
+    @waiting = []
+  }
+}
+
+// It keeps one more bit than a lone filter would. With the default 4, that takes the false alarms
+// of evenly spaced events from 6% down to 3%.
+fn segment_of(times: [Int], extra_bits: ExtraBits) -> Events {
+  proved require times.size > 0 and times.is_sorted()
+
+  filter = tremor.build(times, min(extra_bits + 1, 56)) catch _ { never }
+  filter.events else never
 }
 
 pub fn Timeline.might_hold(self, early: Int, late: Int) -> Bool {
   proved require early <= late
 
-  @events is some(events) and events.might_hold(early, late)
+  // Only the first segment that ends at `early` or later needs asking. A range that goes past it
+  // holds its last event.
+  if @segments.get(@segments.partition_point(segment => segment.last < early)) is some(segment) {
+    return segment.might_hold(early, late)
+  }
+
+  @waiting.get(@waiting.partition_point(time => time < early)) is some(time) and time <= late
 }

@@ -1,0 +1,73 @@
+import tremor { ExtraBits }
+import tremor/index { AppendError, Index }
+import ./archives { might_hold, search, three_files }
+import ./model
+import ./samples { Gaps }
+
+test "an append adds times and changes the stamp" {
+  var archive = three_files()
+  archive.append("A", "a1", "a2", [9_000_000, 15_000_000])
+  expect search(archive, "A a2", 52_000, 52_000) == "A might hold"
+  expect search(archive, "A a2", 15_000_000, 15_000_000) == "A might hold"
+  expect search(archive, "A a2", 15_000_001, Int.max_value()) == ""
+  expect search(archive, "A a1", 15_000_001, Int.max_value()) == "A stale"
+}
+
+test "with no times, only the stamp changes" {
+  var archive = three_files()
+  archive.append("A", "a1", "a2", [])
+  archive.append("C", "c1", "c2", [])
+  expect search(archive, "A a1, A a2, C c2", 1000, 1000) == "A stale, A might hold"
+}
+
+test "an append is refused with the first reason that applies, and changes nothing" {
+  var archive = three_files()
+  archive.append("A", "a1", "a2", [9_000_000, 15_000_000])
+  expect archive.append("D", "d1", "d2", [2, 1]) fails :unknown_name
+  expect archive.append("A", "a1", "a3", [2, 1]) fails :wrong_stamp
+  expect archive.append("A", "a2", "a3", [2, 1]) fails :out_of_order(1)
+  expect archive.append("A", "a2", "a3", [14_999_999, 16_000_000]) fails :before_last
+  expect archive.append("B", "b1", "b2", [29_999_999]) fails :before_last
+  expect search(archive, "A a2, D d2", 15_000_001, Int.max_value()) == "D not indexed"
+  expect "{AppendError.out_of_order(1)}"
+    == "the new time at position 1 is earlier than the one before it"
+}
+
+// Puts the first few times, and appends the rest in batches.
+fn grown(times: [Int], extra_bits: ExtraBits, put_count: Size, batch_size: Size) -> Index {
+  var archive = Index.new(extra_bits)
+  archive.put("F", "", times[..put_count])
+  for batch in times[put_count..].chunks(batch_size) { archive.append("F", "", "", batch) }
+  archive
+}
+
+fn expect_sound_answers(archive: Index, times: [Int], extra_bits: ExtraBits) {
+  (first, last) = (times[0], times[times.size - 1])
+  samples.each_range(samples.critical_instants(times, []), (from, to) => {
+    answer = might_hold(archive, "", from, to)
+    truth = model.list_holds(times, from, to)
+    expect answer or not truth
+    if extra_bits == 56 or to < first or from > last { expect answer == truth }
+  })
+}
+
+test "a grown file hides no tremor, and is exact at its ends or with every bit kept" {
+  (scale, extra_bits) = each((1, 4), (12, 0), (44, 4), (44, 56), (50, 56))
+  (put_count, batch_size) = each((0, 1), (1, 255), (300, 256), (7, 100), (2, 900))
+  times = samples.bursts(scale, 900, scale)
+  expect_sound_answers(grown(times, extra_bits, put_count, batch_size), times, extra_bits)
+}
+
+// Each time comes 100 times, so segments end among equal times.
+test "so does one whose times repeat" (first: Int, gaps: Gaps, extra_bits: ExtraBits) {
+  times = samples.times_from(first, gaps).flat_map(time => List.filled(100, time))
+  expect_sound_answers(grown(times, extra_bits, gaps.size, 43), times, extra_bits)
+}
+
+test "a file's last time is known exactly, whether or not it's in a segment yet" {
+  times = List.filled_by(each(1, 255, 256, 257, 512), at => at << 40)
+  last = times[times.size - 1]
+  var archive = grown(times, 0, 0, 1)
+  expect archive.append("F", "", "", [last - 1]) fails :before_last
+  archive.append("F", "", "", [last, last])
+}
