@@ -7,8 +7,14 @@ pub module
 
 must not panic
 
+part index/saved
+
+import crc
+import cursor { Cursor }
+import leb128
 import ./index/timeline { Timeline }
 import ./tremor { ExtraBits, OutOfOrder, default_extra_bits, first_out_of_order }
+import ./trie/saved { Malformed }
 
 pub type Index { extra_bits: ExtraBits, files: Map<Text, File> }
 

@@ -180,7 +180,7 @@ spec fn Events.bytes(self) -> [u8] {
 
 spec fn Events.span_bytes(self) -> [u8] { fields.bytes_of([u64.wrap(@first), u64.wrap(@last)]) }
 
-fn write_events(events: Events, edit out: List<u8>) {
+internal fn write_events(events: Events, edit out: List<u8>) {
   claim out == old out + events.bytes()
 
   // A level is larger in memory than saved, so with this much room the bytes are never moved.
@@ -238,7 +238,7 @@ internal spec fn Filter.is_cut_to(self, part: [u8]) -> Bool {
   part.size < checked.size + checksum_size and agrees(part, checked)
 }
 
-fn read_events(bytes: [u8]) -> Events {
+internal fn read_events(bytes: [u8]) -> Events {
   claim every saved: Events {
     if agrees(bytes, saved.bytes()) {
       succeeds == (bytes.size == saved.bytes().size) and (fails or identical(result, saved))

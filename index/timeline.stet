@@ -5,7 +5,10 @@
 // list until there are enough of them for another segment.
 must not panic
 
-import ../tremor { Events, ExtraBits, OutOfOrder }
+import cursor { Cursor }
+import leb128
+import ../tremor { Events, ExtraBits, OutOfOrder, read_events, write_events }
+import ../trie/saved { Malformed }
 
 pub type Timeline { segments: List<Events>, waiting: List<Int> }
 
@@ -57,4 +60,61 @@ pub fn Timeline.might_hold(self, early: Int, late: Int) -> Bool {
   }
 
   @waiting.get(@waiting.partition_point(time => time < early)) is some(time) and time <= late
+}
+
+// The format is described in saved.stet.
+pub fn Timeline.write(self, edit out: List<u8>) {
+  write_segments(@segments, edit out)
+  write_times(@waiting, edit out)
+}
+
+fn write_segments(segments: [Events], edit out: List<u8>) {
+  leb128.put(edit out, u64(segments.size))
+  for segment in segments { write_segment(segment, edit out) }
+}
+
+fn write_segment(segment: Events, edit out: List<u8>) {
+  var bytes = List<u8>()
+  write_events(segment, edit bytes)
+  cursor.put_length_prefixed(edit out, bytes)
+}
+
+fn write_times(times: [Int], edit out: List<u8>) {
+  leb128.put(edit out, u64(times.size))
+  out.put_le64s(times, time => u64.wrap(time))
+}
+
+// Checks that all of the file's times are in order, since a search relies on that.
+pub fn Timeline.read(edit input: Cursor) -> Timeline {
+  segments = read_segments(edit input)
+  waiting = read_times(edit input)
+  if not are_in_order(segments, waiting) { fail Malformed {} }
+  Timeline { segments, waiting }
+}
+
+fn are_in_order(segments: [Events], waiting: [Int]) -> Bool {
+  for at in 1..segments.size {
+    if segments[at].first < segments[at - 1].last { return false }
+  }
+
+  if segments.last() is some(segment) and waiting.first() is some(time) and time < segment.last {
+    return false
+  }
+
+  waiting.is_sorted()
+}
+
+fn read_segments(edit input: Cursor) -> List<Events> {
+  count = input.varint_size()
+  var segments = List<Events>()
+  for _ in 0..count { segments.push(read_segment(edit input)) }
+  segments
+}
+
+fn read_segment(edit input: Cursor) -> Events { read_events(input.length_prefixed()) }
+
+fn read_times(edit input: Cursor) -> List<Int> {
+  count = input.varint_size()
+  bytes = input.bytes(8 * count)
+  List.filled_by(count, at => Int.wrap(bytes.load_le64(8 * at)))
 }

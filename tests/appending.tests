@@ -23,12 +23,14 @@ test "with no times, only the stamp changes" {
 test "an append is refused with the first reason that applies, and changes nothing" {
   var archive = three_files()
   archive.append("A", "a1", "a2", [9_000_000, 15_000_000])
+  saved = archive.save()
   expect archive.append("D", "d1", "d2", [2, 1]) fails :unknown_name
   expect archive.append("A", "a1", "a3", [2, 1]) fails :wrong_stamp
   expect archive.append("A", "a2", "a3", [2, 1]) fails :out_of_order(1)
   expect archive.append("A", "a2", "a3", [14_999_999, 16_000_000]) fails :before_last
   expect archive.append("B", "b1", "b2", [29_999_999]) fails :before_last
   expect search(archive, "A a2, D d2", 15_000_001, Int.max_value()) == "D not indexed"
+  expect archive.save() == saved
   expect "{AppendError.out_of_order(1)}"
     == "the new time at position 1 is earlier than the one before it"
 }

@@ -33,6 +33,7 @@ test "a put that's out of order is refused, and changes nothing" {
   var archive = three_files()
   expect archive.put(each("A", "D"), "a3", [4, 5, 3]) fails OutOfOrder { index: 2 }
   expect search(archive, "A a1, D a3", 1000, 1000) == "A might hold, D not indexed"
+  expect archive.save() == three_files().save()
 }
 
 test "names and stamps are any text, and are compared exactly" {
@@ -40,6 +41,7 @@ test "names and stamps are any text, and are compared exactly" {
   recorded = texts[each(0..texts.size)]
   var archive = Index.new()
   archive.put(recorded, recorded, [5])
+  if each(false, true) { archive = Index.load(archive.save()) }
   for text in texts {
     listing = [Listed { name: text, stamp: recorded }, Listed { name: recorded, stamp: text }]
     expect archive.search(5, 5, listing) == [

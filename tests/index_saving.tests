@@ -1,0 +1,128 @@
+import crc
+import tremor
+import tremor/index { Index, Listed, LoadError }
+import ./archives { search, three_files }
+import ./samples
+
+fn with_checksum(bytes: [u8]) -> List<u8> { concat([bytes, crc.crc32(0, bytes).le_bytes()]) }
+
+fn saved_with(body: [u8]) -> List<u8> {
+  with_checksum(concat(["TRMX", [u8(1)], u64(body.size).le_bytes(), body]))
+}
+
+// A saved filter, less its header and checksum. These tests' segments are under 128 bytes.
+fn segment(times: [Int]) -> List<u8> {
+  saved = tremor.build(times).save()
+  concat([[u8(saved.size - 9)], saved[5..saved.size - 4]])
+}
+
+// The file "F", with the stamp "f1".
+fn file_with(segments: [List<Int>], waiting: [Int]) -> List<u8> {
+  var out = concat([[u8(1)], "F", [u8(2)], "f1", [u8(segments.size)]])
+  for times in segments { out += segment(times) }
+  out.push(u8(waiting.size))
+  for time in waiting { out.put_le_i64(time) }
+  out
+}
+
+test "the format, worked by hand" {
+  expect Index.new(56).save() == saved_with([56, 0])
+
+  var archive = Index.new()
+  archive.put("F", "f0", [-900, -500, -20])
+  archive.append("F", "f0", "f1", [-20, 7])
+  expect archive.save() == saved_with([4, 1] + file_with([[-900, -500, -20]], [-20, 7]))
+}
+
+// The ticket's cases 1 to 5, less those that change nothing.
+fn with_extreme_times() -> Index {
+  var archive = three_files()
+  archive.append("A", "a1", "a2", [9_000_000, 15_000_000])
+  archive.append("C", "c1", "c2", [Int.min_value()])
+  archive.append("C", "c2", "c3", [])
+  archive = Index.load(archive.save())
+  archive.append("C", "c3", "c4", [Int.max_value()])
+  archive
+}
+
+test "a loaded index takes appends as before" {
+  time = each(Int.min_value(), Int.max_value())
+  expect search(with_extreme_times(), "C c4", time, time) == "C might hold"
+}
+
+test "an index with any byte changed, cut short or added to is refused" {
+  saved = with_extreme_times().save()
+  for at in 0..saved.size {
+    expect Index.load(saved[..at]) fails _
+    for flips in 1..256 {
+      var damaged = copy saved
+      damaged[at] ^= u8(flips)
+      expect Index.load(damaged) fails _
+    }
+  }
+
+  for byte in 0..256 { expect Index.load(saved + [u8(byte)]) fails :damaged }
+  expect Index.load(with_checksum(saved)) fails :damaged
+}
+
+test "an index and a filter never load as each other" {
+  expect tremor.load(each(Index.new(), with_extreme_times()).save()) fails :not_a_filter
+  expect Index.load(tremor.build([]).save()) fails :not_an_index
+  expect Index.load(tremor.build([1000, 52_000]).save()) fails :not_an_index
+}
+
+test "a refusal says what's wrong" {
+  var later = Index.new().save()
+  later[4] = 2
+  expect Index.load(later) fails :unknown_version(2)
+  expect "{LoadError.damaged}" == "the index is damaged, cut short or added to"
+}
+
+test "parts that don't fit together are refused, even with the right checksum" {
+  file = file_with([[1, 5], [5, 9]], [9, 9])
+  expect Index.load(saved_with([4, 1] + file)).save() == saved_with([4, 1] + file)
+
+  huge: List<u8> = [0xff, 0xff, 0xff, 0xff, 0xff, 0xff, 0xff, 0x7f]
+  bodies: List<List<u8>> = [
+    [],
+    [57, 0],  // Too many extra bits.
+    [4, 0, 0],  // A spare byte.
+    [4, 2] + file,  // A missing file.
+    [4, 2] + file + file,  // A name that comes twice.
+    [4, 1, 1, 0xff, 0, 0, 0],  // A name that isn't text.
+    [4, 1, 0, 0, 1, 0, 0],  // A segment with no events.
+    [4, 1] + file_with([[1, 5], [4, 9]], []),  // Segments that overlap.
+    [4, 1] + file_with([[1, 5]], [4]),  // A waiting time that's inside a segment.
+    [4, 1] + file_with([], [2, 1]),  // Waiting times that are out of order.
+    [4] + huge,  // More files, segments or times than there are bytes.
+    [4, 1, 0, 0] + huge,
+    [4, 1, 0, 0, 0] + huge,
+  ]
+
+  for body in bodies { expect Index.load(saved_with(body)) fails :malformed }
+}
+
+test "a forged index is refused, or can be used without a panic" {
+  times = samples.bursts(1, 300, 20)
+  var archive = Index.new()
+  archive.put("F", "1", times[..30])
+  archive.append("F", "1", "1", times[30..290])
+  archive.append("F", "1", "1", times[290..])
+  saved = archive.save()
+
+  var accepted = 0
+  for bit in 0..8 * (saved.size - 4) {
+    var bytes = copy saved[..saved.size - 4]
+    bytes[bit / 8] ^= u8(1) << (bit % 8)
+    var forged = Index.load(with_checksum(bytes)) catch _ { continue }
+    accepted += 1
+    forged.append("F", "1", "1", List.filled(256, Int.max_value())) catch _ {}
+    for at in 0..times.size by 29 {
+      _ = forged.search(times[at], times[at] + 9, [Listed { name: "F", stamp: "1" }])
+    }
+
+    expect Index.load(forged.save()).save() == forged.save()
+  }
+
+  expect accepted > 0
+}
