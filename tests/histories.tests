@@ -1,0 +1,129 @@
+// Runs an index through generated steps, beside a plain model that keeps every time.
+import tremor { ExtraBits, OutOfOrder }
+import tremor/index { AppendError, Index, Listed }
+import ./model
+import ./samples
+
+type Name = one | two
+type Stamp = red | green
+
+// `count` times, `1 << scale` apart, that start `offset` after the file's last. One roll in eight
+// puts the last of them out of order.
+data Times { offset: Offset, count: Count, scale: Scale, roll: Roll }
+type Offset = Int where -1 <= it <= 3
+type Count = Int where 0 <= it <= 300
+type Scale = Int where 0 <= it <= 40
+type Roll = Int where 0 <= it <= 7
+
+type Step = put(Name, Stamp, Times) | append(Name, Stamp, Stamp, Times) | remove(Name) | reload
+type Steps = List<Step> where it.size <= 16
+
+data PlainFile { stamp: Stamp, times: List<Int> }
+type Plain = Map<Name, PlainFile>
+
+fn Times.after(self, file: read PlainFile?) -> List<Int> {
+  start = (file?.times.last() else 0) + @offset
+  var times = List.filled_by(@count, at => start + (at << @scale))
+  if @roll == 7 and @count > 1 { times[@count - 1] = start - 1 }
+  times
+}
+
+fn first_fall(times: [Int]) -> Size? {
+  for at in 1..times.size {
+    if times[at] < times[at - 1] { return at }
+  }
+
+  none
+}
+
+fn refusal(file: read PlainFile?, previous: Stamp, times: [Int]) -> AppendError? {
+  known = file else return :unknown_name
+  if known.stamp != previous { return :wrong_stamp }
+  if first_fall(times) is some(at) { return :out_of_order(at) }
+  if known.times.last() is some(last) and times.any(time => time < last) {
+    :before_last
+  } else {
+    none
+  }
+}
+
+// Takes the step in each of the indexes, though only the last is ever reloaded.
+fn take_step(step: Step, edit archives: [Index; 2], edit plain: Plain) {
+  saved = archives[0].save()
+  match step {
+    :put(name, stamp, made) => {
+      times = made.after(none)
+      if first_fall(times) is some(at) {
+        for edit archive in archives {
+          expect archive.put(name.name, stamp.name, times) fails OutOfOrder { index: at }
+          expect archive.save() == saved
+        }
+      } else {
+        for edit archive in archives { archive.put(name.name, stamp.name, times) }
+        plain[name] = PlainFile { stamp, times }
+      }
+    }
+    :append(name, previous, stamp, made) => {
+      times = made.after(plain.get(name))
+      expected = refusal(plain.get(name), previous, times)
+      for edit archive in archives {
+        var refused: AppendError? = none
+        archive.append(name.name, previous.name, stamp.name, times) catch e { refused = e }
+        expect refused == expected
+        if refused is not none { expect archive.save() == saved }
+      }
+
+      if expected is none {
+        plain[name] = PlainFile { stamp, times: plain[name].times + times }
+      }
+    }
+    :remove(name) => {
+      for edit archive in archives { archive.remove(name.name) }
+      plain.swap_remove(name)
+    }
+    :reload => archives[1] = Index.load(archives[1].save())
+  }
+}
+
+fn expect_plain_answers(
+  archives: [Index; 2],
+  plain: Plain,
+  name: Name,
+  stamp: Stamp,
+  is_exact: Bool,
+) {
+  listing = [Listed { name: name.name, stamp: stamp.name }]
+  times = plain.get(name)?.times else []
+  some_times = times.chunks(37).map(chunk => chunk[0]) + times.last_items(1)
+  samples.each_range(samples.critical_instants(some_times, []), (from, to) => {
+    found = archives[0].search(from, to, listing)
+    expect archives[1].search(to, from, listing) == found
+    reasons = found.map(file => file.reason)
+    if not plain.has(name) {
+      expect reasons == [:not_indexed]
+    } else if plain[name].stamp != stamp {
+      expect reasons == [:stale]
+    } else if model.list_holds(times, from, to) {
+      expect reasons == [:might_hold]
+    } else if is_exact or times.all(time => time < from) or times.all(time => time > to) {
+      expect reasons.is_empty()
+    }
+  })
+}
+
+test "an index agrees with a plain model, whether or not it's reloaded" (steps: Steps) {
+  extra_bits: ExtraBits = each(4, 56)
+  var archives = [Index.new(extra_bits), Index.new(extra_bits)], plain: Plain = Map()
+
+  // With both files there from the start, more of the appends are accepted.
+  few = Times { offset: 0, count: 3, scale: 30, roll: 0 }
+  for step in Name.all.map(name => Step.put(name, :red, few)) + steps {
+    take_step(step, edit archives, edit plain)
+    expect archives[0].save() == archives[1].save()
+    for name in Name.all {
+      for stamp in Stamp.all {
+        expect_plain_answers(archives, plain, name, stamp, extra_bits == 56)
+      }
+    }
+  }
+}
