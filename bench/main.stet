@@ -2,7 +2,7 @@
 import tremor { Filter }
 import unicode
 import ./catalog { Kind, minute, second }
-import ./measure { Range }
+import ./measure { Range, timed }
 
 const event_count = 10_000_000
 const query_count = 1_000_000
@@ -46,12 +46,6 @@ fn row_for(name: Str, filter: Filter, times: [Int], ranges: [Range]) -> List<Tex
   tally = measure.tally_of(answers, truths)
   rate = "{tally.false_alarm_percent().to_fixed(2)}%"
   [name, rate, "{tally.missed}", per_query(filter_time), per_query(list_time)]
-}
-
-fn timed<T, E>(work: fn() -> T fails E) -> (T, Duration) fails E {
-  start = Clock.monotonic()
-  outcome = work()
-  (outcome, Clock.monotonic() - start)
 }
 
 fn per_event(bytes: Int) -> Text { (F64(bytes) / F64(event_count)).to_fixed(2) }

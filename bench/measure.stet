@@ -52,3 +52,9 @@ pub fn tally_of(answers: [Bool], truths: [Bool]) -> Tally {
 
   tally
 }
+
+pub fn timed<T, E>(work: fn() -> T fails E) -> (T, Duration) fails E {
+  start = Clock.monotonic()
+  outcome = work()
+  (outcome, Clock.monotonic() - start)
+}
