@@ -7,16 +7,62 @@ must not panic
 
 import cursor { Cursor }
 import leb128
+import ../model/forks
 import ../tremor { Events, ExtraBits, OutOfOrder, read_events, write_events }
 import ../trie/saved { Malformed }
 
 pub type Timeline { segments: List<Events>, waiting: List<Int> }
+  claim is_ordered(@segments, @waiting)
+
+// No segment or waiting time starts before an earlier one ends.
+spec fn is_ordered(segments: [Events], waiting: [Int]) -> Bool {
+  are_in_turn(segments) and is_rising(waiting) and every segment in segments {
+    every time in waiting { segment.last <= time }
+  }
+}
+
+spec fn are_in_turn(segments: [Events]) -> Bool {
+  every late in 0..segments.size {
+    every early in 0..late { segments[early].last <= segments[late].first }
+  }
+}
+
+spec fn is_rising(times: [Int]) -> Bool {
+  every late in 0..times.size {
+    every early in 0..late { times[early] <= times[late] }
+  }
+}
+
+proof fn sorted_is_rising(times: [Int]) {
+  require forks.is_in_order(times)
+  claim is_rising(times)
+
+  prove every late in 0..times.size {
+    every early in 0..late { times[early] <= times[late] }
+  } by {
+    forks.order_carries(times, early, late)
+  }
+}
+
+spec fn Timeline.has_time(self, time: Int) -> Bool {
+  @waiting.has(time) or any segment in @segments { segment.has_time(time) }
+}
+
+spec fn Timeline.first(self) -> Int? { @segments.first()?.first else @waiting.first() }
+
+// It has each of a file's times, and knows the first and last exactly.
+pub spec fn Timeline.is_of(self, times: [Int]) -> Bool {
+  @first() == times.first() and @last() == times.last() and every time in times { @has_time(time) }
+}
 
 // A segment spends about 40 bytes on its ends and levels, and a time that waits takes 8. This size
 // keeps their sum lowest for a file of 5,000 events.
 const min_segment_size = 256
 
 pub fn Timeline.of(times: [Int], extra_bits: ExtraBits) -> Timeline fails OutOfOrder {
+  claim fails == not times.is_sorted()
+  claim if succeeds { result.is_of(times) }
+
   events = tremor.build(times, extra_bits).events else return Timeline { segments: [], waiting: [] }
   Timeline { segments: [events], waiting: [] }
 }
@@ -31,7 +77,11 @@ pub fn Timeline.can_precede(self, times: [Int]) -> Bool {
 
 pub fn Timeline.append(edit self, times: [Int], extra_bits: ExtraBits) {
   proved require times.is_sorted() and @can_precede(times)
+  claim every earlier: List<Int> {
+    if (old self).is_of(earlier) { @is_of(earlier + times) }
+  }
 
+  proof sorted_is_rising(times)
   @waiting.extend(times)
 
   // Segments get longer as a file grows, since each has a few KB of overhead in memory.
@@ -45,6 +95,8 @@ pub fn Timeline.append(edit self, times: [Int], extra_bits: ExtraBits) {
 // of evenly spaced events from 6% down to 3%.
 fn segment_of(times: [Int], extra_bits: ExtraBits) -> Events {
   proved require times.size > 0 and times.is_sorted()
+  claim result.first == times[0] and result.last == times[times.size - 1]
+  claim every time in times { result.has_time(time) }
 
   filter = tremor.build(times, min(extra_bits + 1, 56)) catch _ { never }
   filter.events else never
@@ -52,6 +104,13 @@ fn segment_of(times: [Int], extra_bits: ExtraBits) -> Events {
 
 pub fn Timeline.might_hold(self, early: Int, late: Int) -> Bool {
   proved require early <= late
+  claim every time: Int {
+    if early <= time <= late and @has_time(time) { result }
+  }
+
+  claim if result {
+    @first() is some(first) and first <= late and @last() is some(last) and early <= last
+  }
 
   // Only the first segment that ends at `early` or later needs asking. A range that goes past it
   // holds its last event.
@@ -93,7 +152,11 @@ pub fn Timeline.read(edit input: Cursor) -> Timeline {
 }
 
 fn are_in_order(segments: [Events], waiting: [Int]) -> Bool {
+  claim result == is_ordered(segments, waiting)
+
   for at in 1..segments.size {
+    invariant are_in_turn(segments.first_items(at))
+
     if segments[at].first < segments[at - 1].last { return false }
   }
 
@@ -101,6 +164,7 @@ fn are_in_order(segments: [Events], waiting: [Int]) -> Bool {
     return false
   }
 
+  proof if waiting.is_sorted() { sorted_is_rising(waiting) }
   waiting.is_sorted()
 }
 
