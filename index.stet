@@ -13,12 +13,25 @@ import crc
 import cursor { Cursor }
 import leb128
 import ./index/timeline { Timeline }
-import ./tremor { ExtraBits, OutOfOrder, default_extra_bits, first_out_of_order }
+import ./tremor { ExtraBits, OutOfOrder, default_extra_bits, first_out_of_order, is_first_fall }
 import ./trie/saved { Malformed }
 
 pub type Index { extra_bits: ExtraBits, files: Map<Text, File> }
 
 type File { stamp: Text, timeline: Timeline }
+
+internal spec fn Index.stamp_of(self, name: Str) -> Text? { @files.get(name)?.stamp }
+
+// What it keeps for this name is right for a file with these times.
+internal spec fn Index.knows(self, name: Str, times: [Int]) -> Bool {
+  @files.get(name) is some(file) and file.timeline.is_of(times)
+}
+
+internal spec fn Index.differs_only_in(self, name: Str, before: Index) -> Bool {
+  @extra_bits == before.extra_bits and every other: Text {
+    other == name or identical(@files.get(other), before.files.get(other))
+  }
+}
 
 // A file that's in the archive now, with its present stamp.
 pub data Listed { name: Text, stamp: Text }
@@ -54,11 +67,19 @@ AppendError is Shown {
 }
 
 pub fn Index.new(extra_bits: ExtraBits = default_extra_bits) -> Index {
+  claim every name: Text { result.stamp_of(name) is none }
+
   Index { extra_bits, files: Map() }
 }
 
 // Records a file's times, which have to be in order and may repeat, in place of any that it had.
 pub fn Index.put(edit self, name: Str, stamp: Str, times: [Int]) fails OutOfOrder {
+  claim terminates
+  claim fails == not times.is_sorted()
+  claim if fails { identical(self, old self) }
+  claim if succeeds { @stamp_of(name) == stamp and @knows(name, times) }
+  claim @differs_only_in(name, old self)
+
   timeline = Timeline.of(times, @extra_bits)
   @files[name] = File { stamp, timeline }
 }
@@ -67,6 +88,37 @@ pub fn Index.put(edit self, name: Str, stamp: Str, times: [Int]) fails OutOfOrde
 // repeat or equal its last time.
 pub fn Index.append(edit self, name: Str, previous_stamp: Str, stamp: Str, times: [Int])
     fails AppendError {
+  claim terminates
+  claim if fails { identical(self, old self) }
+  claim if succeeds {
+    (old self).stamp_of(name) == previous_stamp and @stamp_of(name) == stamp
+  }
+
+  claim every earlier: List<Int> {
+    if succeeds and (old self).knows(name, earlier) { @knows(name, earlier + times) }
+  }
+
+  claim @differs_only_in(name, old self)
+
+  // It's refused for just these reasons, and with the first that applies.
+  claim if (old self).stamp_of(name) is none {
+    fails :unknown_name
+  } else if (old self).stamp_of(name) != previous_stamp {
+    fails :wrong_stamp
+  } else if not times.is_sorted() {
+    fails :out_of_order(at) and is_first_fall(times, at)
+  } else {
+    every earlier: List<Int> {
+      if (old self).knows(name, earlier) {
+        if earlier.last() is some(last) and times.first() is some(next) and next < last {
+          fails :before_last
+        } else {
+          succeeds
+        }
+      }
+    }
+  }
+
   edit file = @files.get(name) else fail :unknown_name
   if file.stamp != previous_stamp { fail :wrong_stamp }
   if not times.is_sorted() { fail :out_of_order(first_out_of_order(times).index) }
@@ -76,18 +128,54 @@ pub fn Index.append(edit self, name: Str, previous_stamp: Str, stamp: Str, times
 }
 
 // Forgets a file, if it's known.
-pub fn Index.remove(edit self, name: Str) { @files.swap_remove(name) }
+pub fn Index.remove(edit self, name: Str) {
+  claim terminates
+  claim @stamp_of(name) is none and @differs_only_in(name, old self)
+
+  @files.swap_remove(name)
+}
 
 // Returns the listed files that could have an event between two instants, or at either of them, in
 // the listing's order. The instants can be given in either order.
 pub fn Index.search(self, from: Int, to: Int, listing: [Listed]) -> List<ToOpen> {
+  claim terminates
+  claim every listed in listing {
+    @is_right(none, listed, from, to) or any file in result {
+      file.name == listed.name and @is_right(file.reason, listed, from, to)
+    }
+  }
+
+  claim every file in result {
+    any listed in listing {
+      file.name == listed.name and @is_right(file.reason, listed, from, to)
+    }
+  }
+
   listing.filter_map(listed => {
     reason = try @reason_to_open(listed, from, to)
     ToOpen { name: listed.name, reason }
   })
 }
 
+// A search may give this reason for a listed file, or if there's none, may leave the file out.
+internal spec fn Index.is_right(self, reason: Reason?, listed: Listed, from: Int, to: Int) -> Bool {
+  stamp = @stamp_of(listed.name) else return reason == :not_indexed
+  if stamp != listed.stamp { return reason == :stale }
+  (early, late) = (min(from, to), max(from, to))
+  (reason is none or reason == :might_hold) and every times: List<Int> {
+    if @knows(listed.name, times) {
+      if reason is none {
+        every time in times { time < early or late < time }
+      } else {
+        times.size > 0 and times[0] <= late and early <= times[times.size - 1]
+      }
+    }
+  }
+}
+
 fn Index.reason_to_open(self, listed: Listed, from: Int, to: Int) -> Reason? {
+  claim @is_right(result, listed, from, to)
+
   file = @files.get(listed.name) else return :not_indexed
   if file.stamp != listed.stamp { return :stale }
   if file.timeline.might_hold(min(from, to), max(from, to)) { :might_hold } else { none }

@@ -1,5 +1,6 @@
 // Laws about several calls. This file is only here for its proofs, and users can't import it.
 import crc
+import ./index { Index, Listed, ToOpen }
 import ./tremor { ExtraBits, Filter, build, has_right_checksum, load }
 
 // A range that has a tremor in it, or on an endpoint, is never called empty.
@@ -47,4 +48,57 @@ pub proof fn one_bad_byte_is_caught(saved: [u8], at: Int, byte: u8) {
   claim not has_right_checksum(saved.with_item_at(at, byte))
 
   if at < saved.size - 4 { crc.crc32_shows_change(0, saved[..saved.size - 4], at, byte) }
+}
+
+pub type Step = put(Text, Text, List<Int>) | append(Text, Text, Text, List<Int>) | remove(Text)
+
+fn Step.apply(self, edit archive: Index) {
+  match self {
+    :put(name, stamp, times) => archive.put(name, stamp, times)
+    :append(name, previous, stamp, times) => archive.append(name, previous, stamp, times)
+    :remove(name) => archive.remove(name)
+  }
+}
+
+// `versions` has the times that the file called `name` really had under each of its stamps. A step
+// tells the truth about that file, though it needn't be the latest or come in its turn.
+spec fn Step.is_true(self, name: Str, versions: Map<Text, List<Int>>) -> Bool {
+  match self {
+    :put(file, stamp, times) => file != name or versions.get(stamp) == times
+    :append(file, previous, stamp, times) => file != name
+      or (versions.get(previous) is some(earlier)
+        and versions.get(stamp) is some(all)
+        and all == earlier + times)
+    :remove(_) => true
+  }
+}
+
+// After any steps, whether or not they were refused, a search returns a listed file that has a
+// tremor in the range or on an endpoint.
+pub fn search_hides_no_tremor(
+  extra_bits: ExtraBits,
+  steps: [Step],
+  listing: [Listed],
+  wanted: Listed,
+  versions: Map<Text, List<Int>>,
+  from: Int,
+  to: Int,
+) -> List<ToOpen> {
+  proved require every step in steps { step.is_true(wanted.name, versions) }
+  claim if listing.has(wanted)
+      and versions.get(wanted.stamp) is some(times)
+      and any time in times { from <= time <= to or to <= time <= from } {
+    any file in result { file.name == wanted.name }
+  }
+
+  var archive = Index.new(extra_bits)
+  for step in steps {
+    invariant if archive.stamp_of(wanted.name) is some(stamp) {
+      versions.get(stamp) is some(times) and archive.knows(wanted.name, times)
+    }
+
+    step.apply(edit archive) catch _ {}
+  }
+
+  archive.search(from, to, listing)
 }

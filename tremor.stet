@@ -104,7 +104,7 @@ pub fn build(times: [Int], extra_bits: ExtraBits = default_extra_bits) -> Filter
   Filter { events: Events { first, last, trie } }
 }
 
-spec fn is_first_fall(times: [Int], index: Int) -> Bool {
+internal spec fn is_first_fall(times: [Int], index: Int) -> Bool {
   0 < index < times.size and times[index] < times[index - 1] and is_in_order(times[..index])
 }
 
