@@ -13,7 +13,9 @@ import crc
 import cursor { Cursor }
 import leb128
 import ./index/timeline { Timeline }
-import ./tremor { ExtraBits, OutOfOrder, default_extra_bits, first_out_of_order, is_first_fall }
+import ./tremor {
+  ExtraBits, OutOfOrder, default_extra_bits, first_out_of_order, has_right_checksum, is_first_fall,
+}
 import ./trie/saved { Malformed }
 
 pub type Index { extra_bits: ExtraBits, files: Map<Text, File> }

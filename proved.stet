@@ -50,14 +50,63 @@ pub proof fn one_bad_byte_is_caught(saved: [u8], at: Int, byte: u8) {
   if at < saved.size - 4 { crc.crc32_shows_change(0, saved[..saved.size - 4], at, byte) }
 }
 
-pub type Step = put(Text, Text, List<Int>) | append(Text, Text, Text, List<Int>) | remove(Text)
+// Any index that's saved can be loaded, and then keeps just what it did.
+pub fn index_reloads_as_it_was(archive: Index) -> Index {
+  claim succeeds and result.is_same_as(archive)
 
-fn Step.apply(self, edit archive: Index) {
+  Index.load(archive.save())
+}
+
+// A saved index is refused if it's cut short anywhere, or if anything is added to its end.
+pub fn index_is_refused_at_another_size(archive: Index, kept: Size, added: [u8]) -> Bool {
+  claim result
+
+  saved = archive.save()
+  if kept < saved.size and loads_as_index(saved[..kept]) { return false }
+  added.is_empty() or not loads_as_index(saved + added)
+}
+
+// It's refused if any one byte is changed.
+pub fn index_is_refused_with_a_bad_byte(archive: Index, at: Size, byte: u8) -> Bool {
+  claim result
+
+  var saved = archive.save()
+  if at >= saved.size or saved[at] == byte { return true }
+  proof one_bad_byte_is_caught(saved, at, byte)
+  saved[at] = byte
+  not loads_as_index(saved)
+}
+
+// A saved index and a saved filter never load as each other.
+pub fn are_never_mixed_up(archive: Index, filter: Filter) -> Bool {
+  claim result
+
+  _ = load(archive.save()) catch _ { return not loads_as_index(filter.save()) }
+  false
+}
+
+fn loads_as_index(saved: [u8]) -> Bool {
+  _ = Index.load(saved) catch _ { return false }
+  true
+}
+
+pub type Step =
+  | put(Text, Text, List<Int>)
+  | append(Text, Text, Text, List<Int>)
+  | remove(Text)
+  | reload
+
+fn Step.is_taken_by(self, edit archive: Index) -> Bool {
   match self {
     :put(name, stamp, times) => archive.put(name, stamp, times)
     :append(name, previous, stamp, times) => archive.append(name, previous, stamp, times)
     :remove(name) => archive.remove(name)
+    :reload => archive = Index.load(archive.save())
+  } catch _ {
+    return false
   }
+
+  true
 }
 
 // `versions` has the times that the file called `name` really had under each of its stamps. A step
@@ -69,7 +118,7 @@ spec fn Step.is_true(self, name: Str, versions: Map<Text, List<Int>>) -> Bool {
       or (versions.get(previous) is some(earlier)
         and versions.get(stamp) is some(all)
         and all == earlier + times)
-    :remove(_) => true
+    :remove(_) | :reload => true
   }
 }
 
@@ -97,8 +146,30 @@ pub fn search_hides_no_tremor(
       versions.get(stamp) is some(times) and archive.knows(wanted.name, times)
     }
 
-    step.apply(edit archive) catch _ {}
+    _ = step.is_taken_by(edit archive)
   }
 
   archive.search(from, to, listing)
+}
+
+// An index that's been reloaded takes or refuses any step as the original does, and stays the same.
+pub fn same_indexes_stay_same(edit one: Index, edit other: Index, step: Step) -> Bool {
+  proved require one.is_same_as(other)
+  claim result and one.is_same_as(other)
+
+  step.is_taken_by(edit one) == step.is_taken_by(edit other)
+}
+
+// So they go on giving the same answers.
+pub fn same_indexes_answer_alike(
+  one: Index,
+  other: Index,
+  from: Int,
+  to: Int,
+  listed: Listed,
+) -> Bool {
+  proved require one.is_same_as(other)
+  claim result
+
+  one.search(from, to, [listed]) == other.search(from, to, [listed])
 }

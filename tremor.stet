@@ -170,7 +170,7 @@ spec fn Filter.body(self) -> [u8] {
   if @events is some(events) { events.bytes() } else { [] }
 }
 
-spec fn Events.bytes(self) -> [u8] {
+internal spec fn Events.bytes(self) -> [u8] {
   opaque
 
   claim result.size > span_size

@@ -7,6 +7,7 @@ must not panic
 
 import cursor { Cursor }
 import leb128
+import ../model/fields { bytes_of }
 import ../model/forks
 import ../tremor { Events, ExtraBits, OutOfOrder, read_events, write_events }
 import ../trie/saved { Malformed }
@@ -122,29 +123,68 @@ pub fn Timeline.might_hold(self, early: Int, late: Int) -> Bool {
 }
 
 // The format is described in saved.stet.
+pub spec fn Timeline.bytes(self) -> [u8] {
+  opaque
+
+  segments_bytes(@segments) + times_bytes(@waiting)
+}
+
+spec fn segments_bytes(segments: [Events]) -> [u8] {
+  leb128.encoding(segments.size) + segments.flat_map(segment_bytes)
+}
+
+spec fn segment_bytes(segment: Events) -> [u8] {
+  opaque
+
+  leb128.encoding(segment.bytes().size) + segment.bytes()
+}
+
+spec fn times_bytes(times: [Int]) -> [u8] {
+  leb128.encoding(times.size) + bytes_of(times.map(time => u64.wrap(time)))
+}
+
 pub fn Timeline.write(self, edit out: List<u8>) {
+  claim out == old out + @bytes()
+
   write_segments(@segments, edit out)
   write_times(@waiting, edit out)
 }
 
 fn write_segments(segments: [Events], edit out: List<u8>) {
+  claim out == old out + segments_bytes(segments)
+
   leb128.put(edit out, u64(segments.size))
-  for segment in segments { write_segment(segment, edit out) }
+  for at, segment in segments {
+    invariant out
+      == old out + leb128.encoding(segments.size) + segments[..at].flat_map(segment_bytes)
+
+    write_segment(segment, edit out)
+  }
 }
 
 fn write_segment(segment: Events, edit out: List<u8>) {
+  claim out == old out + segment_bytes(segment)
+
   var bytes = List<u8>()
   write_events(segment, edit bytes)
   cursor.put_length_prefixed(edit out, bytes)
 }
 
 fn write_times(times: [Int], edit out: List<u8>) {
+  claim out == old out + times_bytes(times)
+
   leb128.put(edit out, u64(times.size))
   out.put_le64s(times, time => u64.wrap(time))
 }
 
 // Checks that all of the file's times are in order, since a search relies on that.
 pub fn Timeline.read(edit input: Cursor) -> Timeline {
+  claim every saved: Timeline {
+    if (old input.rest).starts_with(saved.bytes()) {
+      succeeds and identical(result, saved) and old input.rest == saved.bytes() + input.rest
+    }
+  }
+
   segments = read_segments(edit input)
   waiting = read_times(edit input)
   if not are_in_order(segments, waiting) { fail Malformed {} }
@@ -169,16 +209,59 @@ fn are_in_order(segments: [Events], waiting: [Int]) -> Bool {
 }
 
 fn read_segments(edit input: Cursor) -> List<Events> {
+  claim every saved: List<Events> {
+    if (old input.rest).starts_with(segments_bytes(saved)) {
+      succeeds and identical(result, saved) and old input.rest == segments_bytes(saved) + input.rest
+    }
+  }
+
   count = input.varint_size()
   var segments = List<Events>()
-  for _ in 0..count { segments.push(read_segment(edit input)) }
+  for at in 0..count {
+    invariant every saved: List<Events> {
+      if (old input.rest).starts_with(segments_bytes(saved)) {
+        count == saved.size
+          and identical(segments, saved[..at])
+          and old input.rest
+            == leb128.encoding(count) + saved[..at].flat_map(segment_bytes) + input.rest
+      }
+    }
+
+    segments.push(read_segment(edit input))
+  }
+
   segments
 }
 
-fn read_segment(edit input: Cursor) -> Events { read_events(input.length_prefixed()) }
+fn read_segment(edit input: Cursor) -> Events {
+  claim every saved: Events {
+    if (old input.rest).starts_with(segment_bytes(saved)) {
+      succeeds and identical(result, saved) and old input.rest == segment_bytes(saved) + input.rest
+    }
+  }
+
+  read_events(input.length_prefixed())
+}
 
 fn read_times(edit input: Cursor) -> List<Int> {
+  claim every saved: List<Int> {
+    if (old input.rest).starts_with(times_bytes(saved)) {
+      succeeds and result == saved and old input.rest == times_bytes(saved) + input.rest
+    }
+  }
+
   count = input.varint_size()
-  bytes = input.bytes(8 * count)
-  List.filled_by(count, at => Int.wrap(bytes.load_le64(8 * at)))
+  times_in(input.bytes(8 * count))
+}
+
+fn times_in(bytes: [u8]) -> List<Int> {
+  claim every saved: List<Int> {
+    if bytes == bytes_of(saved.map(time => u64.wrap(time))) { result == saved }
+  } by {
+    prove every at in 0..saved.size { bytes.load_le64(8 * at) == u64.wrap(saved[at]) } by {
+      fields.same_bytes(bytes.load_le64(8 * at), u64.wrap(saved[at]))
+    }
+  }
+
+  List.filled_by(bytes.size / 8, at => Int.wrap(bytes.load_le64(8 * at)))
 }
