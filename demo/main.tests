@@ -1,15 +1,36 @@
 import system { FakeStdout }
 
-test "only a file that might have a tremor is opened" {
-  archive = [("near", [10, 50, 90]), ("quiet", [10, 20, 90])].map(((name, times)) => {
-    StationFile { name, times, saved_filter: tremor.build(times).save() }
-  })
+fn near_and_quiet() -> List<StationFile> {
+  [
+    StationFile { name: "near", times: [10, 50, 90] },
+    StationFile { name: "quiet", times: [10, 20, 90] },
+  ]
+}
 
-  var stdout = FakeStdout.new()
+// Indexes the two files above, and then searches the archive as it is now.
+fn report_on(archive: [StationFile]) -> List<Text> {
+  var known = Index.new(), stdout = FakeStdout.new()
+  for file in near_and_quiet() { known.put(file.name, file.stamp(), file.times) }
   with Console = edit stdout {
-    search(archive, Moment.epoch() + 40us, Moment.epoch() + 50us)
+    search(archive, known, Moment.epoch() + 40us, Moment.epoch() + 50us)
   }
 
-  expect stdout.out.utf8_lossy().lines()[1..]
-    == ["  opened near: 1 tremor", "1 file stayed unopened"]
+  stdout.out.utf8_lossy().lines()[1..].map(line => copy line)
+}
+
+test "only a file that might have a tremor is opened" {
+  expect report_on(near_and_quiet())
+    == ["  opened near (might hold): 1 tremor", "1 file stayed unopened"]
+}
+
+test "so is one that has changed, or that the index doesn't know" {
+  archive = [
+    StationFile { name: "quiet", times: [10, 20, 45, 90] },
+    StationFile { name: "new", times: [] },
+  ]
+  expect report_on(archive) == [
+    "  opened quiet (stale): 1 tremor",
+    "  opened new (not indexed): 0 tremors",
+    "0 files stayed unopened",
+  ]
 }
