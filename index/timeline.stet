@@ -37,12 +37,6 @@ spec fn is_rising(times: [Int]) -> Bool {
 proof fn sorted_is_rising(times: [Int]) {
   require forks.is_in_order(times)
   claim is_rising(times)
-
-  prove every late in 0..times.size {
-    every early in 0..late { times[early] <= times[late] }
-  } by {
-    forks.order_carries(times, early, late)
-  }
 }
 
 spec fn Timeline.has_time(self, time: Int) -> Bool {
@@ -204,7 +198,6 @@ fn are_in_order(segments: [Events], waiting: [Int]) -> Bool {
     return false
   }
 
-  proof if waiting.is_sorted() { sorted_is_rising(waiting) }
   waiting.is_sorted()
 }
 
@@ -258,9 +251,7 @@ fn times_in(bytes: [u8]) -> List<Int> {
   claim every saved: List<Int> {
     if bytes == bytes_of(saved.map(time => u64.wrap(time))) { result == saved }
   } by {
-    prove every at in 0..saved.size { bytes.load_le64(8 * at) == u64.wrap(saved[at]) } by {
-      fields.same_bytes(bytes.load_le64(8 * at), u64.wrap(saved[at]))
-    }
+    prove every at in 0..saved.size { bytes.load_le64(8 * at) == u64.wrap(saved[at]) }
   }
 
   List.filled_by(bytes.size / 8, at => Int.wrap(bytes.load_le64(8 * at)))
