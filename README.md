@@ -27,7 +27,40 @@ build it again if its file changes.
 | `load(saved)` | Reads those bytes. If it fails with a `LoadError`, open the file or build its filter again. |
 | `filter.memory_size()` | Returns how many bytes its trie takes in memory. That leaves out 1 to 3 KB of overhead, which is most of a small filter. The figures below leave it out too. |
 
-demo/main.stet searches an archive of 200 station files for one minute:
+## An index for a whole archive
+A lone filter can't tell that its file has changed. An index keeps every file under a name and a
+stamp, such as its size and date, and takes a file's new times without its old ones.
+
+    import seismic/tremor/index { Index, Listed }
+
+    fn main() {
+      var archive = Index.new()
+      archive.put("north", "v1", [1_000, 52_000])
+      archive.put("south", "v1", [20_000_000])
+      archive.append("north", "v1", "v2", [9_000_000])  // The file grew.
+      saved = archive.save()
+
+      // The files that are there now, with their present stamps.
+      listing = [Listed { name: "north", stamp: "v2" }, Listed { name: "south", stamp: "v2" }]
+      for file in Index.load(saved).search(8_000_000, 9_000_000, listing) {
+        Console.print("{file.name}: {file.reason}")  // north: might hold, and then south: stale
+      }
+    }
+
+Names and stamps are any text, and are compared exactly. Never give a file a stamp that it had with
+other times. The index opens no files, and a call that's refused leaves it as it was.
+
+| Call | What it does |
+|-|-|
+| `Index.new(extra_bits = 4)` | Makes an empty index. The extra bits are as for a filter. |
+| `archive.put(name, stamp, times)` | Replaces whatever the name had. It fails with `OutOfOrder` as `build` does. Until it's given more times, the file answers exactly as a lone filter would. |
+| `archive.append(name, previous_stamp, stamp, times)` | Adds just the new times, which may repeat or equal the file's last. With none, only the stamp changes. It fails with the first `AppendError` that applies: `:unknown_name`, `:wrong_stamp`, `:out_of_order(position)` or `:before_last`. |
+| `archive.remove(name)` | Forgets a name, if it's known. |
+| `archive.search(from, to, listing)` | Returns the listed files to open, in the listing's order. Each has a reason: `:not_indexed` or `:stale`, whatever the range, or `:might_hold`. Both endpoints count, in either order. |
+| `archive.save()` | Returns the whole index as bytes, with a checksum. The format is at the top of index/saved.stet. |
+| `Index.load(saved)` | Reads those bytes. If it fails with an `index.LoadError`, start from an empty index, in which every file is not indexed. |
+
+demo/main.stet searches an archive of 200 station files for one minute, and again as they change:
 
     stet build demo/main.stet -o tmp/demo && tmp/demo
 
