@@ -1,6 +1,8 @@
 # Notes
 
 ## Open questions about the spec
+- **May a stamp come back with different times?** It's taken not to, as could happen if it were just
+  a file's size. An index that last saw that stamp can't tell the two apart, and may hide tremors.
 - **Is an append refused if its new stamp equals the previous one?** It's taken not to be, as the
   ticket lists the refusals. The times are added, so nothing is hidden.
 - **Do a grown file's figures hold for any events?** As with a lone filter, "realistic" is taken to

@@ -17,7 +17,7 @@ Add it to a program with `stet add PATH/TO/THIS/FOLDER seismic/tremor`, and then
     }
 
 A time is any Int, such as nanoseconds since 1970. Ask a filter in the unit that it was built in, and
-build it again if its file changes.
+build it again if its file changes, or else use the index below.
 
 | Call | What it does |
 |-|-|
@@ -79,6 +79,11 @@ Three things make it fast:
 - **The builder takes 64 times at once,** with vector code. A file of more than 8,192 events is built
   on several cores, and a large directory is too. `STET_CORES=1` keeps a program to one.
 
+A filter can't be added to, so an index keeps a file that grows as a row of filters. Its latest times
+wait in a plain list until there are 256 of them, or more in a long file, and then become a filter
+with one more extra bit than was asked for. A search asks just one of a file's filters, or that list.
+The code is in index.stet and index/.
+
 ## Size, speed and false alarms
     stet build bench/main.stet -o tmp/bench && tmp/bench
 
@@ -116,6 +121,23 @@ minute of an event. One round takes about 170 ms:
 | Bytes an event, saved | 1.90 | 2.19 |
 | Bytes an event, in memory | 2.10 | 2.47 |
 
+    stet build bench/index.stet -o tmp/index && tmp/index
+
+That measures an index with 4 extra bits, on events with aftershocks. Each search is for one second,
+placed at random, and lists every file:
+
+| | 2,000 files of 5,000, put whole | The same, appended one at a time | One file of a million, appended one at a time |
+|-|-:|-:|-:|
+| Bytes an event, saved | 2.20 | 2.46 | 1.98 |
+| False alarms | 0.47% | 0.22% | 0.15% |
+| Putting or appending | 60 ms | 500 ms | 30 ms |
+| Saving and loading | 40 ms | 80 ms | 2 ms |
+| Searching | 0.2 s for 1,000 | 1.1 s for 1,000 | 0.14 s for a million |
+
+A file that grew costs more in memory than one that was put, as each of its filters has its own
+overhead. An index of 2,000 such files of 5,000 takes about 75 MB. Putting a file again makes it one
+filter.
+
 ## What's proved, and what's tested
 Proved of the code that ships, for every input:
 - **A range that has a tremor in it or on an endpoint is never called empty,** whichever way round
@@ -128,6 +150,20 @@ Proved of the code that ships, for every input:
   whose checksum is right.
 - Building, saving, loading any bytes and asking never panic, and always end. That holds for a filter
   that's forged with the right checksum too, though its answers may be wrong.
+
+And of the index:
+- **A search never leaves out a listed file that has a tremor in the range or on an endpoint,** after
+  any puts, appends, removals, refusals and reloads. That's so long as each of the file's stamps
+  stands for one list of times, and the index was told the truth about them.
+- It returns every listed file that's unknown or stale, with that reason, and no unlisted file.
+  However a file grew, it raises no false alarm wholly before its first event or after its last.
+- `put` refuses exactly the lists that are out of order. `append` refuses for just its four reasons,
+  with the first that applies. A refusal changes nothing, and no call changes another name's file.
+- A saved index always loads. It then gives the same answer for each listed file as the original,
+  and goes on doing so after the same puts, appends and removals.
+- It's refused if it's cut short anywhere, added to, or has any one byte changed. A saved index and
+  a saved filter never load as each other.
+- No call panics, and each one ends, even for bytes that are forged with the right checksum.
 
 The proofs don't cover running out of memory, and they take the claims of Stet's own libraries as
 given. They suppose that the code which a claim calls returns, so `stet prove` lists `Trie.new` and
@@ -144,8 +180,15 @@ Only tested:
 - On six made-up catalogs of ten million random events, the size stays under 2.25 bytes each, false
   alarms for ranges placed at random under 3%, and building with a million queries under 10 s
   (test/ten_million.stet).
+- That an index's search keeps the listing's order, that a file that was put answers as a lone filter
+  does, and that there are no false alarms with 56 extra bits. The index's format is checked against
+  an example that's worked by hand.
+- That a file which is appended one event at a time takes at most 3 bytes each from the 5,000th on,
+  with under 4% false alarms. That's tried on steady, clustered and evenly spaced events, at gaps from
+  a second to a day. A million appends, and 1,000 searches of 2,000 files, each have to take under
+  10 s (test/grown_index.stet).
 
-The rules are stated in proved.stet and tremor.stet. Behind them, model/ says in plain lists what
+The rules are stated in proved.stet, tremor.stet and index.stet. Behind them, model/ says in plain lists what
 each level should hold. The builder is proved to make those levels, those to have a path for every
 key, and the search to follow any such path. A module's longer lemmas are in proofs/ beside it.
 
@@ -158,4 +201,5 @@ proofs. Write `must only panic explicitly` instead, and to cover the package's c
 calling function `claim never panics except ["deep recursion"]`. A search goes at most 8 levels deep.
 
 A proof that passes here can still fail in a caller. So after changing one, run
-slow/release_callers.sh, which releases the example above and three other callers.
+slow/release_callers.sh, which releases both examples above and five other callers. It takes about
+12 minutes.

@@ -8,8 +8,8 @@ example, then `stet release`. That should give a program, as this is a package f
 It failed with two of the package's claims unproved, though they passed in its own folder. It's
 fixed, and slow/release_callers.sh tests it. The gate doesn't run that, as it takes five minutes.
 
-### For the owner to decide
-Each of these was tried, and is left as it was.
+### Limits that the owner has since accepted
+Each of these was tried, and is left as it was. For stale filters, there's now the index.
 - **A caller that says `must not panic` can't be released.** The README says what to write instead,
   and NOTES.md what it would take to allow it.
 - **A filter can't tell that it's stale, or beside the wrong file,** and then it hides tremors. So

@@ -51,7 +51,7 @@ pub spec fn Timeline.is_of(self, times: [Int]) -> Bool {
 }
 
 // A segment spends about 40 bytes on its ends and levels, and a time that waits takes 8. This size
-// keeps their sum lowest for a file of 5,000 events.
+// keeps their sum low for a file of 5,000 events.
 const min_segment_size = 256
 
 pub fn Timeline.of(times: [Int], extra_bits: ExtraBits) -> Timeline fails OutOfOrder {
