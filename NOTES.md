@@ -1,13 +1,9 @@
 # Notes
 
 ## Open questions about the spec
-- **May a stamp come back with different times?** It's taken not to, as could happen if it were just
-  a file's size. An index that last saw that stamp can't tell the two apart, and may hide tremors.
-- **Is an append refused if its new stamp equals the previous one?** It's taken not to be, as the
-  ticket lists the refusals. The times are added, so nothing is hidden.
-- **Do a grown file's figures hold for any events?** As with a lone filter, "realistic" is taken to
-  leave out events that all come in near-identical pairs. The 3 bytes don't cover a long name or
-  stamp, nor a file of under 5,000 events, whose latest appends can take 8 bytes each.
+- **How soon must events that were appended a few at a time give back their space?** It's taken that
+  they may wait for the rest of their filter, as those of one call may. That's 256 events, or more
+  in a long file. A filter can't be cut, and shorter ones would change an untrimmed file's answers.
 
 ## Rules that must always hold
 1. A range that contains a tremor is never called empty, even if the tremor is exactly on an
@@ -21,9 +17,13 @@
 6. Building, saving, loading any bytes and asking never panic, for a filter or an index.
 7. A program that adds the package can be released, whether it uses filters or the index.
 8. A search never leaves out a listed file that has a tremor in the range or on an endpoint, after
-   any puts, appends, removals and refusals, so long as a file's stamp changes whenever its times do.
-9. Saving and loading an index changes no answer, then or after later appends.
+   any puts, appends, trims, removals and refusals, so long as each of a file's stamps stands for
+   one list of times.
+9. Saving and loading an index changes no answer, then or after later appends and trims, even if an
+   earlier release saved it.
 10. A refusal leaves the index as it was.
+11. Dropped events never get a file opened for a range that ends before the instant of their trim.
+12. A trim adds no false alarm to a range that left the file out before it.
 
 ## Other rules
 - A time is any Int, in whichever unit the archive uses. Neither a filter nor an index records it.
@@ -37,11 +37,24 @@
   it's cut to exactly 9 bytes.
 - A caller can't say `must not panic`. The README says what it can write instead.
 - Bytes that are forged with the right checksum may load, and give wrong answers.
-- A file that was put, and has had no times appended, answers exactly as a lone filter would.
-- However a file grew, it raises no false alarm wholly before its first event or after its last, and
-  none at all with 56 extra bits.
+- An append or a trim whose new stamp equals the previous one is accepted.
+- A file that was put, and has had no times appended or dropped, answers exactly as a lone filter
+  would.
+- However a file grew, it raises no false alarm wholly before its first event or after its last,
+  except between a trim's instant and the first event that's left. It raises none at all with 56
+  extra bits.
+- A trim is refused for an unknown name, or else for the wrong previous stamp, and for nothing else.
+  An event at its instant stays. If none is earlier, only the stamp changes.
+- A file that a trim leaves with no events is like one that was put with none, so it can be given
+  any times, even those before the trim's instant.
+- Dropped events give back their space, though those that came in one call may keep it until the
+  last of them goes.
 - With the default bits, a realistic file of 5,000 events or more that was appended one at a time
   takes at most 3 bytes an event saved, and under 4% of empty ranges placed at random are false
   alarms, even if the index was saved and loaded between appends.
+- A realistic file that keeps 5,000 events, gaining and losing one at a time, also stays within 3
+  bytes for each, saved.
+- Those 3 bytes don't cover events that all come in near-identical pairs, a long name or stamp, or a
+  file of under 5,000 events. A file that grew takes more memory than one that was put.
 - A million single appends take seconds at most, as do 1,000 searches of 2,000 files.
 - A saved index is refused if it's added to, and never loads as a filter, nor a filter as an index.
