@@ -126,3 +126,15 @@ test "a forged index is refused, or can be used without a panic" {
 
   expect accepted > 0
 }
+
+// The size and checksum are of what the first release with an index saved.
+test "a file that was never trimmed is saved as it always was, so earlier indexes load" {
+  times = samples.bursts(1, 1000, 40)
+  var archive = three_files()
+  archive.put("F", "1", times[..300])
+  for time in times[300..] { archive.append("F", "1", "1", [time]) }
+
+  saved = archive.save()
+  expect (saved.size, crc.crc32(0, saved[..saved.size - 4])) == (3113, 1_101_259_897)
+  expect Index.load(saved).save() == saved
+}
