@@ -9,22 +9,23 @@ import cursor { Cursor }
 import leb128
 import ../model/fields { bytes_of }
 import ../model/forks
-import ../tremor { Events, ExtraBits, OutOfOrder, read_events, write_events }
+import ../tremor { ExtraBits, OutOfOrder }
 import ../trie/saved { Malformed }
+import ./segment { Segment }
 
-pub type Timeline { segments: List<Events>, waiting: List<Int> }
+pub type Timeline { segments: List<Segment>, waiting: List<Int> }
   claim is_ordered(@segments, @waiting)
 
 // No segment or waiting time starts before an earlier one ends.
-spec fn is_ordered(segments: [Events], waiting: [Int]) -> Bool {
+spec fn is_ordered(segments: [Segment], waiting: [Int]) -> Bool {
   are_in_turn(segments) and is_rising(waiting) and every segment in segments {
-    every time in waiting { segment.last <= time }
+    every time in waiting { segment.last() <= time }
   }
 }
 
-spec fn are_in_turn(segments: [Events]) -> Bool {
+spec fn are_in_turn(segments: [Segment]) -> Bool {
   every late in 0..segments.size {
-    every early in 0..late { segments[early].last <= segments[late].first }
+    every early in 0..late { segments[early].last() <= segments[late].start }
   }
 }
 
@@ -43,7 +44,7 @@ spec fn Timeline.has_time(self, time: Int) -> Bool {
   @waiting.has(time) or any segment in @segments { segment.has_time(time) }
 }
 
-spec fn Timeline.first(self) -> Int? { @segments.first()?.first else @waiting.first() }
+spec fn Timeline.first(self) -> Int? { @segments.first()?.start else @waiting.first() }
 
 // It has each of a file's times, and knows the first and last exactly.
 pub spec fn Timeline.is_of(self, times: [Int]) -> Bool {
@@ -59,10 +60,10 @@ pub fn Timeline.of(times: [Int], extra_bits: ExtraBits) -> Timeline fails OutOfO
   claim if succeeds { result.is_of(times) }
 
   events = tremor.build(times, extra_bits).events else return Timeline { segments: [], waiting: [] }
-  Timeline { segments: [events], waiting: [] }
+  Timeline { segments: [Segment.new(events)], waiting: [] }
 }
 
-pub fn Timeline.last(self) -> Int? { @waiting.last() else @segments.last()?.last }
+pub fn Timeline.last(self) -> Int? { @waiting.last() else @segments.last()?.last() }
 
 // Says whether some times that are in order can be appended.
 pub fn Timeline.can_precede(self, times: [Int]) -> Bool {
@@ -88,13 +89,13 @@ pub fn Timeline.append(edit self, times: [Int], extra_bits: ExtraBits) {
 
 // It keeps one more bit than a lone filter would. With the default 4, that takes the false alarms
 // of evenly spaced events from 6% down to 3%.
-fn segment_of(times: [Int], extra_bits: ExtraBits) -> Events {
+fn segment_of(times: [Int], extra_bits: ExtraBits) -> Segment {
   proved require times.size > 0 and times.is_sorted()
-  claim result.first == times[0] and result.last == times[times.size - 1]
+  claim result.start == times[0] and result.last() == times[times.size - 1]
   claim every time in times { result.has_time(time) }
 
   filter = tremor.build(times, min(extra_bits + 1, 56)) catch _ { never }
-  filter.events else never
+  Segment.new(filter.events else never)
 }
 
 pub fn Timeline.might_hold(self, early: Int, late: Int) -> Bool {
@@ -109,7 +110,7 @@ pub fn Timeline.might_hold(self, early: Int, late: Int) -> Bool {
 
   // Only the first segment that ends at `early` or later needs asking. A range that goes past it
   // holds its last event.
-  if @segments.get(@segments.partition_point(segment => segment.last < early)) is some(segment) {
+  if @segments.get(@segments.partition_point(segment => segment.last() < early)) is some(segment) {
     return segment.might_hold(early, late)
   }
 
@@ -123,14 +124,8 @@ pub spec fn Timeline.bytes(self) -> [u8] {
   segments_bytes(@segments) + times_bytes(@waiting)
 }
 
-spec fn segments_bytes(segments: [Events]) -> [u8] {
-  leb128.encoding(segments.size) + segments.flat_map(segment_bytes)
-}
-
-spec fn segment_bytes(segment: Events) -> [u8] {
-  opaque
-
-  leb128.encoding(segment.bytes().size) + segment.bytes()
+spec fn segments_bytes(segments: [Segment]) -> [u8] {
+  leb128.encoding(segments.size) + segments.flat_map(Segment.bytes)
 }
 
 spec fn times_bytes(times: [Int]) -> [u8] {
@@ -144,24 +139,16 @@ pub fn Timeline.write(self, edit out: List<u8>) {
   write_times(@waiting, edit out)
 }
 
-fn write_segments(segments: [Events], edit out: List<u8>) {
+fn write_segments(segments: [Segment], edit out: List<u8>) {
   claim out == old out + segments_bytes(segments)
 
   leb128.put(edit out, u64(segments.size))
   for at, segment in segments {
     invariant out
-      == old out + leb128.encoding(segments.size) + segments[..at].flat_map(segment_bytes)
+      == old out + leb128.encoding(segments.size) + segments[..at].flat_map(Segment.bytes)
 
-    write_segment(segment, edit out)
+    segment.write(edit out)
   }
-}
-
-fn write_segment(segment: Events, edit out: List<u8>) {
-  claim out == old out + segment_bytes(segment)
-
-  var bytes = List<u8>()
-  write_events(segment, edit bytes)
-  cursor.put_length_prefixed(edit out, bytes)
 }
 
 fn write_times(times: [Int], edit out: List<u8>) {
@@ -185,55 +172,45 @@ pub fn Timeline.read(edit input: Cursor) -> Timeline {
   Timeline { segments, waiting }
 }
 
-fn are_in_order(segments: [Events], waiting: [Int]) -> Bool {
+fn are_in_order(segments: [Segment], waiting: [Int]) -> Bool {
   claim result == is_ordered(segments, waiting)
 
   for at in 1..segments.size {
     invariant are_in_turn(segments.first_items(at))
 
-    if segments[at].first < segments[at - 1].last { return false }
+    if segments[at].start < segments[at - 1].last() { return false }
   }
 
-  if segments.last() is some(segment) and waiting.first() is some(time) and time < segment.last {
+  if segments.last() is some(segment) and waiting.first() is some(time) and time < segment.last() {
     return false
   }
 
   waiting.is_sorted()
 }
 
-fn read_segments(edit input: Cursor) -> List<Events> {
-  claim every saved: List<Events> {
+fn read_segments(edit input: Cursor) -> List<Segment> {
+  claim every saved: List<Segment> {
     if (old input.rest).starts_with(segments_bytes(saved)) {
       succeeds and identical(result, saved) and old input.rest == segments_bytes(saved) + input.rest
     }
   }
 
   count = input.varint_size()
-  var segments = List<Events>()
+  var segments = List<Segment>()
   for at in 0..count {
-    invariant every saved: List<Events> {
+    invariant every saved: List<Segment> {
       if (old input.rest).starts_with(segments_bytes(saved)) {
         count == saved.size
           and identical(segments, saved[..at])
           and old input.rest
-            == leb128.encoding(count) + saved[..at].flat_map(segment_bytes) + input.rest
+            == leb128.encoding(count) + saved[..at].flat_map(Segment.bytes) + input.rest
       }
     }
 
-    segments.push(read_segment(edit input))
+    segments.push(Segment.read(edit input))
   }
 
   segments
-}
-
-fn read_segment(edit input: Cursor) -> Events {
-  claim every saved: Events {
-    if (old input.rest).starts_with(segment_bytes(saved)) {
-      succeeds and identical(result, saved) and old input.rest == segment_bytes(saved) + input.rest
-    }
-  }
-
-  read_events(input.length_prefixed())
 }
 
 fn read_times(edit input: Cursor) -> List<Int> {

@@ -25,6 +25,11 @@ fn file_with(segments: [List<Int>], waiting: [Int]) -> List<u8> {
   out
 }
 
+// The same file, with one segment whose start has moved.
+fn trimmed_file_with(start: Int, times: [Int]) -> List<u8> {
+  concat([[u8(1)], "F", [u8(2)], "f1", [u8(1), 8], u64.wrap(start).le_bytes(), segment(times), [0]])
+}
+
 test "the format, worked by hand" {
   expect Index.new(56).save() == saved_with([56, 0])
 
@@ -81,6 +86,8 @@ test "a refusal says what's wrong" {
 test "parts that don't fit together are refused, even with the right checksum" {
   file = file_with([[1, 5], [5, 9]], [9, 9])
   expect Index.load(saved_with([4, 1] + file)).save() == saved_with([4, 1] + file)
+  trimmed = saved_with([4, 1] + trimmed_file_with(5, [1, 5]))
+  expect Index.load(trimmed).save() == trimmed
 
   huge: List<u8> = [0xff, 0xff, 0xff, 0xff, 0xff, 0xff, 0xff, 0x7f]
   bodies: List<List<u8>> = [
@@ -94,6 +101,8 @@ test "parts that don't fit together are refused, even with the right checksum" {
     [4, 1] + file_with([[1, 5], [4, 9]], []),  // Segments that overlap.
     [4, 1] + file_with([[1, 5]], [4]),  // A waiting time that's inside a segment.
     [4, 1] + file_with([], [2, 1]),  // Waiting times that are out of order.
+    [4, 1] + trimmed_file_with(1, [1, 5]),  // A start that hasn't moved.
+    [4, 1] + trimmed_file_with(6, [1, 5]),  // A start that's past its segment.
     [4] + huge,  // More files, segments or times than there are bytes.
     [4, 1, 0, 0] + huge,
     [4, 1, 0, 0, 0] + huge,
