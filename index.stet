@@ -68,6 +68,18 @@ AppendError is Shown {
   }
 }
 
+// A trim is refused with the first of these that applies.
+pub type TrimError = unknown_name | wrong_stamp
+
+TrimError is Shown {
+  fn text(self) -> Text {
+    match self {
+      :unknown_name => AppendError.unknown_name.text()
+      :wrong_stamp => AppendError.wrong_stamp.text()
+    }
+  }
+}
+
 pub fn Index.new(extra_bits: ExtraBits = default_extra_bits) -> Index {
   claim every name: Text { result.stamp_of(name) is none }
 
@@ -126,6 +138,16 @@ pub fn Index.append(edit self, name: Str, previous_stamp: Str, stamp: Str, times
   if not times.is_sorted() { fail :out_of_order(first_out_of_order(times).index) }
   if not file.timeline.can_precede(times) { fail :before_last }
   file.timeline.append(times, @extra_bits)
+  file.stamp = stamp
+}
+
+// Records that a file dropped its events earlier than an instant when its stamp changed. If none is
+// left, it's like a file that was put with no times.
+pub fn Index.trim(edit self, name: Str, previous_stamp: Str, stamp: Str, instant: Int)
+    fails TrimError {
+  edit file = @files.get(name) else fail :unknown_name
+  if file.stamp != previous_stamp { fail :wrong_stamp }
+  file.timeline.trim(instant)
   file.stamp = stamp
 }
 

@@ -98,6 +98,18 @@ fn segment_of(times: [Int], extra_bits: ExtraBits) -> Segment {
   Segment.new(filter.events else never)
 }
 
+// Drops the times before an instant. A segment's space comes back when the last of its events goes.
+// The times that wait stay exact, as making a segment of them would add false alarms.
+pub fn Timeline.trim(edit self, instant: Int) {
+  gone = @segments.partition_point(segment => segment.last() < instant)
+  if gone > 0 { @segments = @segments.split_off(gone) }
+  if @segments.is_empty() {
+    @waiting = @waiting.filter(time => time >= instant)
+  } else {
+    @segments[0].trim(instant)
+  }
+}
+
 pub fn Timeline.might_hold(self, early: Int, late: Int) -> Bool {
   proved require early <= late
   claim every time: Int {

@@ -37,6 +37,10 @@ test "the format, worked by hand" {
   archive.put("F", "f0", [-900, -500, -20])
   archive.append("F", "f0", "f1", [-20, 7])
   expect archive.save() == saved_with([4, 1] + file_with([[-900, -500, -20]], [-20, 7]))
+
+  archive.put("F", "f0", [-900, -500, -20])
+  archive.trim("F", "f0", "f1", -500)
+  expect archive.save() == saved_with([4, 1] + trimmed_file_with(-500, [-900, -500, -20]))
 }
 
 // The ticket's cases 1 to 5, less those that change nothing.
@@ -117,6 +121,7 @@ test "a forged index is refused, or can be used without a panic" {
   archive.put("F", "1", times[..30])
   archive.append("F", "1", "1", times[30..290])
   archive.append("F", "1", "1", times[290..])
+  if each(false, true) { archive.trim("F", "1", "1", times[10]) }
   saved = archive.save()
 
   var accepted = 0
@@ -130,6 +135,8 @@ test "a forged index is refused, or can be used without a panic" {
       _ = forged.search(times[at], times[at] + 9, [Listed { name: "F", stamp: "1" }])
     }
 
+    expect Index.load(forged.save()).save() == forged.save()
+    forged.trim("F", "1", "1", times[bit % times.size]) catch _ {}
     expect Index.load(forged.save()).save() == forged.save()
   }
 

@@ -1,0 +1,107 @@
+import tremor/index { Index, TrimError }
+import ./archives { might_hold, search }
+
+// The ticket's cases 1 to 5 go on from each other, and from this.
+fn trimmed_once() -> Index {
+  var archive = Index.new()
+  archive.put("A", "a1", [1000, 52_000, 52_400, 9_000_000])
+  archive.put("B", "b1", [1000, 2000])
+  archive.trim("A", "a1", "a2", 52_400)
+  if each(false, true) { Index.load(archive.save()) } else { archive }
+}
+
+test "a trim drops the events before its instant, and changes the stamp" {
+  archive = trimmed_once()
+  expect search(archive, "A a2, B b1", 0, 52_399) == "B might hold"
+  expect search(archive, "A a2, B b1", 52_400, 52_400) == "A might hold"
+  expect search(archive, "A a2, B b1", 9_000_000, 1000) == "A might hold, B might hold"
+  expect search(archive, "A a1", 0, 52_399) == "A stale"
+}
+
+test "a trim is refused with the first reason that applies, and changes nothing" {
+  var archive = trimmed_once()
+  saved = archive.save()
+  expect archive.trim("D", "d1", "d2", 0) fails :unknown_name
+  expect archive.trim("A", "a1", "a3", 9_000_000) fails :wrong_stamp
+  expect search(archive, "A a2", 52_400, 52_400) == "A might hold"
+  expect archive.save() == saved
+  expect "{TrimError.unknown_name}" == "the index has no file with this name"
+  expect "{TrimError.wrong_stamp}" == "the previous stamp isn't the one that the index recorded"
+}
+
+test "a trim at an earlier instant brings nothing back" {
+  var archive = trimmed_once()
+  archive.trim("A", "a2", "a3", Int.min_value())
+  expect search(archive, "A a3", 52_000, 52_000) == ""
+  expect search(archive, "A a3", 52_400, 52_400) == "A might hold"
+}
+
+test "a trimmed file takes appends as before, and can be trimmed again" {
+  var archive = trimmed_once()
+  archive.trim("A", "a2", "a3", Int.min_value())
+  expect archive.append("A", "a3", "a4", [8_999_999]) fails :before_last
+  archive.append("A", "a3", "a4", [9_000_000, 15_000_000])
+  archive.trim("A", "a4", "a5", 9_000_001)
+  expect search(archive, "A a5", 0, 9_000_000) == ""
+  expect search(archive, "A a5", 15_000_000, 15_000_000) == "A might hold"
+}
+
+test "a file with no events left is never opened, until it gains one" {
+  var archive = trimmed_once()
+  archive.trim("B", "b1", "b2", 2001)
+  expect search(archive, "B b2", Int.min_value(), Int.max_value()) == ""
+  archive.append("B", "b2", "b3", [3000])
+  expect search(archive, "B b3", 0, 2999) == ""
+  expect search(archive, "B b3", 3000, 3000) == "B might hold"
+}
+
+test "it's like one that was put with no times, so it can even gain earlier ones" {
+  var archive = Index.new(), fresh = Index.new()
+  archive.put("F", "1", [1000, 2000, 2500])
+  archive.trim("F", "1", "2", 1500)
+  archive.append("F", "2", "3", List.filled(each(0, 1, 256), 3000))
+  archive.trim("F", "3", "4", each(3001, Int.max_value()))
+  fresh.put("F", "4", [])
+  expect archive.save() == fresh.save()
+
+  archive.append("F", "4", "5", [500])
+  expect might_hold(archive, "5", 500, 500)
+  expect not might_hold(archive, "5", 501, Int.max_value())
+}
+
+test "if no event is earlier, only the stamp changes" {
+  var archive = Index.new()
+  archive.put("F", "1", [1000, 52_000].first_items(each(0, 2)))
+  archive.append("F", "1", "1", [60_000].first_items(each(0, 1)))
+  saved = archive.save()
+  archive.trim("F", "1", "2", 1000)
+  archive.trim("F", "2", "1", Int.min_value())
+  expect archive.save() == saved
+}
+
+test "with every bit kept, a trimmed file has no false alarms" {
+  times = List.filled_by(10_000, at => 10 * at)
+  var archive = Index.new(56)
+  archive.put("F", "1", times)
+  archive.trim("F", "1", "2", 50_005)
+  expect not might_hold(archive, "2", 0, 50_009)
+  for time in times[5001..] {
+    expect might_hold(archive, "2", time, time)
+    expect not might_hold(archive, "2", time + 1, time + 9)
+  }
+}
+
+test "the events of one call give back their space when the last of them goes" {
+  times = List.filled_by(10_300, at => at << 30)
+  var archive = Index.new(), fresh = Index.new()
+  archive.put("F", "1", times[..5000])
+  archive.append("F", "1", "1", times[5000..10_000])
+  fresh.put("F", "1", [])
+  for time in times[10_000..] {
+    archive.append("F", "1", "1", [time])
+    fresh.append("F", "1", "1", [time])
+  }
+
+  archive.trim("F", "1", "1", times[9999] + 1)
+  expect archive.save() == fresh.save()
+}
