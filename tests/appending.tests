@@ -1,6 +1,6 @@
 import tremor { ExtraBits }
 import tremor/index { AppendError, Index }
-import ./archives { might_hold, search, three_files }
+import ./archives { grown, might_hold, search, three_files }
 import ./model
 import ./samples { Gaps }
 
@@ -33,14 +33,6 @@ test "an append is refused with the first reason that applies, and changes nothi
   expect archive.save() == saved
   expect "{AppendError.out_of_order(1)}"
     == "the new time at position 1 is earlier than the one before it"
-}
-
-// Puts the first few times, and appends the rest in batches.
-fn grown(times: [Int], extra_bits: ExtraBits, put_count: Size, batch_size: Size) -> Index {
-  var archive = Index.new(extra_bits)
-  archive.put("F", "", times[..put_count])
-  for batch in times[put_count..].chunks(batch_size) { archive.append("F", "", "", batch) }
-  archive
 }
 
 fn expect_sound_answers(archive: Index, times: [Int], extra_bits: ExtraBits) {

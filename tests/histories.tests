@@ -1,6 +1,6 @@
 // Runs an index through generated steps, beside a plain model that keeps every time.
 import tremor { ExtraBits, OutOfOrder }
-import tremor/index { AppendError, Index, Listed }
+import tremor/index { AppendError, Index, Listed, TrimError }
 import ./model
 import ./samples
 
@@ -15,10 +15,20 @@ type Count = Int where 0 <= it <= 300
 type Scale = Int where 0 <= it <= 40
 type Roll = Int where 0 <= it <= 7
 
-type Step = put(Name, Stamp, Times) | append(Name, Stamp, Stamp, Times) | remove(Name) | reload
+// `offset` after the time that's `roll` sevenths of the way through the file.
+data Instant { roll: Roll, offset: Offset }
+
+type Step =
+  | put(Name, Stamp, Times)
+  | append(Name, Stamp, Stamp, Times)
+  | trim(Name, Stamp, Stamp, Instant)
+  | remove(Name)
+  | reload
+
 type Steps = List<Step> where it.size <= 16
 
-data PlainFile { stamp: Stamp, times: List<Int> }
+// False alarms may fall between `trimmed_at` and the first time.
+data PlainFile { stamp: Stamp, times: List<Int>, trimmed_at: Int? = none }
 type Plain = Map<Name, PlainFile>
 
 fn Times.after(self, file: read PlainFile?) -> List<Int> {
@@ -26,6 +36,17 @@ fn Times.after(self, file: read PlainFile?) -> List<Int> {
   var times = List.filled_by(@count, at => start + (at << @scale))
   if @roll == 7 and @count > 1 { times[@count - 1] = start - 1 }
   times
+}
+
+fn Instant.among(self, times: [Int]) -> Int {
+  (times.get((times.size - 1) * @roll / 7) else 0) + @offset
+}
+
+fn PlainFile.trimmed(self, stamp: Stamp, instant: Int) -> PlainFile {
+  times = @times.filter(time => time >= instant)
+  if times.is_empty() { return PlainFile { stamp, times } }
+  if times.size == @times.size and @trimmed_at is none { return PlainFile { stamp, times } }
+  PlainFile { stamp, times, trimmed_at: max(@trimmed_at else instant, instant) }
 }
 
 fn first_fall(times: [Int]) -> Size? {
@@ -45,6 +66,11 @@ fn refusal(file: read PlainFile?, previous: Stamp, times: [Int]) -> AppendError?
   } else {
     none
   }
+}
+
+fn trim_refusal(file: read PlainFile?, previous: Stamp) -> TrimError? {
+  known = file else return :unknown_name
+  if known.stamp != previous { :wrong_stamp } else { none }
 }
 
 // Takes the step in each of the indexes, though only the last is ever reloaded.
@@ -74,8 +100,20 @@ fn take_step(step: Step, edit archives: [Index; 2], edit plain: Plain) {
       }
 
       if expected is none {
-        plain[name] = PlainFile { stamp, times: plain[name].times + times }
+        plain[name] = PlainFile { ..plain[name], stamp, times: plain[name].times + times }
       }
+    }
+    :trim(name, previous, stamp, made) => {
+      instant = made.among(plain.get(name)?.times else [])
+      expected = trim_refusal(plain.get(name), previous)
+      for edit archive in archives {
+        var refused: TrimError? = none
+        archive.trim(name.name, previous.name, stamp.name, instant) catch e { refused = e }
+        expect refused == expected
+        if refused is not none { expect archive.save() == saved }
+      }
+
+      if expected is none { plain[name] = plain[name].trimmed(stamp, instant) }
     }
     :remove(name) => {
       for edit archive in archives { archive.remove(name.name) }
@@ -94,7 +132,8 @@ fn expect_plain_answers(
 ) {
   listing = [Listed { name: name.name, stamp: stamp.name }]
   times = plain.get(name)?.times else []
-  some_times = times.chunks(37).map(chunk => chunk[0]) + times.last_items(1)
+  start = plain.get(name)?.trimmed_at else times.first() else 0
+  some_times = times.chunks(37).map(chunk => chunk[0]) + times.last_items(1) + [start]
   samples.each_range(samples.critical_instants(some_times, []), (from, to) => {
     found = archives[0].search(from, to, listing)
     expect archives[1].search(to, from, listing) == found
@@ -105,7 +144,7 @@ fn expect_plain_answers(
       expect reasons == [:stale]
     } else if model.list_holds(times, from, to) {
       expect reasons == [:might_hold]
-    } else if is_exact or times.all(time => time < from) or times.all(time => time > to) {
+    } else if is_exact or times.all(time => time < from) or to < start {
       expect reasons.is_empty()
     }
   })

@@ -1,5 +1,8 @@
+import tremor { ExtraBits }
 import tremor/index { Index, TrimError }
-import ./archives { might_hold, search }
+import ./archives { grown, might_hold, search }
+import ./model
+import ./samples { Gaps }
 
 // The ticket's cases 1 to 5 go on from each other, and from this.
 fn trimmed_once() -> Index {
@@ -104,4 +107,37 @@ test "the events of one call give back their space when the last of them goes" {
 
   archive.trim("F", "1", "1", times[9999] + 1)
   expect archive.save() == fresh.save()
+}
+
+// Trims the file at each instant in turn, and compares its answers with those that it gave before.
+fn expect_sound_trims(take archive: Index, times: [Int], instants: [Int], extra_bits: ExtraBits) {
+  var kept = times.list()
+  for instant in instants {
+    before = copy archive
+    archive.trim("F", "", "", instant)
+    kept.retain(time => time >= instant)
+    samples.each_range(samples.critical_instants(times + [instant], []), (from, to) => {
+      answer = might_hold(archive, "", from, to)
+      truth = model.list_holds(kept, from, to)
+      expect answer or not truth
+      if extra_bits == 56 or to < instant { expect answer == truth }
+      if answer { expect might_hold(before, "", from, to) }
+    })
+  }
+}
+
+test "a trim hides no tremor, adds no false alarm, and leaves none before its instant" {
+  (scale, extra_bits) = each((1, 4), (12, 0), (44, 4), (50, 56))
+  (put_count, batch_size) = each((0, 1), (300, 256), (600, 1))
+  times = samples.bursts(scale, 600, scale)
+  instants = [times[3] + 1, times[255], times[255] + 1, times[400] - 1, times[590], times[599] + 1]
+  expect_sound_trims(grown(times, extra_bits, put_count, batch_size), times, instants, extra_bits)
+}
+
+// Each time comes 100 times, so segments end among equal times.
+test "so does a trim among times that repeat" (first: Int, gaps: Gaps, extra_bits: ExtraBits) {
+  distinct = samples.times_from(first, gaps)
+  times = distinct.flat_map(time => List.filled(100, time))
+  instants = samples.critical_instants(distinct, []).chunks(4).map(chunk => chunk[0])
+  expect_sound_trims(grown(times, extra_bits, gaps.size, 43), distinct, instants, extra_bits)
 }
