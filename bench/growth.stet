@@ -15,6 +15,12 @@ pub fn grow(edit archive: Index, name: Str, times: [Int]) -> Listed {
   file
 }
 
+// The file gains a time, and drops those before `oldest`. Its stamp is left as it is.
+pub fn slide(edit archive: Index, file: Listed, time: Int, oldest: Int) {
+  archive.append(file.name, file.stamp, file.stamp, [time])
+  archive.trim(file.name, file.stamp, file.stamp, oldest)
+}
+
 pub fn tally(archive: Index, file: Listed, times: [Int], ranges: [Range]) -> Tally {
   listing = [file]
   answers = ranges.map(range => not archive.search(range.from, range.to, listing).is_empty())

@@ -1,4 +1,4 @@
-// Holds an index whose files grow an event at a time to the figures in NOTES.md.
+// Holds an index whose files gain and lose an event at a time to the figures in NOTES.md.
 import tremor/index { Index }
 import ../bench/catalog { Kind, day, minute, second }
 import ../bench/growth
@@ -23,6 +23,8 @@ fn main() {
   }
 
   check_long_file()
+  check_long_window()
+  check_first_trim()
   check_many_files()
 }
 
@@ -37,6 +39,20 @@ fn check_growth(what: Str, times: [Int], mean_gap: Int) {
   }
 
   check_answers(what, archive, file, times, mean_gap)
+  check_window(what, times, grown_count: 5000, mean_gap)
+}
+
+// The file grows to `grown_count` events, and from then on keeps its latest 5,000.
+fn check_window(what: Str, times: [Int], grown_count: Size, mean_gap: Int) {
+  var archive = Index.new()
+  file = growth.grow(edit archive, "F", times[..grown_count])
+  for at in grown_count..times.size {
+    growth.slide(edit archive, file, times[at], times[at - 4999])
+    size = archive.save().size
+    check(size <= 15_000, "{what}: the latest 5,000 of {at + 1} events take {size} bytes")
+  }
+
+  check_answers("{what}, trimmed", archive, file, times.last_items(5000), mean_gap)
 }
 
 fn check_answers(what: Str, archive: Index, file: index.Listed, times: [Int], mean_gap: Int) {
@@ -56,6 +72,29 @@ fn check_long_file() {
   saved = archive.save()
   check(saved.size <= 3 * times.size, "a million events take {saved.size} bytes")
   check_answers("a million events", Index.load(saved), file, times, minute)
+}
+
+fn check_long_window() {
+  times = catalog.make(:aftershocks, 1_005_000, minute, seed: 3)
+  var archive = Index.new()
+  file = growth.grow(edit archive, "F", times[..5000])
+  (_, elapsed) = timed(() => {
+    for at in 5000..times.size {
+      growth.slide(edit archive, file, times[at], times[at - 4999])
+    }
+  })
+
+  check(elapsed < 10s, "a million appends and trims took {elapsed}")
+  saved = archive.save()
+  check(saved.size <= 15_000, "the latest 5,000 of a million events take {saved.size} bytes")
+  check_answers("a million trims", Index.load(saved), file, times.last_items(5000), minute)
+}
+
+// The ticket's trial, whose file has longer segments by the time that it's first trimmed.
+fn check_first_trim() {
+  gap = 600 * day / 100_000
+  times = catalog.make(:steady, 106_000, gap, seed: 3)
+  check_window("first trimmed at 100,000 events", times, grown_count: 100_000, gap)
 }
 
 fn check_many_files() {

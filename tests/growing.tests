@@ -40,3 +40,24 @@ test "a year that's saved after each of 5,000 appends is small, and has few fals
   expect 100 * empty.count(from => might_hold(archive, "5000", from, from + minute))
     < 4 * empty.size
 }
+
+test "a file that keeps its latest 5,000 events stays small, and isn't opened for the others" {
+  set_time_limit(120s)
+  var rng = random.new(7), archive = Index.new(), stamp = "0"
+  times = List.filled_by(100_000, _ => 57 * year + rng.below(600 * 24 * 60 * minute)).sorted()
+  expect Set.of(times).size == times.size
+
+  archive.put("F", stamp, [])
+  for at, time in times {
+    archive.append("F", stamp, "gained {at}", [time])
+    stamp = "gained {at}"
+    if at >= 5000 {
+      archive.trim("F", stamp, "lost {at}", times[at - 4999])
+      stamp = "lost {at}"
+    }
+  }
+
+  expect archive.save().size <= 15_000
+  expect times[95_000..].all(time => might_hold(archive, stamp, time, time))
+  expect not times[..95_000].any(time => might_hold(archive, stamp, time, time))
+}
