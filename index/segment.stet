@@ -37,7 +37,6 @@ pub fn Segment.trim(edit self, instant: Int) {
   if instant > @start { @start = first_alarm(@events, instant) }
 }
 
-// A binary search, between times that can be too far apart to subtract.
 fn first_alarm(events: Events, from: Int) -> Int {
   proved require from <= events.last
   claim from <= result <= events.last
@@ -45,6 +44,9 @@ fn first_alarm(events: Events, from: Int) -> Int {
     if from <= time and events.has_time(time) { result <= time }
   }
 
+  if events.might_hold(from, from) { return from }
+
+  // This is a binary search, between times that can be too far apart to subtract.
   var low = from, high = events.last
   while low < high {
     invariant from <= low <= high <= events.last
