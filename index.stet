@@ -29,6 +29,9 @@ internal spec fn Index.knows(self, name: Str, times: [Int]) -> Bool {
   @files.get(name) is some(file) and file.timeline.is_of(times)
 }
 
+// No range that ends before this gives the file as might hold. It's none if the file has no events.
+internal spec fn Index.start_of(self, name: Str) -> Int? { (try @files.get(name)).timeline.start() }
+
 internal spec fn Index.differs_only_in(self, name: Str, before: Index) -> Bool {
   @extra_bits == before.extra_bits and every other: Text {
     other == name or identical(@files.get(other), before.files.get(other))
@@ -92,6 +95,7 @@ pub fn Index.put(edit self, name: Str, stamp: Str, times: [Int]) fails OutOfOrde
   claim fails == not times.is_sorted()
   claim if fails { identical(self, old self) }
   claim if succeeds { @stamp_of(name) == stamp and @knows(name, times) }
+  claim if succeeds { @start_of(name) == times.first() }
   claim @differs_only_in(name, old self)
 
   timeline = Timeline.of(times, @extra_bits)
@@ -110,6 +114,10 @@ pub fn Index.append(edit self, name: Str, previous_stamp: Str, stamp: Str, times
 
   claim every earlier: List<Int> {
     if succeeds and (old self).knows(name, earlier) { @knows(name, earlier + times) }
+  }
+
+  claim if succeeds {
+    @start_of(name) == ((old self).start_of(name) else times.first())
   }
 
   claim @differs_only_in(name, old self)
@@ -145,6 +153,28 @@ pub fn Index.append(edit self, name: Str, previous_stamp: Str, stamp: Str, times
 // left, it's like a file that was put with no times.
 pub fn Index.trim(edit self, name: Str, previous_stamp: Str, stamp: Str, instant: Int)
     fails TrimError {
+  claim terminates
+  claim if fails { identical(self, old self) }
+  claim if (old self).stamp_of(name) is none {
+    fails :unknown_name
+  } else if (old self).stamp_of(name) != previous_stamp {
+    fails :wrong_stamp
+  } else {
+    succeeds and @stamp_of(name) == stamp
+  }
+
+  claim every earlier: List<Int> {
+    if succeeds and (old self).knows(name, earlier) {
+      @knows(name, earlier.filter(time => time >= instant))
+    }
+  }
+
+  claim if succeeds and @start_of(name) is some(start) {
+    (old self).start_of(name) is some(before) and start >= max(before, instant)
+  }
+
+  claim @differs_only_in(name, old self)
+
   edit file = @files.get(name) else fail :unknown_name
   if file.stamp != previous_stamp { fail :wrong_stamp }
   file.timeline.trim(instant)
@@ -186,14 +216,17 @@ internal spec fn Index.is_right(self, reason: Reason?, listed: Listed, from: Int
   stamp = @stamp_of(listed.name) else return reason == :not_indexed
   if stamp != listed.stamp { return reason == :stale }
   (early, late) = (min(from, to), max(from, to))
-  (reason is none or reason == :might_hold) and every times: List<Int> {
-    if @knows(listed.name, times) {
-      if reason is none {
+  if reason is none {
+    return every times: List<Int> {
+      if @knows(listed.name, times) {
         every time in times { time < early or late < time }
-      } else {
-        times.size > 0 and times[0] <= late and early <= times[times.size - 1]
       }
     }
+  }
+
+  start = @start_of(listed.name) else return false
+  reason == :might_hold and start <= late and every times: List<Int> {
+    if @knows(listed.name, times) { times.size > 0 and early <= times[times.size - 1] }
   }
 }
 

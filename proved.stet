@@ -93,6 +93,7 @@ fn loads_as_index(saved: [u8]) -> Bool {
 pub type Step =
   | put(Text, Text, List<Int>)
   | append(Text, Text, Text, List<Int>)
+  | trim(Text, Text, Text, Int)
   | remove(Text)
   | reload
 
@@ -100,6 +101,7 @@ fn Step.is_taken_by(self, edit archive: Index) -> Bool {
   match self {
     :put(name, stamp, times) => archive.put(name, stamp, times)
     :append(name, previous, stamp, times) => archive.append(name, previous, stamp, times)
+    :trim(name, previous, stamp, instant) => archive.trim(name, previous, stamp, instant)
     :remove(name) => archive.remove(name)
     :reload => archive = Index.load(archive.save())
   } catch _ {
@@ -118,6 +120,10 @@ spec fn Step.is_true(self, name: Str, versions: Map<Text, List<Int>>) -> Bool {
       or (versions.get(previous) is some(earlier)
         and versions.get(stamp) is some(all)
         and all == earlier + times)
+    :trim(file, previous, stamp, instant) => file != name
+      or (versions.get(previous) is some(earlier)
+        and versions.get(stamp) is some(left)
+        and left == earlier.filter(time => time >= instant))
     :remove(_) | :reload => true
   }
 }
@@ -150,6 +156,96 @@ pub fn search_hides_no_tremor(
   }
 
   archive.search(from, to, listing)
+}
+
+// The step gives the file called `name` no time up to `late`.
+spec fn Step.adds_none_until(self, name: Str, late: Int) -> Bool {
+  match self {
+    :put(file, _, times) | :append(file, _, _, times) => file != name
+      or every time in times { late < time }
+    :trim(_, _, _, _) | :remove(_) | :reload => true
+  }
+}
+
+// After a trim and any other steps, a range that ends before the trim's instant doesn't give the
+// file as might hold, unless it has since been given a time that early.
+pub fn dropped_events_open_no_file(
+  edit archive: Index,
+  previous_stamp: Str,
+  stamp: Str,
+  instant: Int,
+  steps: [Step],
+  listed: Listed,
+  from: Int,
+  to: Int,
+) -> List<ToOpen> {
+  proved require max(from, to) < instant
+  proved require every step in steps { step.adds_none_until(listed.name, max(from, to)) }
+  claim if succeeds {
+    every file in result { file.reason != :might_hold }
+  }
+
+  archive.trim(listed.name, previous_stamp, stamp, instant)
+  search_after(edit archive, steps, listed, from, to)
+}
+
+// Nor does a range that ends before every time that the file has had since it was put.
+pub fn no_alarm_comes_before_all_events(
+  edit archive: Index,
+  stamp: Str,
+  times: [Int],
+  steps: [Step],
+  listed: Listed,
+  from: Int,
+  to: Int,
+) -> List<ToOpen> {
+  proved require every time in times { max(from, to) < time }
+  proved require every step in steps { step.adds_none_until(listed.name, max(from, to)) }
+  claim if succeeds {
+    every file in result { file.reason != :might_hold }
+  }
+
+  archive.put(listed.name, stamp, times)
+  search_after(edit archive, steps, listed, from, to)
+}
+
+fn search_after(
+  edit archive: Index,
+  steps: [Step],
+  listed: Listed,
+  from: Int,
+  to: Int,
+) -> List<ToOpen> {
+  proved require if archive.start_of(listed.name) is some(start) { max(from, to) < start }
+  proved require every step in steps { step.adds_none_until(listed.name, max(from, to)) }
+  claim every file in result { file.reason != :might_hold }
+
+  for step in steps {
+    invariant if archive.start_of(listed.name) is some(start) { max(from, to) < start }
+
+    _ = step.is_taken_by(edit archive)
+  }
+
+  archive.search(from, to, [listed])
+}
+
+// A range that left a file out before a trim still does, when the file is listed with its new
+// stamp.
+pub fn trim_adds_no_false_alarm(
+  edit archive: Index,
+  name: Str,
+  previous_stamp: Str,
+  stamp: Str,
+  instant: Int,
+  from: Int,
+  to: Int,
+) -> Bool {
+  claim if succeeds { result }
+
+  before = archive.search(from, to, [Listed { name, stamp: previous_stamp }])
+  archive.trim(name, previous_stamp, stamp, instant)
+  after = archive.search(from, to, [Listed { name, stamp }])
+  after.is_empty() or not before.is_empty()
 }
 
 // An index that's been reloaded takes or refuses any step as the original does, and stays the same.

@@ -44,11 +44,19 @@ spec fn Timeline.has_time(self, time: Int) -> Bool {
   @waiting.has(time) or any segment in @segments { segment.has_time(time) }
 }
 
-spec fn Timeline.first(self) -> Int? { @segments.first()?.start else @waiting.first() }
+// The file's first time, or after a trim, an instant from the trim's up to that time.
+pub spec fn Timeline.start(self) -> Int? { @segments.first()?.start else @waiting.first() }
 
-// It has each of a file's times, and knows the first and last exactly.
+// It has each of a file's times, and knows the last exactly.
 pub spec fn Timeline.is_of(self, times: [Int]) -> Bool {
-  @first() == times.first() and @last() == times.last() and every time in times { @has_time(time) }
+  @last() == times.last() and every time in times { @has_time(time) }
+}
+
+// This is `might_hold`'s answer, with no search.
+pub spec fn Timeline.raises_alarm(self, early: Int, late: Int) -> Bool {
+  early <= late
+    and ((any segment in @segments { segment.might_hold(early, late) })
+      or any time in @waiting { early <= time <= late })
 }
 
 // A segment spends about 40 bytes on its ends and levels, and a time that waits takes 8. This size
@@ -57,7 +65,7 @@ const min_segment_size = 256
 
 pub fn Timeline.of(times: [Int], extra_bits: ExtraBits) -> Timeline fails OutOfOrder {
   claim fails == not times.is_sorted()
-  claim if succeeds { result.is_of(times) }
+  claim if succeeds { result.is_of(times) and result.start() == times.first() }
 
   events = tremor.build(times, extra_bits).events else return Timeline { segments: [], waiting: [] }
   Timeline { segments: [Segment.new(events)], waiting: [] }
@@ -76,6 +84,8 @@ pub fn Timeline.append(edit self, times: [Int], extra_bits: ExtraBits) {
   claim every earlier: List<Int> {
     if (old self).is_of(earlier) { @is_of(earlier + times) }
   }
+
+  claim @start() == ((old self).start() else times.first())
 
   proof sorted_is_rising(times)
   @waiting.extend(times)
@@ -101,6 +111,21 @@ fn segment_of(times: [Int], extra_bits: ExtraBits) -> Segment {
 // Drops the times before an instant. A segment's space comes back when the last of its events goes.
 // The times that wait stay exact, as making a segment of them would add false alarms.
 pub fn Timeline.trim(edit self, instant: Int) {
+  claim every earlier: List<Int> {
+    if (old self).is_of(earlier) { @is_of(earlier.filter(time => time >= instant)) }
+  }
+
+  claim if @start() is some(start) {
+    (old self).start() is some(before) and start >= max(before, instant)
+  }
+
+  // It adds no false alarm.
+  claim every early: Int {
+    every late: Int {
+      if @raises_alarm(early, late) { (old self).raises_alarm(early, late) }
+    }
+  }
+
   gone = @segments.partition_point(segment => segment.last() < instant)
   if gone > 0 { @segments = @segments.split_off(gone) }
   if @segments.is_empty() {
@@ -112,12 +137,13 @@ pub fn Timeline.trim(edit self, instant: Int) {
 
 pub fn Timeline.might_hold(self, early: Int, late: Int) -> Bool {
   proved require early <= late
+  claim result == @raises_alarm(early, late)
   claim every time: Int {
     if early <= time <= late and @has_time(time) { result }
   }
 
   claim if result {
-    @first() is some(first) and first <= late and @last() is some(last) and early <= last
+    @start() is some(start) and start <= late and @last() is some(last) and early <= last
   }
 
   // Only the first segment that ends at `early` or later needs asking. A range that goes past it
