@@ -4,6 +4,9 @@
 - **How soon must events that were appended a few at a time give back their space?** It's taken that
   they may wait for the rest of their filter, as those of one call may. That's 256 events, or more
   in a long file. A filter can't be cut, and shorter ones would change an untrimmed file's answers.
+- **Do the 3 bytes hold from a file's very first trim?** They're taken not to until what was put
+  whole has gone, nor at first for a file that grew far past 5,000. The README has figures. Packing
+  that file's latest times in the trim would save space, but would break rule 12.
 
 ## Rules that must always hold
 1. A range that contains a tremor is never called empty, even if the tremor is exactly on an
@@ -44,7 +47,7 @@
   except between a trim's instant and the first event that's left. It raises none at all with 56
   extra bits.
 - A trim is refused for an unknown name, or else for the wrong previous stamp, and for nothing else.
-  An event at its instant stays. If none is earlier, only the stamp changes.
+  An event at its instant stays. It's no error if none is earlier.
 - A file that a trim leaves with no events is like one that was put with none, so it can be given
   any times, even those before the trim's instant.
 - Dropped events give back their space, though those that came in one call may keep it until the
@@ -57,4 +60,5 @@
 - Those 3 bytes don't cover events that all come in near-identical pairs, a long name or stamp, or a
   file of under 5,000 events. A file that grew takes more memory than one that was put.
 - A million single appends take seconds at most, as do 1,000 searches of 2,000 files.
+- A release from before there were trims may refuse an index with a trimmed file, as malformed.
 - A saved index is refused if it's added to, and never loads as a filter, nor a filter as an index.

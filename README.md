@@ -29,7 +29,8 @@ build it again if its file changes, or else use the index below.
 
 ## An index for a whole archive
 A lone filter can't tell that its file has changed. An index keeps every file under a name and a
-stamp, such as its size and date, and takes a file's new times without its old ones.
+stamp, such as its size and date, and takes a file's new times without its old ones. A file can also
+drop its oldest.
 
     import seismic/tremor/index { Index, Listed }
 
@@ -38,10 +39,11 @@ stamp, such as its size and date, and takes a file's new times without its old o
       archive.put("north", "v1", [1_000, 52_000])
       archive.put("south", "v1", [20_000_000])
       archive.append("north", "v1", "v2", [9_000_000])  // The file grew.
+      archive.trim("north", "v2", "v3", 52_000)         // It dropped its event at 1_000.
       saved = archive.save()
 
       // The files that are there now, with their present stamps.
-      listing = [Listed { name: "north", stamp: "v2" }, Listed { name: "south", stamp: "v2" }]
+      listing = [Listed { name: "north", stamp: "v3" }, Listed { name: "south", stamp: "v2" }]
       for file in Index.load(saved).search(8_000_000, 9_000_000, listing) {
         Console.print("{file.name}: {file.reason}")  // north: might hold, and then south: stale
       }
@@ -53,8 +55,9 @@ other times. The index opens no files, and a call that's refused leaves it as it
 | Call | What it does |
 |-|-|
 | `Index.new(extra_bits = 4)` | Makes an empty index. The extra bits are as for a filter. |
-| `archive.put(name, stamp, times)` | Replaces whatever the name had. It fails with `OutOfOrder` as `build` does. Until it's given more times, the file answers exactly as a lone filter would. |
+| `archive.put(name, stamp, times)` | Replaces whatever the name had. It fails with `OutOfOrder` as `build` does. Until it gains or drops times, the file answers exactly as a lone filter would. |
 | `archive.append(name, previous_stamp, stamp, times)` | Adds just the new times, which may repeat or equal the file's last. With none, only the stamp changes. It fails with the first `AppendError` that applies: `:unknown_name`, `:wrong_stamp`, `:out_of_order(position)` or `:before_last`. |
+| `archive.trim(name, previous_stamp, stamp, instant)` | Drops the file's events before the instant, if it has any, and keeps one at it. They no longer get the file opened for a range that ends before the instant, though false alarms may fall between it and the first event left. With none left, it's like a file that was put with no times. It fails with the first `TrimError` that applies: `:unknown_name` or `:wrong_stamp`. |
 | `archive.remove(name)` | Forgets a name, if it's known. |
 | `archive.search(from, to, listing)` | Returns the listed files to open, in the listing's order. Each has a reason: `:not_indexed` or `:stale`, whatever the range, or `:might_hold`. Both endpoints count, in either order. |
 | `archive.save()` | Returns the whole index as bytes, with a checksum. The format is at the top of index/saved.stet. |
@@ -82,7 +85,9 @@ Three things make it fast:
 A filter can't be added to, so an index keeps a file that grows as a row of filters. Its latest times
 wait in a plain list until there are 256 of them, or more in a long file, and then become a filter
 with one more extra bit than was asked for. A search asks just one of a file's filters, or that list.
-The code is in index.stet and index/.
+
+Nor can a filter be cut. A trim throws away the filters whose events have all gone, and notes where
+the next one now starts. The code is in index.stet and index/.
 
 ## Size, speed and false alarms
     stet build bench/main.stet -o tmp/bench && tmp/bench
@@ -138,6 +143,13 @@ A file that grew costs more in memory than one that was put, as each of its filt
 overhead. An index of 2,000 such files of 5,000 takes about 75 MB. Putting a file again makes it one
 filter.
 
+A file that keeps its latest 5,000 events, gaining and losing one at a time, usually saves in 10 to
+13 KB. A trim takes a few microseconds. Dropped events keep their space until the last of their
+filter goes, so a file that was put whole stays that large until then. One that grew long before it
+was first trimmed has longer filters, and a longer list of latest times that's only packed by its
+next append. Trimmed to 5,000, a file of 100,000 can take 20 KB until that append, and then 14 KB.
+One of a million can take 40 KB, and then about 20 KB until it has dropped a few thousand more.
+
 ## What's proved, and what's tested
 Proved of the code that ships, for every input:
 - **A range that has a tremor in it or on an endpoint is never called empty,** whichever way round
@@ -153,14 +165,19 @@ Proved of the code that ships, for every input:
 
 And of the index:
 - **A search never leaves out a listed file that has a tremor in the range or on an endpoint,** after
-  any puts, appends, removals, refusals and reloads. That's so long as each of the file's stamps
-  stands for one list of times, and the index was told the truth about them.
+  any puts, appends, trims, removals, refusals and reloads. That's so long as each of the file's
+  stamps stands for one list of times, and the index was told the truth about them.
 - It returns every listed file that's unknown or stale, with that reason, and no unlisted file.
-  However a file grew, it raises no false alarm wholly before its first event or after its last.
+  However a file grew, it raises no false alarm wholly after its last event, nor, unless it was
+  trimmed, wholly before its first.
+- **After a trim, a range that ends before its instant never gives the file as might hold,**
+  whatever calls follow, unless one gives the file a time at or before the range's end.
+- **A trim adds no false alarm** to a range that left the file out before it.
 - `put` refuses exactly the lists that are out of order. `append` refuses for just its four reasons,
-  with the first that applies. A refusal changes nothing, and no call changes another name's file.
+  and `trim` for its two, with the first that applies. A refusal changes nothing, and no call
+  changes another name's file.
 - A saved index always loads. It then gives the same answer for each listed file as the original,
-  and goes on doing so after the same puts, appends and removals.
+  and goes on doing so after the same puts, appends, trims and removals.
 - It's refused if it's cut short anywhere, added to, or has any one byte changed. A saved index and
   a saved filter never load as each other.
 - No call panics, and each one ends, even for bytes that are forged with the right checksum.
@@ -181,12 +198,14 @@ Only tested:
   alarms for ranges placed at random under 3%, and building with a million queries under 10 s
   (test/ten_million.stet).
 - That an index's search keeps the listing's order, that a file that was put answers as a lone filter
-  does, and that there are no false alarms with 56 extra bits. The index's format is checked against
-  an example that's worked by hand.
+  does, and that there are no false alarms with 56 extra bits, even after trims. The index's format
+  is checked against examples that are worked by hand, and one from before there were trims.
 - That a file which is appended one event at a time takes at most 3 bytes each from the 5,000th on,
   with under 4% false alarms. That's tried on steady, clustered and evenly spaced events, at gaps from
   a second to a day. A million appends, and 1,000 searches of 2,000 files, each have to take under
   10 s (test/grown_index.stet).
+- That dropped events give back their space. On the same kinds of events, a file that keeps 5,000,
+  gaining and losing one at a time, has to stay within 15,000 bytes.
 
 The rules are stated in proved.stet, tremor.stet and index.stet. Behind them, model/ says in plain lists what
 each level should hold. The builder is proved to make those levels, those to have a path for every
@@ -202,4 +221,4 @@ calling function `claim never panics except ["deep recursion"]`. A search goes a
 
 A proof that passes here can still fail in a caller. So after changing one, run
 slow/release_callers.sh, which releases both examples above and five other callers. It takes about
-12 minutes.
+12 to 18 minutes.

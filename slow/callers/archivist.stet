@@ -1,11 +1,12 @@
-// A caller that uses every call of the index, and claims that a time it has added is found.
+// A caller that uses every call of the index, and claims that a time it has kept is found.
 import tremor/index { Index, Listed }
 
 fn must_open(edit archive: Index, times: [Int], time: Int) -> Bool {
   claim if succeeds { result }
 
   archive.put("station", "before", times)
-  archive.append("station", "before", "after", [time])
+  archive.append("station", "before", "grown", [time])
+  archive.trim("station", "grown", "after", time)
   not archive.search(time, time, [Listed { name: "station", stamp: "after" }]).is_empty()
 }
 
