@@ -54,7 +54,10 @@ fn first_alarm(events: Events, from: Int) -> Int {
   // This is a binary search, between times that can be too far apart to subtract.
   var low = from, high = events.last
   while low < high {
+    // The answer stays between the two.
     invariant from <= low <= high <= events.last
+
+    // `low` only passes times that the filter has ruled out.
     invariant every time: Int {
       if from <= time and events.has_time(time) { low <= time }
     }
