@@ -1,5 +1,49 @@
 # Reviews
 
+## Review of the index and of trim, 2027-01-07
+
+### Bug
+**After a trim, an append with no times can add false alarms.** It's minor, and hides no tremor.
+1. In a new index with the default bits, put F, stamp 1, with no times. Append 0, 60,000, 120,000
+   and so on, one at a time and keeping the stamp, until there are 100,000.
+2. Trim F, from 1 to 2, at 5,700,000,000. With F 2 listed, a search from 5,999,880,001 to
+   5,999,881,000 gives nothing.
+3. Append no times, from 2 to 3. With F 3 listed, make the same search.
+
+It should still give nothing, as the README says of an append, "With none, only the stamp changes."
+It gives F, might hold.
+
+### Limits for the owner to decide on
+- **A file that's put with 5,000 events, and then gains and loses one at a time, passes 3 bytes an
+  event.** That's the plain way to start indexing a station that already has its 30 days. With steady
+  events it peaked at 20,084 bytes, and was over 15,000 for 2,279 of its steps. One that was put with
+  100,000 and trimmed to 5,000 took 172 to 183 KB until it had lost 5,000 more.
+- **So does one that grew long before its first trim.** Trimmed to 5,000, files of 200,000, a million
+  and ten million single appends took 20, up to 38, and 56 KB. The last two stayed over 15,000 bytes
+  for 2,000 to 3,200 steps. This and the one above are NOTES.md's open questions.
+- **Evenly spaced events can pass 4% false alarms, if ranges are long beside the gap.** For a file
+  that grew by one event a minute, in milliseconds, 5.6% of empty half minutes are false alarms. For
+  one an hour, in microseconds, 15% of empty 50-minute ranges are. The test only tries a tenth of the
+  gap. Steady and clustered events stayed under 2%, so it matters only if even spacing is realistic.
+- **The 3 bytes leave no room for a sparse catalog with aftershocks, in milliseconds.** At one or two
+  events a day, 1% of files that keep 5,000 peaked at over 14,700 bytes, with a one-byte name and an
+  empty stamp. Of about 19,000 catalogs of all kinds, one passed 15,000, by 13 bytes. The test only
+  tries nanoseconds.
+
+### What was tried, and found right
+- The optimized build against a plain list, on 6,000 histories of puts, appends, trims and reloads,
+  and 72 million ranges. They had ties across filters, times at both ends of Int, batches at the edge
+  of a filter's size, and any number of extra bits. No tremor was hidden, both of the ticket's
+  must-holds held, and there was no false alarm with 56 bits.
+- Indexes saved by the real code from before trims. Today's loads them with the same answers, and
+  writes the same bytes.
+- 159,000 forged indexes that `load` accepted. Each was searched, trimmed, appended to and reloaded,
+  with no panic.
+- A million trims of a file of ten million, put or grown, took under 3 s. Twenty million appends and
+  trims took no more memory than 20,000. An index of 200,000 files stayed quick.
+- Empty and look-alike names, and a name that's listed twice.
+- slow/release_callers.sh, which passes.
+
 ## Independent review, 2027-01-07
 
 ### Bug
