@@ -167,25 +167,27 @@ And of the index:
 - **A search never leaves out a listed file that has a tremor in the range or on an endpoint,** after
   any puts, appends, trims, removals, refusals and reloads. That's so long as each of the file's
   stamps stands for one list of times, and the index was told the truth about them.
-- It returns every listed file that's unknown or stale, with that reason, and no unlisted file.
-  However a file grew, it raises no false alarm wholly after its last event, nor, unless it was
-  trimmed, wholly before its first.
-- **After a trim, a range that ends before its instant never gives the file as might hold,**
-  whatever calls follow, unless one gives the file a time at or before the range's end.
-- **A trim adds no false alarm** to a range that left the file out before it.
+- A search returns every listed file that's unknown or stale, with that reason, and no unlisted file.
+- A range that's wholly after a file's last event is never a false alarm. Nor is one that's wholly
+  before its first, unless the file was trimmed.
+- **After a trim, a range that ends before its instant never gives the file as might hold,** unless
+  a later put or append gives the file a time that early.
+- **A trim adds no false alarm** to a range that left the file out before it. A later append may.
 - `put` refuses exactly the lists that are out of order. `append` refuses for just its four reasons,
   and `trim` for its two, with the first that applies. A refusal changes nothing, and no call
   changes another name's file.
-- A saved index always loads. It then gives the same answer for each listed file as the original,
-  and goes on doing so after the same puts, appends, trims and removals.
-- It's refused if it's cut short anywhere, added to, or has any one byte changed. A saved index and
-  a saved filter never load as each other.
+- A saved index always loads. It then gives the same answers as the original, and goes on doing so
+  after the same puts, appends, trims and removals.
+- A saved index is refused if it's cut short anywhere, added to, or has any one byte changed. It
+  never loads as a filter, nor a saved filter as an index.
 - No call panics, and each one ends, even for bytes that are forged with the right checksum.
 
-The proofs don't cover running out of memory, and they take the claims of Stet's own libraries as
-given. They suppose that the code which a claim calls returns, so `stet prove` lists `Trie.new` and
-`find_all_nodes` as assumed, though they're proved to end without a panic. No guard is unproved.
-Those that need a claim for their proof are still tested at run time.
+That a trim adds no false alarm, and that a reload changes no answer, are proved for a search that
+lists one file. The other rules about a search are proved for any listing.
+
+The proofs don't cover running out of memory, and they trust the claims of Stet's own libraries.
+`stet prove` says it assumes that `Trie.new` and `find_all_nodes` return, but both are proved to end
+without a panic. Every guard is proved too, though some are still tested at run time.
 
 Only tested:
 - That any range between a file's first and last events is ever called empty. The answers have to
@@ -201,11 +203,13 @@ Only tested:
   does, and that there are no false alarms with 56 extra bits, even after trims. The index's format
   is checked against examples that are worked by hand, and one from before there were trims.
 - That a file which is appended one event at a time takes at most 3 bytes each from the 5,000th on,
-  with under 4% false alarms. That's tried on steady, clustered and evenly spaced events, at gaps from
-  a second to a day. A million appends, and 1,000 searches of 2,000 files, each have to take under
-  10 s (test/grown_index.stet).
-- That dropped events give back their space. On the same kinds of events, a file that keeps 5,000,
-  gaining and losing one at a time, has to stay within 15,000 bytes.
+  with under 4% false alarms. That's tried on steady, clustered and evenly spaced events, in
+  nanoseconds, at gaps from a second to a day, with ranges a tenth of a gap long. Longer ranges among
+  evenly spaced events can pass 4%. A million appends, and 1,000 searches of 2,000 files, each have to
+  take under 10 s (test/grown_index.stet).
+- That dropped events give back their space. On the same kinds of events, a file that starts empty,
+  grows to 5,000, and then gains and loses one at a time has to stay within 15,000 bytes. One that's
+  put with its first 5,000 can reach 20 KB before they've gone.
 
 The rules are stated in proved.stet, tremor.stet and index.stet. Behind them, model/ says in plain lists what
 each level should hold. The builder is proved to make those levels, those to have a path for every
