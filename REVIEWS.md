@@ -1,5 +1,83 @@
 # Reviews
 
+## Second review of the index and of trim, 2027-01-07
+
+### Bugs
+**1. A program that only starts an empty index can't be released.** After `stet new . tool empty` and
+`stet add PATH seismic/tremor`, put this in src/main.stet, and run `stet release`:
+
+    import seismic/tremor/index { Index }
+
+    fn main() {
+      Console.print("{Index.new().save().size}")
+    }
+
+It should give a program, by NOTES.md's rule 7, and `stet run` does print 19. The release fails with
+"the claim at deps/seismic.tremor/tremor.stet:46 isn't proved", with or without `--fresh`. These fail
+in the same way:
+- A program that only searches a new index.
+- A whole project that has the README's index example as its main program, and the one above as a
+  second command, in src/init/main.stet. Without that command it's released.
+- A library that's handed an index and only searches, trims or saves it, or one that's handed a
+  filter and only asks it. For that, run `stet new . package empty --name station`, add the package,
+  put this in station.stet, and run `stet release`:
+
+      pub module
+
+      import seismic/tremor
+
+      pub fn must_open(filter: tremor.Filter, time: Int) -> Bool { filter.might_hold(time, time) }
+
+Every caller that I tried which also builds, puts, appends or loads was released.
+
+**2. A library that uses the package can't be published.** Make a library as above, but with this
+function, so that its `stet release` passes. Then run `stet publish SITE station 1.0`.
+
+    pub fn must_open(times: [Int], from: Int, to: Int) -> Bool {
+      filter = tremor.build(times) catch _ { return true }
+      filter.might_hold(from, to)
+    }
+
+It should be published, as this is a package for others to import, and a library that uses a small
+package in its place is. It fails with over 40 errors in this package's files, each saying that
+"`must not panic` covers it" and "Its author needs to fix it", and nothing is written. A `stet add`
+of the library's folder prints the same errors and exits with 3, NOT READY, though the program that
+added it can then be released.
+
+The library never says `must not panic`, so this goes beyond the limit that the owner accepted, and
+neither of the lines that the README offers instead helps. Publishing also fails for a library that
+loads a filter, for one that appends and trims, and when the package came from its published release.
+
+### Limits for the owner to decide on
+- **A file that gains and loses events in one change needs two calls, and one order can hide
+  tremors.** Put F, stamp 1, with 1000, 2000 and 3000. Say that the file drops 1000 and gains 4000,
+  and its stamp is now 2. Trim from 1 to 2 at 2000, and then append 4000, also from 1 to 2. The append
+  is refused, but F 2 now passes as up to date, and a search at 4000 gives nothing. That breaks the
+  README's rule on stamps, yet it's the usual change for a station that keeps 30 days, and nothing
+  says how to record it. Appending from 1 to 2 first, and then trimming from 2 to 2, hides nothing.
+- **Tight aftershocks pass the 3 bytes far more often than the last review found.** I tried sparse
+  catalogs in which aftershocks have their own (the ETAS model), keeping 5,000 events. With a fifth
+  of the events within a second of the one before, up to 38 files in 100 passed 15,000 bytes in
+  milliseconds, 26 in microseconds and 2 in nanoseconds, and the largest took 15,560. One that was
+  never trimmed passed 3 bytes too. With 1% that close, none did.
+- **Events needn't be exactly evenly spaced to pass 4% false alarms.** With gaps that vary by a fifth
+  either way around 82 s, in milliseconds, 9% of a grown file's empty minutes were false alarms.
+
+### What was tried, and found right
+- Releasing 17 other programs, with different sets of calls, among them the README's advice on
+  panics for building, putting, appending and trimming. Also `stet prove deps` in a caller, releasing
+  and publishing the package itself, the demo and the benchmarks.
+- Optimized, development, JavaScript and Wasm builds gave the same bytes and answers on 600 files of
+  up to 1.5 million events. A Python wrapper hid no tremor, from three threads and after a fork.
+- Sixteen tasks on four cores that shared one index, appending, trimming, searching and reloading.
+  Loading and appending in a canceled task, and loading and trimming under memory limits.
+- An index that saves as 4.8 GB, and one of a million files. Memory came back after 600 files of two
+  million events were each trimmed to one.
+- Ten million events with swarms, outages, working hours, a stray time of 0, repeats, or times
+  rounded to 10 ms. None took over 2.2 bytes each, or half a second to build and ask a million times.
+- A station that appends, trims to 30 days and reloads daily, at 100 to 100,000 events a day, stayed
+  under 2.4 bytes an event.
+
 ## Review of the index and of trim, 2027-01-07
 
 ### Bug
