@@ -158,6 +158,24 @@ pub fn search_hides_no_tremor(
   archive.search(from, to, listing)
 }
 
+// That covers a change in which a file gains some times and drops those before an instant, if it's
+// recorded by appending to the new stamp and then trimming. Each step is true by itself, so either
+// may be refused, and a search may come between them.
+pub proof fn append_then_trim_is_true(
+  name: Text,
+  previous_stamp: Text,
+  stamp: Text,
+  gained: List<Int>,
+  instant: Int,
+  versions: Map<Text, List<Int>>,
+) {
+  require versions.get(previous_stamp) is some(earlier)
+    and versions.get(stamp) is some(now)
+    and now == (earlier + gained).filter(time => time >= instant)
+  claim Step.append(name, previous_stamp, stamp, gained).is_true(name, versions)
+  claim Step.trim(name, stamp, stamp, instant).is_true(name, versions)
+}
+
 // The step gives the file called `name` no time up to `late`.
 spec fn Step.adds_none_until(self, name: Str, late: Int) -> Bool {
   match self {
