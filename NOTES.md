@@ -20,13 +20,16 @@
 6. Building, saving, loading any bytes and asking never panic, for a filter or an index.
 7. A program that adds the package can be released, whether it uses filters or the index.
 8. A search never leaves out a listed file that has a tremor in the range or on an endpoint, after
-   any puts, appends, trims, removals and refusals, so long as each of a file's stamps stands for
-   one list of times.
+   any puts, appends, trims, removals and refusals, so long as the file has just one list of times
+   under each stamp, and no call leaves out one of its new stamp's times. The index may also hold
+   times that the file has dropped.
 9. Saving and loading an index changes no answer, then or after later appends and trims, even if an
    earlier release saved it.
 10. A refusal leaves the index as it was.
 11. Dropped events never get a file opened for a range that ends before the instant of their trim.
 12. A trim adds no false alarm to a range that left the file out before it.
+13. A change that's recorded by appending, to the new stamp, and then trimming, keeping that stamp,
+    hides no tremor, even between the two calls, or if they're refused.
 
 ## Other rules
 - A time is any Int, in whichever unit the archive uses. Neither a filter nor an index records it.
@@ -40,7 +43,8 @@
   it's cut to exactly 9 bytes.
 - A caller can't say `must not panic`. The README says what it can write instead.
 - Bytes that are forged with the right checksum may load, and give wrong answers.
-- An append or a trim whose new stamp equals the previous one is accepted.
+- An append or a trim whose new stamp equals the previous one is accepted. So is a trim to a new
+  stamp whose gained times weren't appended first, though it hides them, as the index can't tell.
 - A file that was put, and has had no times appended or dropped, answers exactly as a lone filter
   would.
 - However a file grew, it raises no false alarm wholly before its first event or after its last,

@@ -38,19 +38,37 @@ drop its oldest.
       var archive = Index.new()
       archive.put("north", "v1", [1_000, 52_000])
       archive.put("south", "v1", [20_000_000])
-      archive.append("north", "v1", "v2", [9_000_000])  // The file grew.
-      archive.trim("north", "v2", "v3", 52_000)         // It dropped its event at 1_000.
+
+      // In one change, north gained an event and dropped its first. Append, and only then trim.
+      archive.append("north", "v1", "v2", [9_000_000])
+      archive.trim("north", "v2", "v2", 52_000)
       saved = archive.save()
 
       // The files that are there now, with their present stamps.
-      listing = [Listed { name: "north", stamp: "v3" }, Listed { name: "south", stamp: "v2" }]
+      listing = [Listed { name: "north", stamp: "v2" }, Listed { name: "south", stamp: "v2" }]
       for file in Index.load(saved).search(8_000_000, 9_000_000, listing) {
         Console.print("{file.name}: {file.reason}")  // north: might hold, and then south: stale
       }
     }
 
-Names and stamps are any text, and are compared exactly. Never give a file a stamp that it had with
-other times. The index opens no files, and a call that's refused leaves it as it was.
+Names and stamps are any text, and are compared exactly. A file's stamp has to change whenever its
+times do, and never to one that it had with other times. Give the index a stamp only with a call that
+leaves it holding every time that the file has under that stamp. It may also hold some that the file
+has dropped. The index opens no files, and a call that's refused leaves it as it was.
+
+**When one change both gains and drops events, append first, to the new stamp. Then trim, keeping
+that stamp,** at an instant no later than the first event that the file now has. Say that F held
+1000, 2000 and 3000 with stamp 1, and now holds 2000, 3000 and 4000 with stamp 2:
+
+    archive.append("F", "1", "2", [4000])
+    archive.trim("F", "2", "2", 2000)
+
+Between the two calls, the dropped events are only false alarms. If the append is refused, so is the
+trim, and the file is stale until it's put again.
+
+**Never trim first.** A trim from 1 to 2 passes F as up to date without its event at 4000. The append
+from 1 to 2 is then refused, and a search at 4000 leaves F out. The index can't tell that from a
+change that only dropped events.
 
 | Call | What it does |
 |-|-|
@@ -165,8 +183,10 @@ Proved of the code that ships, for every input:
 
 And of the index:
 - **A search never leaves out a listed file that has a tremor in the range or on an endpoint,** after
-  any puts, appends, trims, removals, refusals and reloads. That's so long as each of the file's
-  stamps stands for one list of times, and the index was told the truth about them.
+  any puts, appends, trims, removals, refusals and reloads. That's so long as the file has just one
+  list of times under each stamp, and no call leaves out one of its new stamp's times. A change that's
+  recorded by appending and then trimming meets that, even between the two calls, or if they're
+  refused. Trimming first doesn't.
 - A search returns every listed file that's unknown or stale, with that reason, and no unlisted file.
 - A range that's wholly after a file's last event is never a false alarm. Nor is one that's wholly
   before its first, unless the file was trimmed.

@@ -29,6 +29,11 @@ internal spec fn Index.knows(self, name: Str, times: [Int]) -> Bool {
   @files.get(name) is some(file) and file.timeline.is_of(times)
 }
 
+// No search leaves the file out of a range that has this time.
+internal spec fn Index.has_time(self, name: Str, time: Int) -> Bool {
+  @files.get(name) is some(file) and file.timeline.has_time(time)
+}
+
 // No range that ends before this gives the file as might hold. It's none if the file has no events.
 internal spec fn Index.start_of(self, name: Str) -> Int? { (try @files.get(name)).timeline.start() }
 
@@ -116,6 +121,10 @@ pub fn Index.append(edit self, name: Str, previous_stamp: Str, stamp: Str, times
     if succeeds and (old self).knows(name, earlier) { @knows(name, earlier + times) }
   }
 
+  claim every time: Int {
+    if succeeds and ((old self).has_time(name, time) or times.has(time)) { @has_time(name, time) }
+  }
+
   claim if succeeds {
     @start_of(name) == ((old self).start_of(name) else times.first())
   }
@@ -151,6 +160,9 @@ pub fn Index.append(edit self, name: Str, previous_stamp: Str, stamp: Str, times
 
 // Records that a file dropped its events earlier than an instant when its stamp changed. If none is
 // left, it's like a file that was put with no times.
+//
+// If it gained times in the same change, append those first, to the new stamp, and then trim from
+// that stamp to itself. Trimming first would pass the file as up to date without its new times.
 pub fn Index.trim(edit self, name: Str, previous_stamp: Str, stamp: Str, instant: Int)
     fails TrimError {
   claim terminates
@@ -167,6 +179,10 @@ pub fn Index.trim(edit self, name: Str, previous_stamp: Str, stamp: Str, instant
     if succeeds and (old self).knows(name, earlier) {
       @knows(name, earlier.filter(time => time >= instant))
     }
+  }
+
+  claim every time: Int {
+    if time >= instant and (old self).has_time(name, time) { @has_time(name, time) }
   }
 
   claim if succeeds and @start_of(name) is some(start) {
@@ -217,10 +233,8 @@ internal spec fn Index.is_right(self, reason: Reason?, listed: Listed, from: Int
   if stamp != listed.stamp { return reason == :stale }
   (early, late) = (min(from, to), max(from, to))
   if reason is none {
-    return every times: List<Int> {
-      if @knows(listed.name, times) {
-        every time in times { time < early or late < time }
-      }
+    return every time: Int {
+      if @has_time(listed.name, time) { time < early or late < time }
     }
   }
 

@@ -112,18 +112,20 @@ fn Step.is_taken_by(self, edit archive: Index) -> Bool {
 }
 
 // `versions` has the times that the file called `name` really had under each of its stamps. A step
-// tells the truth about that file, though it needn't be the latest or come in its turn.
+// is true if it accounts for every time under its new stamp. It may keep others that the file has
+// dropped, and it needn't be the latest or come in its turn.
 spec fn Step.is_true(self, name: Str, versions: Map<Text, List<Int>>) -> Bool {
   match self {
-    :put(file, stamp, times) => file != name or versions.get(stamp) == times
+    :put(file, stamp, times) =>
+      file != name or (versions.get(stamp) is some(now) and every time in now { times.has(time) })
     :append(file, previous, stamp, times) => file != name
       or (versions.get(previous) is some(earlier)
-        and versions.get(stamp) is some(all)
-        and all == earlier + times)
+        and versions.get(stamp) is some(now)
+        and every time in now { earlier.has(time) or times.has(time) })
     :trim(file, previous, stamp, instant) => file != name
       or (versions.get(previous) is some(earlier)
-        and versions.get(stamp) is some(left)
-        and left == earlier.filter(time => time >= instant))
+        and versions.get(stamp) is some(now)
+        and every time in now { earlier.has(time) and time >= instant })
     :remove(_) | :reload => true
   }
 }
@@ -149,7 +151,8 @@ pub fn search_hides_no_tremor(
   var archive = Index.new(extra_bits)
   for step in steps {
     invariant if archive.stamp_of(wanted.name) is some(stamp) {
-      versions.get(stamp) is some(times) and archive.knows(wanted.name, times)
+      versions.get(stamp) is some(times)
+        and every time in times { archive.has_time(wanted.name, time) }
     }
 
     _ = step.is_taken_by(edit archive)

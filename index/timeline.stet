@@ -40,7 +40,7 @@ proof fn sorted_is_rising(times: [Int]) {
   claim is_rising(times)
 }
 
-spec fn Timeline.has_time(self, time: Int) -> Bool {
+pub spec fn Timeline.has_time(self, time: Int) -> Bool {
   @waiting.has(time) or any segment in @segments { segment.has_time(time) }
 }
 
@@ -85,6 +85,10 @@ pub fn Timeline.append(edit self, times: [Int], extra_bits: ExtraBits) {
     if (old self).is_of(earlier) { @is_of(earlier + times) }
   }
 
+  claim every time: Int {
+    if (old self).has_time(time) or times.has(time) { @has_time(time) }
+  }
+
   claim @start() == ((old self).start() else times.first())
 
   // Times that are in order with their neighbours are in order with all the rest.
@@ -114,6 +118,10 @@ fn segment_of(times: [Int], extra_bits: ExtraBits) -> Segment {
 pub fn Timeline.trim(edit self, instant: Int) {
   claim every earlier: List<Int> {
     if (old self).is_of(earlier) { @is_of(earlier.filter(time => time >= instant)) }
+  }
+
+  claim every time: Int {
+    if time >= instant and (old self).has_time(time) { @has_time(time) }
   }
 
   claim if @start() is some(start) {
