@@ -19,19 +19,41 @@ release() {
   stet release --fresh || failed="$failed $1"
 }
 
-# Takes a name, a pattern for the end of the example's import, and what it should print.
-release_example() {
-  sed -n "/^    import seismic.*$2\$/,/^    }/s/^    //p" "$package/README.md" > src/main.stet
-  release "README.md's-$1"
-  test "$(out/main | paste -s -d ' ')" = "$3" || failed="$failed README.md's-$1-output"
+# Takes a command of the last release, and what it should print.
+expect_output() {
+  test "$("out/$1" | paste -s -d ' ')" = "$2" || failed="$failed output-of-'$2'"
 }
 
-release_example filter tremor "true false"
-release_example index "index { .* }" "north: might hold south: stale"
+# Takes a pattern for the end of the example's import.
+example() {
+  sed -n "/^    import seismic.*$1\$/,/^    }/s/^    //p" "$package/README.md"
+}
 
-for caller in "$package"/slow/callers/*.stet; do
-  sed 's|^import tremor|import seismic/tremor|' "$caller" > src/main.stet
-  release "${caller##*/}"
+caller() {
+  sed 's|^import tremor|import seismic/tremor|' "$package/slow/callers/$1"
+}
+
+example tremor > src/main.stet
+release "README.md's-filter"
+expect_output main "true false"
+
+# Each command is proved by itself, so this second one gets no help from the first.
+example "index { .* }" > src/main.stet
+mkdir src/init
+caller starter.stet > src/init/main.stet
+release "README.md's-index-and-init"
+expect_output main "north: might hold south: stale"
+expect_output init 19
+rm -r src/init
+
+for path in "$package"/slow/callers/*.stet; do
+  name=${path##*/}
+  caller "$name" > src/main.stet
+  release "$name"
+  case $name in
+    starter.stet) expect_output main 19 ;;
+    empty_searcher.stet) expect_output main "A: not indexed" ;;
+  esac
 done
 
 test -z "$failed" || { echo "failed:$failed" >&2; exit 1; }
