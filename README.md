@@ -206,8 +206,8 @@ That a trim adds no false alarm, and that a reload changes no answer, are proved
 lists one file. The other rules about a search are proved for any listing.
 
 The proofs don't cover running out of memory, and they trust the claims of Stet's own libraries.
-`stet prove` says it assumes that `Trie.new` and `find_all_nodes` return, but both are proved to end
-without a panic. Every guard is proved too, though some are still tested at run time.
+`stet prove` says it assumes that the code which the claims call returns. Every guard is proved too,
+though some are still tested at run time.
 
 Only tested:
 - That any range between a file's first and last events is ever called empty. The answers have to
@@ -244,5 +244,5 @@ proofs. Write `must only panic explicitly` instead, and to cover the package's c
 calling function `claim never panics except ["deep recursion"]`. A search goes at most 8 levels deep.
 
 A proof that passes here can still fail in a caller. So after changing one, run
-slow/release_callers.sh, which releases both examples above and five other callers. It takes about
-12 to 18 minutes.
+slow/release_callers.sh, which releases both examples above and seven other programs, and
+slow/release_libraries.sh, which releases a library for each call. They take about 25 minutes.

@@ -25,7 +25,7 @@ import ./trie/build { trie_of }
 import ./trie/keys { key_of }
 import ./trie/level { holds }
 import ./trie/saved { Malformed, read_trie, trie_bytes, write_trie }
-import ./trie/trie { Trie }
+import ./trie/trie { Trie, levels_decide_trie }
 
 const magic = "TRMR"
 const format_version: u8 = 1
@@ -253,5 +253,13 @@ internal fn read_events(bytes: [u8]) -> Events {
   if last < first { fail Malformed {} }
   trie = read_trie(edit input, key_of(last, first))
   if not input.is_at_end() { fail Malformed {} }
+  prove every saved: Trie {
+    if saved.is_remade() and saved.levels == trie.levels and saved.largest_key == trie.largest_key {
+      identical(trie, saved)
+    }
+  } by {
+    levels_decide_trie(trie, saved)
+  }
+
   Events { first, last, trie }
 }

@@ -19,6 +19,7 @@ pub type Directory {
   bases: List<Size>,     // The whole position of every 32nd.
 }
   claim @positions.size == slots_per_base * (@bases.size - 1) + 1
+  claim every index, base in @bases { base == base_at(@positions, index) }
 
 // The flags that lead from a slot to its node.
 pub spec data Links { edges: List<Bool>, has_child: List<Bool>, starts: List<Bool> }
@@ -57,7 +58,7 @@ pub fn is_worth_having(slot_count: Size, edge_count: Size) -> Bool { 8 * slot_co
 // `has_child` is for the front's edges, and `starts` marks the nodes that they lead to.
 pub fn Directory.of(front: Front, has_child: Ranked, starts: Selectable) -> Directory {
   spec links = links_of(front, has_child, starts)
-  proved require links.are_whole()
+  proved require front.is_whole() and links.are_whole()
   claim result.is_for(links)
 
   var positions = List.filled(front.slot_count() + 1, u16.wrap(starts.bits.size))
@@ -72,9 +73,12 @@ fn bases_of(positions: [u16], links: ProofOnly<Links>) -> List<Size> {
     and has_low_bits(positions, links)
     and links.starts.size <= 1 << 56
   claim result.size == links.edges.size / slots_per_base + 1 and are_bases(result, links)
+  claim every index, base in result { base == base_at(positions, index) }
 
   var bases = List.filled(positions.size.ceil_div(slots_per_base), Size(0)), base = 0
   for index in 0..bases.size {
+    invariant base == base_at(positions, index - 1)
+
     proof next_base(links, index, base)
     base += Int(positions[index * slots_per_base] -% u16.wrap(base))
     bases[index] = base
@@ -85,7 +89,7 @@ fn bases_of(positions: [u16], links: ProofOnly<Links>) -> List<Size> {
 
 fn find_all_nodes(front: Front, has_child: Ranked, starts: Selectable, edit positions: [u16]) {
   spec links = links_of(front, has_child, starts)
-  proved require links.are_whole() and positions.size == front.slot_count()
+  proved require front.is_whole() and links.are_whole() and positions.size == front.slot_count()
   claim every slot, position in positions { position == links.low_bits(slot) }
 
   positions.parallel_chunks(slots_per_job, (slot, edit chunk) => {
@@ -103,7 +107,8 @@ simd fn find_nodes(
   edit positions: [u16],
 ) {
   spec links = links_of(front, has_child, starts)
-  proved require links.are_whole() and first_slot % 64 == 0 and positions.size % 64 == 0
+  proved require front.is_whole() and links.are_whole()
+  proved require first_slot % 64 == 0 and positions.size % 64 == 0
   proved require first_slot < first_slot + positions.size <= front.slot_count()
   claim every index, position in positions { position == links.low_bits(first_slot + index) }
 

@@ -21,10 +21,12 @@ pub type Front {
   words: List<u64>,
   heads: List<Head>,            // One for each bitmap of four words.
   early_leaves: List<Stretch>,  // Those of the levels above, in order.
+} where words.size == 4 * heads.size and 64 * words.size <= max_slots
+
+// This is true of every front, but can't be a claim on the type (see `Trie.is_remade`).
+pub spec fn Front.is_whole(self) -> Bool {
+  counts_edges(@heads, @edges()) and are_in_order(@early_leaves)
 }
-  claim @words.size == 4 * @heads.size and 64 * @words.size <= max_slots
-  claim counts_edges(@heads, edge_slots(@words, @heads))
-  claim are_in_order(@early_leaves)
 
 // A flag for each slot that has an edge.
 pub spec fn Front.edges(self) -> [Bool] { edge_slots(@words, @heads) }
@@ -74,7 +76,8 @@ pub simd fn Front.of(levels: [Level], depth: Size, largest_key: u64) -> Front? {
   spec targets = levels[depth].targets
   proved require bitmap_count(largest_key, targets.cut.shift) <= max_slots / 256
   claim if result is some(front) {
-    front.shift == targets.cut.shift
+    front.is_whole()
+      and front.shift == targets.cut.shift
       and front.covers(largest_key)
       and ones_in(front.edges()) == targets.edge_count()
       and front.bitmaps() == bitmaps_of(levels[depth]).whole_words()
@@ -167,7 +170,7 @@ inline fn copy_bitmap(edit words: [u64], path: Size, nodes: Bits, node: Size) ->
   claim result == 0 or not is_empty(nodes.words, node)
 
   proof count_bitmap(nodes, node)
-  from = nodes.words.chunk(node, 4)
+  from = nodes.words[4 * node..4 * node + 4]  // `chunk` could edit the Bits (see `Trie.is_remade`).
   words.chunk(path, 4).copy_from(from)
   from[0].count_ones() + from[1].count_ones() + from[2].count_ones() + from[3].count_ones()
 }
@@ -258,7 +261,7 @@ pub fn Front.memory_size(self) -> Int {
 pub fn Front.slot_count(self) -> Size { 64 * @words.size }
 
 pub inline fn Front.edges_before(self, slot: Size) -> Size {
-  proved require slot < @slot_count()
+  proved require @is_whole() and slot < @slot_count()
   claim result == rank_of(@edges(), slot)
 
   @seek(u64(slot)).0
@@ -330,7 +333,7 @@ pub spec fn spans_slots(span: Span, edges: [Bool], from: Int, to: Int) -> Bool {
 // Returns the level's edges from the slot of one key to that of another, or none if an early leaf
 // stands for one of the keys between them.
 pub inline fn Front.span(self, low: u64, high: u64) -> Span? {
-  proved require low <= high and @covers(high)
+  proved require @is_whole() and low <= high and @covers(high)
   claim if result is some(span) {
     spans_slots(span, @edges(), path_of(low, @shift), path_of(high, @shift))
   }
@@ -360,7 +363,7 @@ pub spec fn Front.has_no_early(self, low: u64, high: u64) -> Bool {
 }
 
 simd fn Front.wide_span(self, low: u64, high: u64) -> Span? {
-  proved require low <= high and @covers(high)
+  proved require @is_whole() and low <= high and @covers(high)
   claim if result is some(span) {
     spans_slots(span, @edges(), path_of(low, @shift), path_of(high, @shift))
   }
@@ -384,7 +387,7 @@ inline fn touches(leaves: [Stretch], low: u64, high: u64) -> Bool {
 
 // Returns the number of edges before a slot, and whether it has one.
 inline fn Front.seek(self, slot: u64) -> (Size, Bool) {
-  proved require slot < @slot_count()
+  proved require @is_whole() and slot < @slot_count()
   claim result.0 == rank_of(@edges(), slot) and result.1 == is_set(@edges(), slot)
 
   proof head_counts(self, slot)

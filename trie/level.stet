@@ -215,7 +215,7 @@ pub inline fn Targets.follow(self, edge: Int) -> Target {
 }
 
 pub inline fn Targets.extra_at(self, leaf: Int) -> u64 {
-  proved require 0 <= leaf < @leaf_count()
+  require 0 <= leaf < @leaf_count()  // It can't be a `proved require` (see `Trie.is_remade`).
   claim result >> @cut.extra == 0
   claim every key: u64 {
     if @keeps(leaf, key) { result == @cut.extra_of(key) }

@@ -58,7 +58,7 @@ pub spec fn Top.is_of(self, levels: [Level], lower: [Level], largest_key: u64) -
 // Takes the levels from the root down.
 pub fn Trie.new(take levels: List<Level>, largest_key: u64) -> Trie {
   proved require is_trie(levels, largest_key)
-  claim result.levels == levels and result.largest_key == largest_key
+  claim result.levels == levels and result.largest_key == largest_key and result.is_remade()
   claim never panics
   claim terminates
 
@@ -68,7 +68,11 @@ pub fn Trie.new(take levels: List<Level>, largest_key: u64) -> Trie {
 }
 
 // It's what `new` makes of its levels, so saving those loses nothing.
-pub spec fn Trie.is_remade(self) -> Bool { identical(self, Trie.new(@levels, @largest_key)) }
+//
+// A type claims this, which limits the code that it calls. That mustn't build or edit a value whose
+// type has claims, nor share a function that has a `proved require` with a search or a save. If it
+// did, Stet would refuse to release a caller that uses a trie and never makes one.
+pub spec fn Trie.is_remade(self) -> Bool { is_top_for(@top, @levels, @lower, @largest_key) }
 
 // Takes the front and the levels above it, if there's a front, and leaves those below.
 fn take_top(edit levels: List<Level>, largest_key: u64) -> Top? {
@@ -79,9 +83,9 @@ fn take_top(edit levels: List<Level>, largest_key: u64) -> Top? {
     levels == old levels
   }
 
-  depth = try front_depth(levels, largest_key)
-  proof root_has_all(largest_key)
-  front = try Front.of(levels, depth, largest_key)
+  claim is_top_for(result, old levels, levels, largest_key)
+
+  (depth, front) = try front_for(levels, largest_key)
   lower = levels.split_off(depth + 1)
   var above = replace(edit levels, lower)
   last = above.remove(depth)
@@ -90,9 +94,22 @@ fn take_top(edit levels: List<Level>, largest_key: u64) -> Top? {
   Top { front, directory: found, targets: take last.targets, above }
 }
 
+// Returns the front and its depth, if there's to be one.
+fn front_for(levels: [Level], largest_key: u64) -> (Size, Front)? {
+  proved require is_trie(levels, largest_key)
+  claim never panics
+  claim terminates
+
+  depth = try front_depth(levels, largest_key)
+  proof root_has_all(largest_key)
+  (depth, try Front.of(levels, depth, largest_key))
+}
+
 fn directory_for(front: Front, targets: Targets, lower: [Level]) -> Directory? {
+  proved require front.is_whole()
   proved require ones_in(front.edges()) == targets.edge_count() and are_below(targets, lower)
   claim if result is some(nodes) { is_directory(nodes, front, targets, lower) }
+  claim (result is not none) == needs_directory(front, lower)
 
   :sparse(sparse) = (try lower.first()).labels else return none
   if not directory.is_worth_having(front.slot_count(), sparse.starts.bits.size) { return none }

@@ -45,6 +45,24 @@ spec fn are_bases(bases: [Size], links: Links) -> Bool {
   every index, base in bases { is_base(base, links, index) }
 }
 
+// Each base is the first position, from the one before it on, that has its slot's low bits.
+spec fn base_at(positions: [u16], index: Int) -> Int {
+  decreases index + 1
+
+  if index < 0 { return 0 }
+  before = base_at(positions, index - 1)
+  before + (Int(positions.get(slots_per_base * index) else 0) - before).floor_mod(65_536)
+}
+
+pub proof fn links_decide(one: Directory, other: Directory, links: Links) {
+  require one.is_for(links), other.is_for(links)
+  claim identical(one, other)
+
+  unfold one.is_for(links)
+  unfold other.is_for(links)
+  prove one.positions == other.positions
+}
+
 // A node starts at `at`, or else it's the one after the last, and that's the level's end.
 spec fn is_start(starts: [Bool], node: Int, at: Int) -> Bool {
   rank_of(starts, at) == node and (at == starts.size or is_set(starts, at))

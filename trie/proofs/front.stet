@@ -404,7 +404,7 @@ proof fn count_edges(front: Front, index: Int, count: Int) {
 }
 
 proof fn head_counts(front: Front, slot: Int) {
-  require 0 <= slot < front.slot_count()
+  require front.is_whole(), 0 <= slot < front.slot_count()
 
   spec head = front.heads[slot / 256]
   claim first_edge(head) == rank_of(front.edges(), slot / 256 * 256)
@@ -449,7 +449,8 @@ proof fn window_has_bits(word: u64, from: bits.Width, to: bits.Width) {
 }
 
 proof fn window_has_edges(front: Front, from: u64, to: u64) {
-  require from <= to < front.slot_count(),
+  require front.is_whole(),
+    from <= to < front.slot_count(),
     from ^ to < 64,
     not is_early_leaf(front.heads[from / 256])
 

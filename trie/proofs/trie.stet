@@ -22,10 +22,45 @@ spec fn is_directory(nodes: Directory, front: Front, targets: Targets, lower: [L
 }
 
 spec fn Top.is_over(self, lower: [Level]) -> Bool {
-  @front.shift == @targets.cut.shift
+  @front.is_whole()
+    and @front.shift == @targets.cut.shift
     and ones_in(@front.edges()) == @targets.edge_count()
     and are_below(@targets, lower)
     and if @directory is some(nodes) { is_directory(nodes, @front, @targets, lower) } else { true }
+}
+
+spec fn needs_directory(front: Front, lower: [Level]) -> Bool {
+  lower.size > 0
+    and lower[0].labels is :sparse(sparse)
+    and directory.is_worth_having(front.slot_count(), sparse.starts.bits.size)
+}
+
+// It has the front that the levels get, if they get one, and a directory just if that needs one.
+spec fn is_top_for(found: Top?, levels: [Level], lower: [Level], largest_key: u64) -> Bool {
+  opaque
+
+  if not is_trie(levels, largest_key) { return false }
+  (depth, front) = front_for(levels, largest_key) else return found is none
+  found is some(top)
+    and top.above.size == depth
+    and identical(top.front, front)
+    and (top.directory is not none) == needs_directory(front, lower)
+}
+
+// This is why a trie loads as it was, though only its levels are saved.
+pub proof fn levels_decide_trie(one: Trie, other: Trie) {
+  require one.is_remade(), other.is_remade()
+  require one.levels == other.levels, one.largest_key == other.largest_key
+  claim identical(one, other)
+
+  unfold is_top_for(one.top, one.levels, one.lower, one.largest_key)
+  unfold is_top_for(other.top, other.levels, other.lower, other.largest_key)
+  if one.top is some(top)
+      and top.directory is some(nodes)
+      and other.top?.directory is some(others)
+      and one.lower[0].labels is :sparse(sparse) {
+    directory.links_decide(nodes, others, links_of(top.front, top.targets.has_child, sparse.starts))
+  }
 }
 
 spec fn can_be_front(levels: [Level], depth: Int, largest_key: u64) -> Bool {
