@@ -15,6 +15,11 @@ stet add "$package" seismic/tremor
 
 failed=""
 
+fail() {
+  failed="$failed
+  $1"
+}
+
 # Takes an import, and a function's parameters, result and body, and any claim.
 write_library() {
   printf 'pub module\n\nimport seismic/%s\n\npub fn use_it(%s) -> %s {\n  %s\n  %s\n}\n' \
@@ -22,12 +27,18 @@ write_library() {
   stet fmt
 }
 
+# Takes what to call the library if it fails.
+ship() {
+  rm -rf proofs "$work/site"
+  stet release || fail "releasing $1"
+  stet publish "$work/site" station 1.0 || fail "publishing $1"
+}
+
 try_call() {
   for claim in '' 'claim never panics except ["deep recursion"]'; do
     write_library "$@" "$claim"
     rm -rf proofs
-    stet release || failed="$failed
-  releasing $4 $claim"
+    stet release || fail "releasing $4 $claim"
   done
 }
 
@@ -49,5 +60,31 @@ try_call $index "edit $archive, at: Int" Bool "archive.trim(\"F\", \"1\", \"2\",
 try_call $index "edit $archive, at: Int" Bool "archive.put(\"F\", \"1\", [at]) $or_false"
 try_call $index "edit $archive, at: Int" Bool "archive.append(\"F\", \"1\", \"2\", [at]) $or_false"
 try_call $index 'saved: [u8]' 'index.Index?' 'index.Index.load(saved) catch _ { none }'
+
+# Takes a name for a new program, a line for its package.stet, and what to give `stet add`.
+use_library() (
+  mkdir "$work/$1"
+  cd "$work/$1"
+  stet new . tool empty
+  echo "$2" >> package.stet
+  shift 2
+  cat > src/main.stet <<'END'
+import seismic/station
+
+fn main() {
+  Console.print("{station.use_it([1000, 52_000], 50_000, 52_000)}")
+  Console.print("{station.use_it([1000, 52_000], 52_001, 60_000)}")
+}
+END
+  stet add "$@" && stet release && test "$(out/main | paste -s -d ' ')" = "true false"
+)
+
+# A library that builds a filter and asks it is published. A program can add either that release or
+# the library's folder.
+write_library tremor 'times: [Int], from: Int, to: Int' Bool \
+  'filter = tremor.build(times) catch _ { return true }; filter.might_hold(from, to)'
+ship station
+use_library from_folder '' "$work/station" seismic/station || fail "adding its folder"
+use_library from_site "source seismic $work/site" seismic/station 1.0 || fail "adding its release"
 
 test -z "$failed" || { echo "failed:$failed" >&2; exit 1; }
