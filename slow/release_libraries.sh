@@ -1,8 +1,8 @@
 #!/bin/sh
-# Adds the package to a new library, and releases it with each of the package's calls as its only
-# one. The library is handed what that call needs, so it reaches as little of the package as any
-# caller could. Each is tried again with the README's claim about panics, which needs more of the
-# package's proofs. Run it from the package's folder.
+# Adds the package to a new library, and releases and publishes it with each of the package's calls
+# as its only one. The library is handed what that call needs, so it reaches as little of the
+# package as any caller could. Each is tried again with the README's claim about panics, which needs
+# more of the package's proofs. Run it from the package's folder.
 set -eu
 
 package=$PWD
@@ -37,8 +37,7 @@ ship() {
 try_call() {
   for claim in '' 'claim never panics except ["deep recursion"]'; do
     write_library "$@" "$claim"
-    rm -rf proofs
-    stet release || fail "releasing $4 $claim"
+    ship "$4 $claim"
   done
 }
 
