@@ -18,7 +18,8 @@
 5. Ten million events cost around two bytes each, and building their filter and asking it a million
    questions takes seconds at most.
 6. Building, saving, loading any bytes and asking never panic, for a filter or an index.
-7. A program or a library that adds the package can be released, whichever calls it makes.
+7. A program or a library that adds the package can be released, whichever calls it makes, and
+   the library can be published.
 8. A search never leaves out a listed file that has a tremor in the range or on an endpoint, after
    any puts, appends, trims, removals and refusals, so long as the file has just one list of times
    under each stamp, and no call leaves out one of its new stamp's times. The index may also hold

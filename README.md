@@ -235,9 +235,15 @@ The rules are stated in proved.stet, tremor.stet and index.stet. Behind them, mo
 each level should hold. The builder is proved to make those levels, those to have a path for every
 key, and the search to follow any such path. A module's longer lemmas are in proofs/ beside it.
 
-## Releasing a program that uses it
-A machine's first check of the package, as in `stet add`, can take a few minutes, and so can a
-program's first release, which proves the package's claims again. Builds after that take seconds.
+## Releasing a program or a library that uses it
+Either can be released, whichever calls it makes, and a library can be published. A first release or
+publish can take a few minutes, as it proves again those of the package's claims that it needs.
+Builds after that take seconds.
+
+`stet add` says that the package has about 100 unproved guards, which its claims may rule out. They
+do, and `stet prove` in the package's own folder shows it. The `must not panic` line that asks for
+that proof is in proved.stet, since in a module that you import it would stop a library from being
+published.
 
 Stet refuses to release a caller that says `must not panic`, as that line can't use this package's
 proofs. Write `must only panic explicitly` instead, and to cover the package's code too, give the
@@ -245,4 +251,5 @@ calling function `claim never panics except ["deep recursion"]`. A search goes a
 
 A proof that passes here can still fail in a caller. So after changing one, run
 slow/release_callers.sh, which releases both examples above and seven other programs, and
-slow/release_libraries.sh, which releases a library for each call. They take about 25 minutes.
+slow/release_libraries.sh, which releases and publishes a library for each call. They take about 15
+minutes each.

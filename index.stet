@@ -5,8 +5,6 @@
 
 pub module
 
-must not panic
-
 part index/saved
 
 import crc

@@ -1,4 +1,10 @@
 // Laws about several calls. This file is only here for its proofs, and users can't import it.
+
+// This covers the whole package, by way of the imports below. Keep it, and any other `must` line,
+// out of the modules that users import. Stet can't prove it again there once the package is a
+// dependency's dependency, so no library that used the package could be published.
+must not panic
+
 import crc
 import ./index { Index, Listed, ToOpen }
 import ./tremor { ExtraBits, Filter, build, has_right_checksum, load }

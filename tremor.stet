@@ -12,8 +12,6 @@
 
 pub module
 
-must not panic
-
 part proofs/tremor
 
 import crc

@@ -2,7 +2,6 @@
 //
 // A filter can't be cut, so a segment that drops its oldest events keeps them all, and moves its
 // start past them.
-must not panic
 
 import cursor { Cursor }
 import leb128

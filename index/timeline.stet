@@ -3,7 +3,6 @@
 // A filter can't be added to, or merged with another, as it has cut its times off. So a file that
 // grows is a row of segments, each of which is a filter's events. Its latest times wait in a plain
 // list until there are enough of them for another segment.
-must not panic
 
 import cursor { Cursor }
 import leb128

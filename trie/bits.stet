@@ -1,5 +1,4 @@
 // A growing row of bits, packed into words with the lowest bit first.
-must not panic
 
 import ../model/fields { bytes_of }
 import ../model/flags { bit_at, count_lowest, is_set, lowest, ones_in, rank_of, unpacked }

@@ -1,6 +1,5 @@
 // The labels of a level whose nodes have many edges: a bitmap for each node, with a bit for every
 // byte. An edge's number is the rank of its bit.
-must not panic
 
 import ../model/edges { is_ordered, marks_edges, node_of }
 import ../model/flags { bit_at, is_set, ones_in, rank_of, rank_grows, rank_skips_zeros }

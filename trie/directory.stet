@@ -1,6 +1,5 @@
 // Where the node below each of the front's slots is, in a sparse level whose nodes are wide. There
 // select would scan many words, so its answers are worked out once, for two bytes a slot.
-must not panic
 
 part proofs/directory
 

@@ -2,7 +2,6 @@
 //
 // It has a bitmap for every path that could lead to it, so a key's bit is found by a shift, and is
 // called its slot. Most ranges in a quiet file are then ruled out by one read from memory.
-must not panic
 
 part proofs/front
 

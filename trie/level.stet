@@ -1,7 +1,6 @@
 // One level of the trie, which branches on one byte of a key. Its nodes, edges and leaves are each
 // numbered from 0, in the order of their keys. There are no pointers, since the nth edge that has a
 // child leads to the nth node of the next level.
-must not panic
 
 import ../model/flags { is_set, rank_of }
 import ../model/paths { tail_of }

@@ -1,5 +1,4 @@
 // Builds what one run of a file's keys adds to each level of the trie.
-must not panic
 
 part proofs/piece
 

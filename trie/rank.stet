@@ -1,5 +1,4 @@
 // Rank: how many ones come before a position, in constant time.
-must not panic
 
 import ../model/flags { ones_in, rank_of }
 import ./bits { Bits, count_word, low_bits }

@@ -1,5 +1,4 @@
 // Packs a byte for each edge or leaf into a row of bits.
-must not panic
 
 import masks
 import ../model/fields { bit_in, loaded_bit, packed }

@@ -1,6 +1,5 @@
 // Select: where the nth one is. It's for bits whose ones are never far apart, since it scans
 // forward from a sample.
-must not panic
 
 import ../model/flags { is_set, lowest, ones_in, rank_of }
 import ./bits { Bits, count_word }

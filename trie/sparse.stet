@@ -1,6 +1,5 @@
 // The labels of a level whose nodes have few edges: a byte for each edge, in order, and a bit that
 // marks the first edge of each node.
-must not panic
 
 import masks
 import ../model/edges { are_less, count_less, is_rising, node_of }

@@ -1,7 +1,6 @@
 // A trie of keys, each written highest byte first and cut off once it differs from its neighbours.
 // A leaf keeps a few extra bits of what was cut off. It stands for every key that begins with its
 // bytes and those bits, which is where false alarms come from.
-must not panic
 
 part proofs/trie
 

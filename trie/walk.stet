@@ -1,6 +1,5 @@
 // Walks down the dense levels above the front, to find the path to each of its nodes, and the
 // leaves that are cut off before they get there.
-must not panic
 
 part proofs/walk
 
