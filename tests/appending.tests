@@ -65,3 +65,29 @@ test "a file's last time is known exactly, whether or not it's in a segment yet"
   expect archive.append("F", "", "", [last - 1]) fails :before_last
   archive.append("F", "", "", [last, last])
 }
+
+// The trim leaves few segments, and so more times waiting than would now make another.
+fn long_then_trimmed() -> Index {
+  var archive = grown(List.filled_by(100_000, at => 60_000 * at), 4, 0, 1)
+  archive.trim("F", "", "2", 5_700_000_000)
+  archive
+}
+
+test "an append with no times adds no false alarm to a long file that was trimmed" {
+  var archive = long_then_trimmed()
+  expect search(archive, "F 2", 5_999_880_001, 5_999_881_000) == ""
+  archive.append("F", "2", "3", [])
+  expect search(archive, "F 3", 5_999_880_001, 5_999_881_000) == ""
+}
+
+test "nor does it change any answer after a reload" {
+  before = Index.load(long_then_trimmed().save())
+  var after = copy before
+  after.append("F", "2", "3", [])
+  for time in 5_700_000_000..6_000_000_000 by 60_000 {
+    expect might_hold(after, "3", time + 1, time + 1000)
+      == might_hold(before, "2", time + 1, time + 1000)
+    expect might_hold(after, "3", time, time)
+    expect search(after, "F 2", time + 1, time + 1000) == "F stale"
+  }
+}
