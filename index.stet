@@ -22,6 +22,8 @@ type File { stamp: Text, timeline: Timeline }
 
 internal spec fn Index.stamp_of(self, name: Str) -> Text? { @files.get(name)?.stamp }
 
+spec fn Index.timeline_of(self, name: Str) -> Timeline? { @files.get(name)?.timeline }
+
 // What it keeps for this name is right for a file with these times.
 internal spec fn Index.knows(self, name: Str, times: [Int]) -> Bool {
   @files.get(name) is some(file) and file.timeline.is_of(times)
@@ -128,6 +130,9 @@ pub fn Index.append(edit self, name: Str, previous_stamp: Str, stamp: Str, times
   }
 
   claim @differs_only_in(name, old self)
+
+  // With no times, only the stamp changes.
+  claim if times.is_empty() { identical(@timeline_of(name), (old self).timeline_of(name)) }
 
   // It's refused for just these reasons, and with the first that applies.
   claim if (old self).stamp_of(name) is none {

@@ -275,6 +275,23 @@ pub fn trim_adds_no_false_alarm(
   after.is_empty() or not before.is_empty()
 }
 
+// After an append with no times, a file that's listed with its new stamp gets the answer that it
+// did with its previous one.
+pub fn empty_append_changes_no_answer(
+  edit archive: Index,
+  name: Str,
+  previous_stamp: Str,
+  stamp: Str,
+  from: Int,
+  to: Int,
+) -> Bool {
+  claim if succeeds { result }
+
+  before = archive.search(from, to, [Listed { name, stamp: previous_stamp }])
+  archive.append(name, previous_stamp, stamp, [])
+  archive.search(from, to, [Listed { name, stamp }]) == before
+}
+
 // An index that's been reloaded takes or refuses any step as the original does, and stays the same.
 pub fn same_indexes_stay_same(edit one: Index, edit other: Index, step: Step) -> Bool {
   proved require one.is_same_as(other)

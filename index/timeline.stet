@@ -89,6 +89,7 @@ pub fn Timeline.append(edit self, times: [Int], extra_bits: ExtraBits) {
   }
 
   claim @start() == ((old self).start() else times.first())
+  claim if times.is_empty() { identical(self, old self) }
 
   // Times that are in order with their neighbours are in order with all the rest.
   proof sorted_is_rising(times)
