@@ -31,6 +31,7 @@
 12. A trim adds no false alarm to a range that left the file out before it.
 13. A change that's recorded by appending, to the new stamp, and then trimming, keeping that stamp,
     hides no tremor, even between the two calls, or if they're refused.
+14. An append with no times changes nothing but the stamp.
 
 ## Other rules
 - A time is any Int, in whichever unit the archive uses. Neither a filter nor an index records it.

@@ -164,8 +164,8 @@ filter.
 A file that keeps its latest 5,000 events, gaining and losing one at a time, usually saves in 10 to
 13 KB. A trim takes a few microseconds. Dropped events keep their space until the last of their
 filter goes, so a file that was put whole stays that large until then. One that grew long before it
-was first trimmed has longer filters, and a longer list of latest times that's only packed by its
-next append. Trimmed to 5,000, a file of 100,000 can take 20 KB until that append, and then 14 KB.
+was first trimmed has longer filters, and a longer list of latest times that's only packed when it
+next gains one. Trimmed to 5,000, a file of 100,000 can take 20 KB until then, and 14 KB after.
 One of a million can take 40 KB, and then about 20 KB until it has dropped a few thousand more.
 
 ## What's proved, and what's tested
@@ -192,7 +192,8 @@ And of the index:
   before its first, unless the file was trimmed.
 - **After a trim, a range that ends before its instant never gives the file as might hold,** unless
   a later put or append gives the file a time that early.
-- **A trim adds no false alarm** to a range that left the file out before it. A later append may.
+- **A trim adds no false alarm** to a range that left the file out before it. Gaining times may.
+- An append with no times changes nothing but the stamp, and so no answer.
 - `put` refuses exactly the lists that are out of order. `append` refuses for just its four reasons,
   and `trim` for its two, with the first that applies. A refusal changes nothing, and no call
   changes another name's file.
@@ -202,8 +203,8 @@ And of the index:
   never loads as a filter, nor a saved filter as an index.
 - No call panics, and each one ends, even for bytes that are forged with the right checksum.
 
-That a trim adds no false alarm, and that a reload changes no answer, are proved for a search that
-lists one file. The other rules about a search are proved for any listing.
+That a trim adds no false alarm, and that a reload or an empty append changes no answer, are proved
+for a search that lists one file. The other rules about a search are proved for any listing.
 
 The proofs don't cover running out of memory, and they trust the claims of Stet's own libraries.
 `stet prove` says it assumes that the code which the claims call returns. Every guard is proved too,

@@ -91,6 +91,9 @@ pub fn Timeline.append(edit self, times: [Int], extra_bits: ExtraBits) {
   claim @start() == ((old self).start() else times.first())
   claim if times.is_empty() { identical(self, old self) }
 
+  // A trim can leave enough times waiting for a segment, and making it would add false alarms.
+  if times.is_empty() { return }
+
   // Times that are in order with their neighbours are in order with all the rest.
   proof sorted_is_rising(times)
   @waiting.extend(times)
