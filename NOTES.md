@@ -1,12 +1,7 @@
 # Notes
 
 ## Open questions about the spec
-- **How soon must events that were appended a few at a time give back their space?** It's taken that
-  they may wait for the rest of their filter, as those of one call may. That's 256 events, or more
-  in a long file. A filter can't be cut, and shorter ones would change an untrimmed file's answers.
-- **Do the 3 bytes hold from a file's very first trim?** They're taken not to until what was put
-  whole has gone, nor at first for a file that grew far past 5,000. The README has figures. Packing
-  that file's latest times in the trim would save space, but would break rule 12.
+None.
 
 ## Rules that must always hold
 1. A range that contains a tremor is never called empty, even if the tremor is exactly on an
@@ -57,14 +52,18 @@
 - A file that a trim leaves with no events is like one that was put with none, so it can be given
   any times, even those before the trim's instant.
 - Dropped events give back their space, though those that came in one call may keep it until the
-  last of them goes.
+  last of them goes. Those that came a few at a time may wait for the rest of their filter, which is
+  256 events, or more in a long file.
 - With the default bits, a realistic file of 5,000 events or more that was appended one at a time
   takes at most 3 bytes an event saved, and under 4% of empty ranges placed at random are false
   alarms, even if the index was saved and loaded between appends.
 - A realistic file that keeps 5,000 events, gaining and losing one at a time, also stays within 3
-  bytes for each, saved.
-- Those 3 bytes don't cover events that all come in near-identical pairs, a long name or stamp, or a
-  file of under 5,000 events. A file that grew takes more memory than one that was put.
+  bytes for each, saved. That's not until what was put whole has gone, nor at first for a file that
+  grew far past 5,000.
+- Those 3 bytes don't cover events that all come in near-identical pairs, a sparse catalog with many
+  aftershocks within a second of each other, a long name or stamp, or a file of under 5,000 events.
+  A file that grew takes more memory than one that was put.
+- The 4% doesn't cover evenly or nearly evenly spaced events, when ranges are long beside the gap.
 - A million single appends take seconds at most, as do 1,000 searches of 2,000 files.
 - A release from before there were trims may refuse an index with a trimmed file, as malformed.
 - A saved index is refused if it's added to, and never loads as a filter, nor a filter as an index.

@@ -128,8 +128,9 @@ there about double when it's busy.
 
 As the last row shows, a range that just misses an event is usually a false alarm, since the event's
 last bits were cut off. The rate also depends on where the usual gap between events falls in a byte,
-and is nearly 3% if they're 4 s apart on average, or 6% if they're exactly that. Events that all come
-in near-identical pairs need longer paths, and can cost about 4 bytes each saved, and 4.5 in memory.
+and is nearly 3% if they're 4 s apart on average, or 6% if they're exactly that, and more for long
+ranges. Events that all come in near-identical pairs need longer paths, and can cost about 4 bytes
+each saved, and 4.5 in memory.
 
     stet build bench/archive.stet -o tmp/archive && tmp/archive
 
@@ -167,6 +168,13 @@ filter goes, so a file that was put whole stays that large until then. One that 
 was first trimmed has longer filters, and a longer list of latest times that's only packed when it
 next gains one. Trimmed to 5,000, a file of 100,000 can take 20 KB until then, and 14 KB after.
 One of a million can take 40 KB, and then about 20 KB until it has dropped a few thousand more.
+
+Two kinds of catalog do worse than the figures above:
+- **A sparse one with many aftershocks within a second of each other** can take over 3 bytes an
+  event. One in milliseconds peaked at 16.3 KB for 5,000 events.
+- **Evenly or nearly evenly spaced events** can raise far more than 4% false alarms, when ranges are
+  long beside the gap. With an event every hour, in microseconds, 15% of empty 50-minute ranges were
+  false alarms in a grown file, and 31% in one that was put. With 6 extra bits, those were 4% and 8%.
 
 ## What's proved, and what's tested
 Proved of the code that ships, for every input:
@@ -225,9 +233,9 @@ Only tested:
   is checked against examples that are worked by hand, and one from before there were trims.
 - That a file which is appended one event at a time takes at most 3 bytes each from the 5,000th on,
   with under 4% false alarms. That's tried on steady, clustered and evenly spaced events, in
-  nanoseconds, at gaps from a second to a day, with ranges a tenth of a gap long. Longer ranges among
-  evenly spaced events can pass 4%. A million appends, and 1,000 searches of 2,000 files, each have to
-  take under 10 s (test/grown_index.stet).
+  nanoseconds, at gaps from a second to a day, with ranges a tenth of a gap long. Neither figure holds
+  for every catalog, as the two above show. A million appends, and 1,000 searches of 2,000 files,
+  each have to take under 10 s (test/grown_index.stet).
 - That dropped events give back their space. On the same kinds of events, a file that starts empty,
   grows to 5,000, and then gains and loses one at a time has to stay within 15,000 bytes. One that's
   put with its first 5,000 can reach 20 KB before they've gone.

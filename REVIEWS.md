@@ -1,6 +1,8 @@
 # Reviews
 
 ## Second review of the index and of trim, 2027-01-07
+Both bugs have since been fixed, and the scripts in slow/ test them. The README now says how to
+record a change that gains and drops events, and the owner has accepted the other two limits.
 
 ### Bugs
 **1. A program that only starts an empty index can't be released.** After `stet new . tool empty` and
@@ -79,6 +81,7 @@ loads a filter, for one that appends and trims, and when the package came from i
   under 2.4 bytes an event.
 
 ## Review of the index and of trim, 2027-01-07
+The bug has since been fixed, and the owner has accepted these limits.
 
 ### Bug
 **After a trim, an append with no times can add false alarms.** It's minor, and hides no tremor.

@@ -106,7 +106,7 @@ pub fn Timeline.append(edit self, times: [Int], extra_bits: ExtraBits) {
 }
 
 // It keeps one more bit than a lone filter would. With the default 4, that takes the false alarms
-// of evenly spaced events from 6% down to 3%.
+// of short ranges among evenly spaced events from 6% down to 3%.
 fn segment_of(times: [Int], extra_bits: ExtraBits) -> Segment {
   proved require times.size > 0 and times.is_sorted()
   claim result.start == times[0] and result.last() == times[times.size - 1]
