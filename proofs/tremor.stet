@@ -10,8 +10,6 @@ proof fn span_reads_back(events: Events, bytes: [u8]) {
       and agrees(bytes[span_size..], trie_bytes(events.trie.levels))
   }
 
-  unfold events.bytes()
-  agrees_by_parts(bytes, events.span_bytes(), trie_bytes(events.trie.levels))
   fields.same_bytes(events.span_bytes().load_le64(0), u64.wrap(events.first))
   fields.same_bytes(events.span_bytes().load_le64(8), u64.wrap(events.last))
 }
@@ -28,12 +26,8 @@ proof fn cut_parts_are(filter: Filter, part: [u8]) {
   }
 
   unfold agrees(part, magic.bytes + [filter.version()] + filter.body())
-  if end > header_size { unfold agrees(part[header_size..end], filter.body()) }
   if end == header_size and part[magic.size] == format_version and filter.events is some(events) {
     unfold events.bytes()
-    prove part[..end] == magic.bytes + [format_version]
-    prove crc.crc32_of(0, magic.bytes + [format_version]) == empty_checksum
     prove every k in 0..4 { part[end + k] == byte_of(u64.wrap(events.first), k) }
-    prove part.load_le32(end) == u32.wrap(events.first)
   }
 }

@@ -178,7 +178,6 @@ pub proof fn node_is_found(nodes: Directory, links: Links, labels: [u8], slot: I
     is_node(links.starts, links.node(slot), start, start + size)
   }
 
-  unfold nodes.is_for(links)
   slot_is_linked(links, slot)
   positions_grow(links, slot / 32 * 32, slot)
   positions_grow(links, slot, slot + 1)

@@ -57,10 +57,6 @@ spec fn base_at(positions: [u16], index: Int) -> Int {
 pub proof fn links_decide(one: Directory, other: Directory, links: Links) {
   require one.is_for(links), other.is_for(links)
   claim identical(one, other)
-
-  unfold one.is_for(links)
-  unfold other.is_for(links)
-  prove one.positions == other.positions
 }
 
 // A node starts at `at`, or else it's the one after the last, and that's the level's end.

@@ -53,8 +53,6 @@ pub proof fn levels_decide_trie(one: Trie, other: Trie) {
   require one.levels == other.levels, one.largest_key == other.largest_key
   claim identical(one, other)
 
-  unfold is_top_for(one.top, one.levels, one.lower, one.largest_key)
-  unfold is_top_for(other.top, other.levels, other.lower, other.largest_key)
   if one.top is some(top)
       and top.directory is some(nodes)
       and other.top?.directory is some(others)
