@@ -176,6 +176,11 @@ Two kinds of catalog do worse than the figures above:
   long beside the gap. With an event every hour, in microseconds, 15% of empty 50-minute ranges were
   false alarms in a grown file, and 31% in one that was put. With 6 extra bits, those were 4% and 8%.
 
+The 3 bytes an event also leave out a long name or stamp, and a file of under 5,000 events.
+
+A filter that's altered and given a new checksum may load, and hide tremors. One in four billion of an
+earlier release's filters passes for an empty one if it's cut to exactly 9 bytes.
+
 ## What's proved, and what's tested
 Proved of the code that ships, for every input:
 - **A range that has a tremor in it or on an endpoint is never called empty,** whichever way round

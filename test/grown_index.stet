@@ -1,4 +1,4 @@
-// Holds an index whose files gain and lose an event at a time to the figures in NOTES.md.
+// Holds an index whose files gain and lose an event at a time to the figures in README.md.
 import tremor/index { Index }
 import ../bench/catalog { Kind, day, minute, second }
 import ../bench/growth
