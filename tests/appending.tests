@@ -66,6 +66,16 @@ test "a file's last time is known exactly, whether or not it's in a segment yet"
   archive.append("F", "", "", [last, last])
 }
 
+test "appended times are exact until the 256th packs them into a segment" {
+  var archive = Index.new()
+  archive.put("F", "1", [])
+  for at in 0..255 { archive.append("F", "1", "1", [60_000 * at]) }
+  expect search(archive, "F 1", 60_001, 60_002) == ""
+  archive.append("F", "1", "1", [15_300_000])
+  expect search(archive, "F 1", 60_001, 60_002) == "F might hold"
+  expect search(archive, "F 1", 80_000, 100_000) == ""
+}
+
 // The trim leaves few segments, and so more times waiting than would now make another.
 fn long_then_trimmed() -> Index {
   var archive = grown(List.filled_by(100_000, at => 60_000 * at), 4, 0, 1)

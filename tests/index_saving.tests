@@ -87,6 +87,24 @@ test "a refusal says what's wrong" {
   expect "{LoadError.damaged}" == "the index is damaged, cut short or added to"
 }
 
+fn refusal_of(saved: [u8]) -> Text {
+  _ = Index.load(saved) catch e { return "{e}" }
+  panic("the index loaded")
+}
+
+test "no bytes aren't an index, and just its first four are one that's cut short" {
+  expect refusal_of([]) == "this isn't a saved tremor index"
+  expect refusal_of("TRMX") == "the index is damaged, cut short or added to"
+}
+
+test "an index never has the version 129 that a filter can" {
+  saved = Index.new().save()
+  var bytes = copy saved[..saved.size - 4]
+  bytes[4] = 129
+  expect refusal_of(with_checksum(bytes))
+    == "the index is in format 129, which this version can't read"
+}
+
 test "parts that don't fit together are refused, even with the right checksum" {
   file = file_with([[1, 5], [5, 9]], [9, 9])
   expect Index.load(saved_with([4, 1] + file)).save() == saved_with([4, 1] + file)

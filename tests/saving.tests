@@ -79,6 +79,27 @@ test "a refusal says what's wrong" {
   expect "{tremor.LoadError.damaged}" == "the filter is damaged or cut short"
 }
 
+fn refusal_of(saved: [u8]) -> Text {
+  _ = tremor.load(saved) catch e { return "{e}" }
+  panic("the filter loaded")
+}
+
+test "no bytes aren't a filter, and just its first four are one that's cut short" {
+  expect refusal_of([]) == "this isn't a saved tremor filter"
+  expect refusal_of("TRMR") == "the filter is damaged or cut short"
+}
+
+test "a filter with another version byte is refused, even with the right checksum" {
+  saved = tremor.build([1000, 52_000]).save()
+  var bytes = copy saved[..saved.size - 4]
+  bytes[4] = 129
+  expect refusal_of(with_checksum(bytes))
+    == "the filter's checksum is right, but its parts don't fit together"
+  bytes[4] = 2
+  expect refusal_of(with_checksum(bytes))
+    == "the filter is in format 2, which this version can't read"
+}
+
 test "parts that don't fit together are refused, even with the right checksum" {
   (at, byte) = each(
     (0, 9),      // More extra bits than a key has.

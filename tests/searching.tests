@@ -1,5 +1,5 @@
 import tremor { ExtraBits, OutOfOrder }
-import tremor/index { Index, Listed, ToOpen }
+import tremor/index { AppendError, Index, Listed, ToOpen }
 import ./archives { might_hold, search, three_files }
 import ./model
 import ./samples { Gaps }
@@ -20,6 +20,15 @@ test "a stale or unknown file is returned whatever the range, and an unlisted on
   expect archive.search(Int.min_value(), Int.max_value(), []).is_empty()
 }
 
+test "a file that's listed twice is returned twice" {
+  var archive = Index.new()
+  archive.put("F", "1", [1000, 2000])
+  listing = "F 1, G 1, F 1, G 1"
+  expect search(archive, listing, 1000, 1000)
+    == "F might hold, G not indexed, F might hold, G not indexed"
+  expect search(archive, listing, 2001, 3000) == "G not indexed, G not indexed"
+}
+
 test "removing a file forgets it, and putting one replaces it" {
   var archive = three_files()
   archive.remove("B")
@@ -27,6 +36,19 @@ test "removing a file forgets it, and putting one replaces it" {
   archive.put("A", "a9", [7])
   expect search(archive, "A a9, B b1", 52_000, 52_000) == "B not indexed"
   expect search(archive, "A a9, B b1", 7, 7) == "A might hold, B not indexed"
+}
+
+test "an index whose files are all removed is like a new one" {
+  var archive = Index.new()
+  archive.put("F", "1", [1000, 2000])
+  archive.put("G", "1", [5])
+  archive.append("G", "1", "2", [6])
+  archive.trim("G", "2", "2", 6)
+  archive.remove("F")
+  archive.remove("G")
+  expect archive.save() == Index.new().save() and archive.save().size == 19
+  expect archive.append("G", "2", "3", [7]) fails :unknown_name
+  expect "{AppendError.unknown_name}" == "the index has no file with this name"
 }
 
 test "a put that's out of order is refused, and changes nothing" {

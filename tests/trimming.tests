@@ -1,5 +1,5 @@
 import tremor { ExtraBits }
-import tremor/index { Index, TrimError }
+import tremor/index { AppendError, Index, TrimError }
 import ./archives { grown, might_hold, search }
 import ./model
 import ./samples { Gaps }
@@ -47,6 +47,19 @@ test "a trimmed file takes appends as before, and can be trimmed again" {
   archive.trim("A", "a4", "a5", 9_000_001)
   expect search(archive, "A a5", 0, 9_000_000) == ""
   expect search(archive, "A a5", 15_000_000, 15_000_000) == "A might hold"
+}
+
+test "putting a trimmed file again forgets its trim and its last time" {
+  var archive = Index.new()
+  archive.put("F", "1", [1000, 2000, 3000])
+  archive.trim("F", "1", "2", 2000)
+  archive.put("F", "3", [1000, 2000])
+  expect search(archive, "F 3", 1000, 1000) == "F might hold"
+  expect search(archive, "F 3", 2001, 3000) == ""
+  expect archive.append("F", "3", "4", [1999]) fails :before_last
+  expect "{AppendError.before_last}" == "a new time is earlier than the file's last"
+  archive.append("F", "3", "4", [2500])
+  expect search(archive, "F 4", 2500, 2500) == "F might hold"
 }
 
 test "a file with no events left is never opened, until it gains one" {
