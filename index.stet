@@ -20,14 +20,8 @@ pub type Index { extra_bits: ExtraBits, files: Map<Text, File> }
 
 type File { stamp: Text, timeline: Timeline }
 
+// The claims describe a file by its stamp, the times that it has, its start and its last time.
 internal spec fn Index.stamp_of(self, name: Str) -> Text? { @files.get(name)?.stamp }
-
-spec fn Index.timeline_of(self, name: Str) -> Timeline? { @files.get(name)?.timeline }
-
-// What it keeps for this name is right for a file with these times.
-internal spec fn Index.knows(self, name: Str, times: [Int]) -> Bool {
-  @files.get(name) is some(file) and file.timeline.is_of(times)
-}
 
 // No search leaves the file out of a range that has this time.
 internal spec fn Index.has_time(self, name: Str, time: Int) -> Bool {
@@ -36,6 +30,11 @@ internal spec fn Index.has_time(self, name: Str, time: Int) -> Bool {
 
 // No range that ends before this gives the file as might hold. It's none if the file has no events.
 internal spec fn Index.start_of(self, name: Str) -> Int? { (try @files.get(name)).timeline.start() }
+
+// The exact time of the file's last event, or none if it has no events.
+internal spec fn Index.last_of(self, name: Str) -> Int? { (try @files.get(name)).timeline.last() }
+
+spec fn Index.timeline_of(self, name: Str) -> Timeline? { @files.get(name)?.timeline }
 
 internal spec fn Index.differs_only_in(self, name: Str, before: Index) -> Bool {
   @extra_bits == before.extra_bits and every other: Text {
@@ -99,8 +98,15 @@ pub fn Index.put(edit self, name: Str, stamp: Str, times: [Int]) fails OutOfOrde
   claim terminates
   claim fails == not times.is_sorted()
   claim if fails { identical(self, old self) }
-  claim if succeeds { @stamp_of(name) == stamp and @knows(name, times) }
-  claim if succeeds { @start_of(name) == times.first() }
+  claim if succeeds { @stamp_of(name) == stamp }
+  claim if succeeds {
+    every time in times { @has_time(name, time) }
+  }
+
+  claim if succeeds {
+    @start_of(name) == times.first() and @last_of(name) == times.last()
+  }
+
   claim @differs_only_in(name, old self)
 
   timeline = Timeline.of(times, @extra_bits)
@@ -117,16 +123,13 @@ pub fn Index.append(edit self, name: Str, previous_stamp: Str, stamp: Str, times
     (old self).stamp_of(name) == previous_stamp and @stamp_of(name) == stamp
   }
 
-  claim every earlier: List<Int> {
-    if succeeds and (old self).knows(name, earlier) { @knows(name, earlier + times) }
-  }
-
   claim every time: Int {
     if succeeds and ((old self).has_time(name, time) or times.has(time)) { @has_time(name, time) }
   }
 
   claim if succeeds {
     @start_of(name) == ((old self).start_of(name) else times.first())
+      and @last_of(name) == (times.last() else (old self).last_of(name))
   }
 
   claim @differs_only_in(name, old self)
@@ -141,16 +144,10 @@ pub fn Index.append(edit self, name: Str, previous_stamp: Str, stamp: Str, times
     fails :wrong_stamp
   } else if not times.is_sorted() {
     fails :out_of_order(at) and is_first_fall(times, at)
+  } else if (old self).last_of(name) is some(last) and times.first() is some(next) and next < last {
+    fails :before_last
   } else {
-    every earlier: List<Int> {
-      if (old self).knows(name, earlier) {
-        if earlier.last() is some(last) and times.first() is some(next) and next < last {
-          fails :before_last
-        } else {
-          succeeds
-        }
-      }
-    }
+    succeeds
   }
 
   edit file = @files.get(name) else fail :unknown_name
@@ -178,18 +175,18 @@ pub fn Index.trim(edit self, name: Str, previous_stamp: Str, stamp: Str, instant
     succeeds and @stamp_of(name) == stamp
   }
 
-  claim every earlier: List<Int> {
-    if succeeds and (old self).knows(name, earlier) {
-      @knows(name, earlier.filter(time => time >= instant))
-    }
-  }
-
   claim every time: Int {
     if time >= instant and (old self).has_time(name, time) { @has_time(name, time) }
   }
 
   claim if succeeds and @start_of(name) is some(start) {
     (old self).start_of(name) is some(before) and start >= max(before, instant)
+  }
+
+  claim if succeeds and (old self).last_of(name) is some(last) and last >= instant {
+    @last_of(name) == last
+  } else if succeeds {
+    @last_of(name) is none
   }
 
   claim @differs_only_in(name, old self)
@@ -242,9 +239,8 @@ internal spec fn Index.is_right(self, reason: Reason?, listed: Listed, from: Int
   }
 
   start = @start_of(listed.name) else return false
-  reason == :might_hold and start <= late and every times: List<Int> {
-    if @knows(listed.name, times) { times.size > 0 and early <= times[times.size - 1] }
-  }
+  last = @last_of(listed.name) else return false
+  reason == :might_hold and start <= late and early <= last
 }
 
 fn Index.reason_to_open(self, listed: Listed, from: Int, to: Int) -> Reason? {

@@ -46,11 +46,6 @@ pub spec fn Timeline.has_time(self, time: Int) -> Bool {
 // The file's first time, or after a trim, an instant from the trim's up to that time.
 pub spec fn Timeline.start(self) -> Int? { @segments.first()?.start else @waiting.first() }
 
-// It has each of a file's times, and knows the last exactly.
-pub spec fn Timeline.is_of(self, times: [Int]) -> Bool {
-  @last() == times.last() and every time in times { @has_time(time) }
-}
-
 // This is `might_hold`'s answer, with no search.
 pub spec fn Timeline.raises_alarm(self, early: Int, late: Int) -> Bool {
   early <= late
@@ -64,13 +59,25 @@ const min_segment_size = 256
 
 pub fn Timeline.of(times: [Int], extra_bits: ExtraBits) -> Timeline fails OutOfOrder {
   claim fails == not times.is_sorted()
-  claim if succeeds { result.is_of(times) and result.start() == times.first() }
+  claim if succeeds {
+    every time in times { result.has_time(time) }
+  }
+
+  claim if succeeds {
+    result.start() == times.first() and result.last() == times.last()
+  }
 
   events = tremor.build(times, extra_bits).events else return Timeline { segments: [], waiting: [] }
   Timeline { segments: [Segment.new(events)], waiting: [] }
 }
 
-pub fn Timeline.last(self) -> Int? { @waiting.last() else @segments.last()?.last() }
+pub fn Timeline.last(self) -> Int? {
+  claim every time: Int {
+    if @has_time(time) { result is some(last) and time <= last }
+  }
+
+  @waiting.last() else @segments.last()?.last()
+}
 
 // Says whether some times that are in order can be appended.
 pub fn Timeline.can_precede(self, times: [Int]) -> Bool {
@@ -80,15 +87,12 @@ pub fn Timeline.can_precede(self, times: [Int]) -> Bool {
 
 pub fn Timeline.append(edit self, times: [Int], extra_bits: ExtraBits) {
   proved require times.is_sorted() and @can_precede(times)
-  claim every earlier: List<Int> {
-    if (old self).is_of(earlier) { @is_of(earlier + times) }
-  }
-
   claim every time: Int {
     if (old self).has_time(time) or times.has(time) { @has_time(time) }
   }
 
   claim @start() == ((old self).start() else times.first())
+  claim @last() == (times.last() else (old self).last())
   claim if times.is_empty() { identical(self, old self) }
 
   // A trim can leave enough times waiting for a segment, and making it would add false alarms.
@@ -119,10 +123,6 @@ fn segment_of(times: [Int], extra_bits: ExtraBits) -> Segment {
 // Drops the times before an instant. A segment's space comes back when the last of its events goes.
 // The times that wait stay exact, as making a segment of them would add false alarms.
 pub fn Timeline.trim(edit self, instant: Int) {
-  claim every earlier: List<Int> {
-    if (old self).is_of(earlier) { @is_of(earlier.filter(time => time >= instant)) }
-  }
-
   claim every time: Int {
     if time >= instant and (old self).has_time(time) { @has_time(time) }
   }
@@ -130,6 +130,8 @@ pub fn Timeline.trim(edit self, instant: Int) {
   claim if @start() is some(start) {
     (old self).start() is some(before) and start >= max(before, instant)
   }
+
+  claim @last() == if (old self).last() is some(last) and last >= instant { last } else { none }
 
   // It adds no false alarm.
   claim every early: Int {
