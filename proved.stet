@@ -9,6 +9,8 @@ import crc
 import ./index { Index, Listed, ToOpen }
 import ./tremor { ExtraBits, Filter, build, has_right_checksum, load }
 
+// ---- A lone filter
+
 // A range that has a tremor in it, or on an endpoint, is never called empty.
 pub fn hides_no_tremor(times: [Int], extra_bits: ExtraBits, from: Int, to: Int) -> Bool {
   claim if succeeds and any time in times { from <= time <= to or to <= time <= from } { result }
@@ -56,46 +58,11 @@ pub proof fn one_bad_byte_is_caught(saved: [u8], at: Int, byte: u8) {
   if at < saved.size - 4 { crc.crc32_shows_change(0, saved[..saved.size - 4], at, byte) }
 }
 
-// Any index that's saved can be loaded, and then keeps just what it did.
-pub fn index_reloads_as_it_was(archive: Index) -> Index {
-  claim succeeds and result.is_same_as(archive)
+// ---- An index's answers
 
-  Index.load(archive.save())
-}
-
-// A saved index is refused if it's cut short anywhere, or if anything is added to its end.
-pub fn index_is_refused_at_another_size(archive: Index, kept: Size, added: [u8]) -> Bool {
-  claim result
-
-  saved = archive.save()
-  if kept < saved.size and loads_as_index(saved[..kept]) { return false }
-  added.is_empty() or not loads_as_index(saved + added)
-}
-
-// It's refused if any one byte is changed.
-pub fn index_is_refused_with_a_bad_byte(archive: Index, at: Size, byte: u8) -> Bool {
-  claim result
-
-  var saved = archive.save()
-  if at >= saved.size or saved[at] == byte { return true }
-  proof one_bad_byte_is_caught(saved, at, byte)
-  saved[at] = byte
-  not loads_as_index(saved)
-}
-
-// A saved index and a saved filter never load as each other.
-pub fn are_never_mixed_up(archive: Index, filter: Filter) -> Bool {
-  claim result
-
-  _ = load(archive.save()) catch _ { return not loads_as_index(filter.save()) }
-  false
-}
-
-fn loads_as_index(saved: [u8]) -> Bool {
-  _ = Index.load(saved) catch _ { return false }
-  true
-}
-
+// One call that changes an index, or a save and a load. A law about a list of steps covers every
+// history that an index can have, so a new call that edits one needs a case here. The texts are the
+// file's name, any previous stamp and the new stamp, as in the calls.
 pub type Step =
   | put(Text, Text, List<Int>)
   | append(Text, Text, Text, List<Int>)
@@ -103,6 +70,7 @@ pub type Step =
   | remove(Text)
   | reload
 
+// Makes the call, and returns false if it's refused.
 fn Step.is_taken_by(self, edit archive: Index) -> Bool {
   match self {
     :put(name, stamp, times) => archive.put(name, stamp, times)
@@ -292,7 +260,16 @@ pub fn empty_append_changes_no_answer(
   archive.search(from, to, [Listed { name, stamp }]) == before
 }
 
-// An index that's been reloaded takes or refuses any step as the original does, and stays the same.
+// ---- A saved index
+
+// Any index that's saved can be loaded, and then keeps just what it did.
+pub fn index_reloads_as_it_was(archive: Index) -> Index {
+  claim succeeds and result.is_same_as(archive)
+
+  Index.load(archive.save())
+}
+
+// The reloaded index takes or refuses any step as the original does, and stays the same.
 pub fn same_indexes_stay_same(edit one: Index, edit other: Index, step: Step) -> Bool {
   proved require one.is_same_as(other)
   claim result and one.is_same_as(other)
@@ -312,4 +289,37 @@ pub fn same_indexes_answer_alike(
   claim result
 
   one.search(from, to, [listed]) == other.search(from, to, [listed])
+}
+
+// A saved index is refused if it's cut short anywhere, or if anything is added to its end.
+pub fn index_is_refused_at_another_size(archive: Index, kept: Size, added: [u8]) -> Bool {
+  claim result
+
+  saved = archive.save()
+  if kept < saved.size and loads_as_index(saved[..kept]) { return false }
+  added.is_empty() or not loads_as_index(saved + added)
+}
+
+// It's refused if any one byte is changed.
+pub fn index_is_refused_with_a_bad_byte(archive: Index, at: Size, byte: u8) -> Bool {
+  claim result
+
+  var saved = archive.save()
+  if at >= saved.size or saved[at] == byte { return true }
+  proof one_bad_byte_is_caught(saved, at, byte)
+  saved[at] = byte
+  not loads_as_index(saved)
+}
+
+// A saved index and a saved filter never load as each other.
+pub fn are_never_mixed_up(archive: Index, filter: Filter) -> Bool {
+  claim result
+
+  _ = load(archive.save()) catch _ { return not loads_as_index(filter.save()) }
+  false
+}
+
+fn loads_as_index(saved: [u8]) -> Bool {
+  _ = Index.load(saved) catch _ { return false }
+  true
 }
