@@ -2,9 +2,8 @@ import crc
 import tremor
 import tremor/index { Index, Listed, LoadError }
 import ./archives { search, three_files }
+import ./plain_writer { with_checksum }
 import ./samples
-
-fn with_checksum(bytes: [u8]) -> List<u8> { concat([bytes, crc.crc32(0, bytes).le_bytes()]) }
 
 fn saved_with(body: [u8]) -> List<u8> {
   with_checksum(concat(["TRMX", [u8(1)], u64(body.size).le_bytes(), body]))

@@ -24,9 +24,11 @@ pub fn saved_of(times: [Int], extra_bits: Int, is_dense: fn(Shape) -> Bool) -> L
     write_trie(times, extra_bits, is_dense, edit out)
   }
 
-  out.put_le32(crc.crc32(0, out))
-  out
+  with_checksum(out)
 }
+
+// A saved filter ends this way, and so does a saved index.
+pub fn with_checksum(bytes: [u8]) -> List<u8> { concat([bytes, crc.crc32(0, bytes).le_bytes()]) }
 
 fn write_trie(times: [Int], extra_bits: Int, is_dense: fn(Shape) -> Bool, edit out: List<u8>) {
   var keys = times.map(time => u64(i128(time) - i128(times[0])))

@@ -1,6 +1,5 @@
-import crc
 import tremor { ExtraBits }
-import ./plain_writer
+import ./plain_writer { with_checksum }
 import ./samples { Gaps }
 
 // The keys are 00 00, 00 35 and 02 ab.
@@ -17,8 +16,6 @@ const three_trie: List<u8> = [
 fn mixed_times() -> List<Int> {
   (List.filled_by(60, index => index * 250_007) + [1, 700, 250_008]).sorted()
 }
-
-fn with_checksum(bytes: [u8]) -> List<u8> { concat([bytes, crc.crc32(0, bytes).le_bytes()]) }
 
 fn saved_with(span: [u8], trie: [u8]) -> List<u8> {
   with_checksum(concat(["TRMR", [u8(1)], span, trie]))
