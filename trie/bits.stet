@@ -96,12 +96,6 @@ pub simd fn Bits.count_ones(self) -> Size {
   ones
 }
 
-pub inline fn Bits.push(edit self, bit: Bool) {
-  @words[@size >> 6] |= u64(Int(bit)) << (@size & 63)
-  @size += 1
-  if @size & 63 == 0 { @words.push(0) }
-}
-
 // Returns the number that's held in `width` bits from `at`.
 pub inline fn Bits.field(self, at: Int, width: Width) -> u64 {
   require 0 <= at <= @size - width

@@ -1,10 +1,11 @@
+// Packs the flags one at a time, with none of the code that the tests check.
 pub fn bits_of(flags: [Bool]) -> Bits {
-  var bits = Bits.zeros(0)
-  for flag in flags { bits.push(flag) }
-  bits
+  var words = List.filled(flags.size / 64 + 1, u64(0))
+  for at, flag in flags { words[at / 64] |= u64(Int(flag)) << (at % 64) }
+  Bits { words, size: flags.size }
 }
 
-test "bits read back as they were pushed" (pattern: List<Bool>) {
+test "bits read back as they were packed" (pattern: List<Bool>) {
   flags = pattern.repeat(9)  // This makes most of them cross a word.
   bits = bits_of(flags)
   expect List.filled_by(bits.size, at => bits.has(at)) == flags

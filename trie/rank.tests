@@ -1,7 +1,7 @@
+import ./bits { bits_of }
+
 fn expect_ranks(flags: [Bool]) {
-  var bits = Bits.zeros(0)
-  for flag in flags { bits.push(flag) }
-  ranked = Ranked.new(bits)
+  ranked = Ranked.new(bits_of(flags))
 
   var ones = 0
   for at, flag in flags {

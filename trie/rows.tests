@@ -1,8 +1,4 @@
-fn bits_of(flags: [Bool]) -> Bits {
-  var bits = Bits.zeros(0)
-  for flag in flags { bits.push(flag) }
-  bits
-}
+import ./bits { bits_of }
 
 // What lies past the items mustn't reach the row.
 fn with_junk(items: [u8]) -> List<u8> { concat([items, List.filled(64, u8(255))]) }

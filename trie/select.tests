@@ -1,11 +1,12 @@
+import ./bits { bits_of }
+
 fn expect_selects(flags: [Bool]) {
-  var bits = Bits.zeros(0), positions = List<Int>()
+  var positions = List<Int>()
   for at, flag in flags {
-    bits.push(flag)
     if flag { positions.push(at) }
   }
 
-  selectable = Selectable.new(bits)
+  selectable = Selectable.new(bits_of(flags))
   expect selectable.ones == positions.size
   for n, position in positions {
     expect selectable.select(n) == position
@@ -34,8 +35,6 @@ test "each one of a word is found" (word: u64) {
 }
 
 test "an estimate is exact for evenly spaced ones" {
-  var bits = Bits.zeros(0)
-  for at in 0..640 { bits.push(at % 10 == 0) }
-  selectable = Selectable.new(bits)
+  selectable = Selectable.new(bits_of(List.filled_by(640, at => at % 10 == 0)))
   for n in 0..64 { expect selectable.estimate(n) == 10 * n }
 }

@@ -1,8 +1,9 @@
+import ./bits { bits_of }
+
 test "a span stays inside its node, however wide that is" {
   width = each(1, 2, 31, 32, 33, 64, 65, 128)
   middle = List.filled_by(width, index => u8(2 * index))
-  var starts = Bits.zeros(0)
-  for edge in 0..width + 2 { starts.push(edge <= 1 or edge == width + 1) }
+  starts = bits_of(List.filled_by(width + 2, edge => edge <= 1 or edge == width + 1))
   sparse = Sparse.new(concat([[u8(200)], middle, [u8(255)]]), starts)
 
   for low in 0..256 {
