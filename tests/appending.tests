@@ -1,6 +1,7 @@
 import tremor { ExtraBits }
 import tremor/index { AppendError, Index }
-import ./archives { grown, might_hold, search, three_files }
+import ../bench/growth { grow }
+import ./archives { might_hold, search, three_files }
 import ./model
 import ./samples { Gaps }
 
@@ -35,10 +36,12 @@ test "an append is refused with the first reason that applies, and changes nothi
     == "the new time at position 1 is earlier than the one before it"
 }
 
-fn expect_sound_answers(archive: Index, times: [Int], extra_bits: ExtraBits) {
+fn expect_sound_growth(times: [Int], extra_bits: ExtraBits, put_count: Size, batch_size: Size) {
+  var archive = Index.new(extra_bits)
+  file = grow(edit archive, "F", times, put_count, batch_size)
   (first, last) = (times[0], times[times.size - 1])
   samples.each_range(samples.critical_instants(times, []), (from, to) => {
-    answer = might_hold(archive, "", from, to)
+    answer = might_hold(archive, file.stamp, from, to)
     truth = model.list_holds(times, from, to)
     expect answer or not truth
     if extra_bits == 56 or to < first or from > last { expect answer == truth }
@@ -49,21 +52,22 @@ test "a grown file hides no tremor, and is exact at its ends or with every bit k
   (scale, extra_bits) = each((1, 4), (12, 0), (44, 4), (44, 56), (50, 56))
   (put_count, batch_size) = each((0, 1), (1, 255), (300, 256), (7, 100), (2, 900))
   times = samples.bursts(scale, 900, scale)
-  expect_sound_answers(grown(times, extra_bits, put_count, batch_size), times, extra_bits)
+  expect_sound_growth(times, extra_bits, put_count, batch_size)
 }
 
 // Each time comes 100 times, so segments end among equal times.
 test "so does one whose times repeat" (first: Int, gaps: Gaps, extra_bits: ExtraBits) {
   times = samples.times_from(first, gaps).flat_map(time => List.filled(100, time))
-  expect_sound_answers(grown(times, extra_bits, gaps.size, 43), times, extra_bits)
+  expect_sound_growth(times, extra_bits, put_count: gaps.size, batch_size: 43)
 }
 
 test "a file's last time is known exactly, whether or not it's in a segment yet" {
   times = List.filled_by(each(1, 255, 256, 257, 512), at => at << 40)
   last = times[times.size - 1]
-  var archive = grown(times, 0, 0, 1)
-  expect archive.append("F", "", "", [last - 1]) fails :before_last
-  archive.append("F", "", "", [last, last])
+  var archive = Index.new(0)
+  file = grow(edit archive, "F", times)
+  expect archive.append("F", file.stamp, "", [last - 1]) fails :before_last
+  archive.append("F", file.stamp, "", [last, last])
 }
 
 test "appended times are exact until the 256th packs them into a segment" {
@@ -78,8 +82,9 @@ test "appended times are exact until the 256th packs them into a segment" {
 
 // The trim leaves few segments, and so more times waiting than would now make another.
 fn long_then_trimmed() -> Index {
-  var archive = grown(List.filled_by(100_000, at => 60_000 * at), 4, 0, 1)
-  archive.trim("F", "", "2", 5_700_000_000)
+  var archive = Index.new(4)
+  file = grow(edit archive, "F", List.filled_by(100_000, at => 60_000 * at))
+  archive.trim("F", file.stamp, "2", 5_700_000_000)
   archive
 }
 

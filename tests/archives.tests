@@ -1,5 +1,4 @@
 // Short ways to set up an index and to search it.
-import tremor { ExtraBits }
 import tremor/index { Index, Listed }
 
 // The index that the ticket's cases start from.
@@ -8,14 +7,6 @@ pub fn three_files() -> Index {
   archive.put("A", "a1", [1000, 52_000, 52_400, 9_000_000])
   archive.put("B", "b1", [20_000_000, 30_000_000])
   archive.put("C", "c1", [])
-  archive
-}
-
-// Puts the first few times, and appends the rest in batches.
-pub fn grown(times: [Int], extra_bits: ExtraBits, put_count: Size, batch_size: Size) -> Index {
-  var archive = Index.new(extra_bits)
-  archive.put("F", "", times[..put_count])
-  for batch in times[put_count..].chunks(batch_size) { archive.append("F", "", "", batch) }
   archive
 }
 

@@ -1,28 +1,20 @@
 // Files that grow an event at a time, in an index that's saved and loaded as they do.
 import random
 import tremor/index { Index }
+import ../bench/growth { grow }
 import ./archives { might_hold }
 import ./model
 
 const minute = 60_000_000_000
 const year = 365 * 24 * 60 * minute
 
-// The file's stamp is how many events it has.
-fn grow(edit archive: Index, times: [Int], reload_after: Size) {
-  archive.put("F", "0", [])
-  for count, time in times {
-    archive.append("F", "{count}", "{count + 1}", [time])
-    if (count + 1) % reload_after == 0 { archive = Index.load(archive.save()) }
-  }
-}
-
 test "with every bit kept, a grown file has no false alarms" {
   times = List.filled_by(10_000, at => 10 * at)
   var archive = Index.new(56)
-  grow(edit archive, times, reload_after: 333)
+  file = grow(edit archive, "F", times, reload_every: 333)
   for time in times {
-    expect might_hold(archive, "10000", time, time)
-    expect not might_hold(archive, "10000", time + 1, time + 9)
+    expect might_hold(archive, file.stamp, time, time)
+    expect not might_hold(archive, file.stamp, time + 1, time + 9)
   }
 }
 
@@ -30,14 +22,14 @@ test "a year that's saved after each of 5,000 appends is small, and has few fals
   set_time_limit(120s)
   var rng = random.new(8), archive = Index.new()
   times = List.filled_by(5000, _ => 57 * year + rng.below(year)).sorted()
-  grow(edit archive, times, reload_after: 1)
+  file = grow(edit archive, "F", times, reload_every: 1)
   expect archive.save().size <= 15_000
-  expect times.all(time => might_hold(archive, "5000", time, time))
+  expect times.all(time => might_hold(archive, file.stamp, time, time))
 
   empty = List
     .filled_by(20_000, _ => 57 * year + rng.below(year - minute))
     .filter(from => not model.list_holds(times, from, from + minute))
-  expect 100 * empty.count(from => might_hold(archive, "5000", from, from + minute))
+  expect 100 * empty.count(from => might_hold(archive, file.stamp, from, from + minute))
     < 4 * empty.size
 }
 

@@ -1,6 +1,7 @@
 import tremor { ExtraBits }
 import tremor/index { AppendError, Index, TrimError }
-import ./archives { grown, might_hold, search }
+import ../bench/growth { grow }
+import ./archives { might_hold, search }
 import ./model
 import ./samples { Gaps }
 
@@ -122,19 +123,28 @@ test "the events of one call give back their space when the last of them goes" {
   expect archive.save() == fresh.save()
 }
 
-// Trims the file at each instant in turn, and compares its answers with those that it gave before.
-fn expect_sound_trims(take archive: Index, times: [Int], instants: [Int], extra_bits: ExtraBits) {
+// Grows a file, trims it at each instant in turn, and compares its answers with those that it gave
+// before.
+fn expect_sound_trims(
+  times: [Int],
+  extra_bits: ExtraBits,
+  put_count: Size,
+  batch_size: Size,
+  instants: [Int],
+) {
+  var archive = Index.new(extra_bits)
+  stamp = grow(edit archive, "F", times, put_count, batch_size).stamp
   var kept = times.list()
   for instant in instants {
     before = copy archive
-    archive.trim("F", "", "", instant)
+    archive.trim("F", stamp, stamp, instant)
     kept.retain(time => time >= instant)
     samples.each_range(samples.critical_instants(times + [instant], []), (from, to) => {
-      answer = might_hold(archive, "", from, to)
+      answer = might_hold(archive, stamp, from, to)
       truth = model.list_holds(kept, from, to)
       expect answer or not truth
       if extra_bits == 56 or to < instant { expect answer == truth }
-      if answer { expect might_hold(before, "", from, to) }
+      if answer { expect might_hold(before, stamp, from, to) }
     })
   }
 }
@@ -144,7 +154,7 @@ test "a trim hides no tremor, adds no false alarm, and leaves none before its in
   (put_count, batch_size) = each((0, 1), (300, 256), (600, 1))
   times = samples.bursts(scale, 600, scale)
   instants = [times[3] + 1, times[255], times[255] + 1, times[400] - 1, times[590], times[599] + 1]
-  expect_sound_trims(grown(times, extra_bits, put_count, batch_size), times, instants, extra_bits)
+  expect_sound_trims(times, extra_bits, put_count, batch_size, instants)
 }
 
 // Each time comes 100 times, so segments end among equal times.
@@ -152,5 +162,5 @@ test "so does a trim among times that repeat" (first: Int, gaps: Gaps, extra_bit
   distinct = samples.times_from(first, gaps)
   times = distinct.flat_map(time => List.filled(100, time))
   instants = samples.critical_instants(distinct, []).chunks(4).map(chunk => chunk[0])
-  expect_sound_trims(grown(times, extra_bits, gaps.size, 43), distinct, instants, extra_bits)
+  expect_sound_trims(times, extra_bits, put_count: gaps.size, batch_size: 43, instants: instants)
 }
