@@ -3,8 +3,7 @@ import tremor/index { Index }
 import ../bench/catalog { Kind, day, minute, second }
 import ../bench/growth
 import ../bench/measure { timed }
-
-data Unmet { what: Text }
+import ./targets { check }
 
 fn main() {
   // A trie's shape depends on where the usual gap falls in a byte, so this tries two bytes' worth.
@@ -115,8 +114,4 @@ fn check_many_files() {
     needed <= found < needed + 80_000,
     "they found {found} files, of which {needed} had a tremor",
   )
-}
-
-fn check(is_met: Bool, what: Str) {
-  if not is_met { fail Unmet { what } }
 }
