@@ -57,7 +57,7 @@ fn first_fall(times: [Int]) -> Size? {
   none
 }
 
-fn refusal(file: read PlainFile?, previous: Stamp, times: [Int]) -> AppendError? {
+fn append_refusal(file: read PlainFile?, previous: Stamp, times: [Int]) -> AppendError? {
   known = file else return :unknown_name
   if known.stamp != previous { return :wrong_stamp }
   if first_fall(times) is some(at) { return :out_of_order(at) }
@@ -73,31 +73,39 @@ fn trim_refusal(file: read PlainFile?, previous: Stamp) -> TrimError? {
   if known.stamp != previous { :wrong_stamp } else { none }
 }
 
+// Makes a call on each index. It has to be refused just as expected, and then to change nothing.
+fn expect_outcome<E: Equal + Owned>(
+  edit archives: [Index; 2],
+  expected: E?,
+  call: fn(edit Index) fails E,
+) {
+  saved = archives[0].save()
+  for edit archive in archives {
+    var refused: E? = none
+    call(edit archive) catch e { refused = e }
+    expect refused == expected
+    if refused is not none { expect archive.save() == saved }
+  }
+}
+
 // Takes the step in each of the indexes, though only the last is ever reloaded.
 fn take_step(step: Step, edit archives: [Index; 2], edit plain: Plain) {
-  saved = archives[0].save()
   match step {
     :put(name, stamp, made) => {
       times = made.after(none)
-      if first_fall(times) is some(at) {
-        for edit archive in archives {
-          expect archive.put(name.name, stamp.name, times) fails OutOfOrder { index: at }
-          expect archive.save() == saved
-        }
-      } else {
-        for edit archive in archives { archive.put(name.name, stamp.name, times) }
-        plain[name] = PlainFile { stamp, times }
-      }
+      expected = first_fall(times).map(at => OutOfOrder { index: at })
+      expect_outcome(edit archives, expected, (edit archive) => {
+        archive.put(name.name, stamp.name, times)
+      })
+
+      if expected is none { plain[name] = PlainFile { stamp, times } }
     }
     :append(name, previous, stamp, made) => {
       times = made.after(plain.get(name))
-      expected = refusal(plain.get(name), previous, times)
-      for edit archive in archives {
-        var refused: AppendError? = none
-        archive.append(name.name, previous.name, stamp.name, times) catch e { refused = e }
-        expect refused == expected
-        if refused is not none { expect archive.save() == saved }
-      }
+      expected = append_refusal(plain.get(name), previous, times)
+      expect_outcome(edit archives, expected, (edit archive) => {
+        archive.append(name.name, previous.name, stamp.name, times)
+      })
 
       if expected is none {
         plain[name] = PlainFile { ..plain[name], stamp, times: plain[name].times + times }
@@ -106,12 +114,9 @@ fn take_step(step: Step, edit archives: [Index; 2], edit plain: Plain) {
     :trim(name, previous, stamp, made) => {
       instant = made.among(plain.get(name)?.times else [])
       expected = trim_refusal(plain.get(name), previous)
-      for edit archive in archives {
-        var refused: TrimError? = none
-        archive.trim(name.name, previous.name, stamp.name, instant) catch e { refused = e }
-        expect refused == expected
-        if refused is not none { expect archive.save() == saved }
-      }
+      expect_outcome(edit archives, expected, (edit archive) => {
+        archive.trim(name.name, previous.name, stamp.name, instant)
+      })
 
       if expected is none { plain[name] = plain[name].trimmed(stamp, instant) }
     }
