@@ -23,7 +23,7 @@ test "only a file that might have a tremor is opened" {
     == ["  opened near (might hold): 1 tremor", "1 file stayed unopened"]
 }
 
-test "so is one that has changed, or that the index doesn't know" {
+test "a file that has changed, or that the index doesn't know, is opened" {
   archive = [
     StationFile { name: "quiet", times: [10, 20, 45, 90] },
     StationFile { name: "new", times: [] },

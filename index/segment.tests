@@ -14,7 +14,7 @@ test "a trim moves the start to the first time that can't be ruled out, and neve
   expect not trimmed.might_hold(0, start - 1) and trimmed.might_hold(0, start)
 }
 
-test "its events can be as far apart as times go" {
+test "a segment can be trimmed when its events are as far apart as times go" {
   var trimmed = segment_of([Int.min_value(), -1, Int.max_value()], 56)
   trimmed.trim(Int.min_value() + 1)
   expect trimmed.start == -1

@@ -89,7 +89,7 @@ fn check_long_window() {
   check_answers("a million trims", Index.load(saved), file, times.last_items(5000), minute)
 }
 
-// The ticket's trial, whose file has longer segments by the time that it's first trimmed.
+// A file that grows for 600 days has longer segments by the time that it's first trimmed.
 fn check_first_trim() {
   gap = 600 * day / 100_000
   times = catalog.make(:steady, 106_000, gap, seed: 3)

@@ -14,7 +14,7 @@ test "an append adds times and changes the stamp" {
   expect search(archive, "A a1", 15_000_001, Int.max_value()) == "A stale"
 }
 
-test "with no times, only the stamp changes" {
+test "an append with no times changes only the stamp" {
   var archive = three_files()
   archive.append("A", "a1", "a2", [])
   archive.append("C", "c1", "c2", [])
@@ -56,7 +56,11 @@ test "a grown file hides no tremor, and is exact at its ends or with every bit k
 }
 
 // Each time comes 100 times, so segments end among equal times.
-test "so does one whose times repeat" (first: Int, gaps: Gaps, extra_bits: ExtraBits) {
+test "a grown file whose times repeat hides no tremor, and is exact at its ends" (
+  first: Int,
+  gaps: Gaps,
+  extra_bits: ExtraBits,
+) {
   times = samples.times_from(first, gaps).flat_map(time => List.filled(100, time))
   expect_sound_growth(times, extra_bits, put_count: gaps.size, batch_size: 43)
 }
@@ -95,7 +99,7 @@ test "an append with no times adds no false alarm to a long file that was trimme
   expect search(archive, "F 3", 5_999_880_001, 5_999_881_000) == ""
 }
 
-test "nor does it change any answer after a reload" {
+test "an append with no times changes no answer in a long, trimmed file that was reloaded" {
   before = Index.load(long_then_trimmed().save())
   var after = copy before
   after.append("F", "2", "3", [])

@@ -1,7 +1,7 @@
 // Short ways to set up an index and to search it.
 import tremor/index { Index, Listed }
 
-// The index that the ticket's cases start from.
+// A and B have events that don't overlap, and C has none.
 pub fn three_files() -> Index {
   var archive = Index.new()
   archive.put("A", "a1", [1000, 52_000, 52_400, 9_000_000])

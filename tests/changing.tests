@@ -22,7 +22,7 @@ test "appending and then trimming hides no tremor, even between the two calls" {
   expect search(archive, "F 2", 0, 1999) == ""
 }
 
-test "if the append is refused, so is the trim, and the file is stale" {
+test "if a change's append is refused, so is its trim, and the file is stale" {
   var archive = before_change()
   archive.append("F", "1", "2", [4000])
   archive.trim("F", "2", "2", 2000)

@@ -29,7 +29,7 @@ fn trimmed_file_with(start: Int, times: [Int]) -> List<u8> {
   concat([[u8(1)], "F", [u8(2)], "f1", [u8(1), 8], u64.wrap(start).le_bytes(), segment(times), [0]])
 }
 
-test "the format, worked by hand" {
+test "an index's format, worked by hand" {
   expect Index.new(56).save() == saved_with([56, 0])
 
   var archive = Index.new()
@@ -42,7 +42,7 @@ test "the format, worked by hand" {
   expect archive.save() == saved_with([4, 1] + trimmed_file_with(-500, [-900, -500, -20]))
 }
 
-// The ticket's cases 1 to 5, less those that change nothing.
+// C gains the earliest and the latest possible times, with a reload between them.
 fn with_extreme_times() -> Index {
   var archive = three_files()
   archive.append("A", "a1", "a2", [9_000_000, 15_000_000])
@@ -79,7 +79,7 @@ test "an index and a filter never load as each other" {
   expect Index.load(tremor.build([1000, 52_000]).save()) fails :not_an_index
 }
 
-test "a refusal says what's wrong" {
+test "a refusal to load an index says what's wrong" {
   var later = Index.new().save()
   later[4] = 2
   expect Index.load(later) fails :unknown_version(2)
@@ -104,7 +104,7 @@ test "an index never has the version 129 that a filter can" {
     == "the index is in format 129, which this version can't read"
 }
 
-test "parts that don't fit together are refused, even with the right checksum" {
+test "an index whose parts don't fit together is refused, even with the right checksum" {
   file = file_with([[1, 5], [5, 9]], [9, 9])
   expect Index.load(saved_with([4, 1] + file)).save() == saved_with([4, 1] + file)
   trimmed = saved_with([4, 1] + trimmed_file_with(5, [1, 5]))

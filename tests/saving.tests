@@ -21,7 +21,7 @@ fn saved_with(span: [u8], trie: [u8]) -> List<u8> {
   with_checksum(concat(["TRMR", [u8(1)], span, trie]))
 }
 
-test "the format, worked by hand" {
+test "a filter's format, worked by hand" {
   expect tremor.build(three_times).save() == saved_with(three_span, three_trie)
   expect tremor.build([]).save() == saved_with([], [])
 }
@@ -63,13 +63,13 @@ test "a filter that's cut short never passes for one with no events" {
   expect tremor.load(saved).might_hold(times[1], times[1])
 }
 
-test "such a filter still loads if an earlier release saved it" {
+test "a filter that now gets version 129 still loads if an earlier release saved it as version 1" {
   times = times_like_no_events()
   earlier = plain_writer.saved_of(times, 4, plain_writer.todays_is_dense)
   expect earlier[4] == 1 and tremor.load(earlier).save() == tremor.build(times).save()
 }
 
-test "a refusal says what's wrong" {
+test "a refusal to load a filter says what's wrong" {
   expect tremor.load("time,magnitude") fails :not_a_filter
   expect tremor.load(with_checksum(concat(["TRMR", [u8(2)]]))) fails :unknown_version(2)
   expect tremor.load(saved_with(three_span, three_trie)[..20]) fails :damaged
@@ -97,7 +97,7 @@ test "a filter with another version byte is refused, even with the right checksu
     == "the filter is in format 2, which this version can't read"
 }
 
-test "parts that don't fit together are refused, even with the right checksum" {
+test "a filter whose parts don't fit together is refused, even with the right checksum" {
   (at, byte) = each(
     (0, 9),      // More extra bits than a key has.
     (1, 127),    // More labels than there are bytes.
@@ -142,12 +142,12 @@ test "a forged filter is refused, or can be asked without a panic" {
   expect_forgeries_are_safe(tremor.build(mixed_times()).save(), mixed_times(), 1)
 }
 
-test "so is one whose front is below the root, with a leaf above it" {
+test "a forged filter with a leaf above its front is refused, or can be asked without a panic" {
   times = [0, 1, 0x300, 0x340, 0x4400, 0x1_8000, 0x2_0100, 0x2_0101, 0x2_ff00]
   expect_forgeries_are_safe(plain_writer.saved_of(times, 4, shape => shape.depth < 2), times, 1)
 }
 
-test "so is one with a directory" {
+test "a forged filter with a directory is refused, or can be asked without a panic" {
   times = List.filled_by(2100, index => 31 * index)
   expect_forgeries_are_safe(tremor.build(times).save(), times.filter(time => time % 50 == 0), 47)
 }

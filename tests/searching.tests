@@ -91,6 +91,6 @@ test "a file that was put answers as a lone filter does" (
   expect_lone_answers(samples.times_from(first, gaps), extra_bits)
 }
 
-test "so does a larger one, and one with no events" {
+test "a file that was put with 1,000 events, or with none, answers as a lone filter does" {
   expect_lone_answers(samples.bursts(1, each(0, 1000), 27), each(0, 4, 56))
 }

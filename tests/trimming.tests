@@ -5,7 +5,7 @@ import ./archives { might_hold, search }
 import ./model
 import ./samples { Gaps }
 
-// The ticket's cases 1 to 5 go on from each other, and from this.
+// A has dropped its first two events. A test that calls this runs with and without a reload.
 fn trimmed_once() -> Index {
   var archive = Index.new()
   archive.put("A", "a1", [1000, 52_000, 52_400, 9_000_000])
@@ -72,7 +72,7 @@ test "a file with no events left is never opened, until it gains one" {
   expect search(archive, "B b3", 3000, 3000) == "B might hold"
 }
 
-test "it's like one that was put with no times, so it can even gain earlier ones" {
+test "a file that a trim empties is like one put with no times, and can gain earlier ones" {
   var archive = Index.new(), fresh = Index.new()
   archive.put("F", "1", [1000, 2000, 2500])
   archive.trim("F", "1", "2", 1500)
@@ -86,7 +86,7 @@ test "it's like one that was put with no times, so it can even gain earlier ones
   expect not might_hold(archive, "5", 501, Int.max_value())
 }
 
-test "if no event is earlier, only the stamp changes" {
+test "a trim with no event before its instant changes only the stamp" {
   var archive = Index.new()
   archive.put("F", "1", [1000, 52_000].first_items(each(0, 2)))
   archive.append("F", "1", "1", [60_000].first_items(each(0, 1)))
@@ -158,7 +158,11 @@ test "a trim hides no tremor, adds no false alarm, and leaves none before its in
 }
 
 // Each time comes 100 times, so segments end among equal times.
-test "so does a trim among times that repeat" (first: Int, gaps: Gaps, extra_bits: ExtraBits) {
+test "a trim among times that repeat hides no tremor, and adds no false alarm" (
+  first: Int,
+  gaps: Gaps,
+  extra_bits: ExtraBits,
+) {
   distinct = samples.times_from(first, gaps)
   times = distinct.flat_map(time => List.filled(100, time))
   instants = samples.critical_instants(distinct, []).chunks(4).map(chunk => chunk[0])
