@@ -78,7 +78,7 @@ change that only dropped events.
 | `archive.trim(name, previous_stamp, stamp, instant)` | Drops the file's events before the instant, if it has any, and keeps one at it. They no longer get the file opened for a range that ends before the instant, though false alarms may fall between it and the first event left. With none left, it's like a file that was put with no times. It fails with the first `TrimError` that applies: `:unknown_name` or `:wrong_stamp`. |
 | `archive.remove(name)` | Forgets a name, if it's known. |
 | `archive.search(from, to, listing)` | Returns the listed files to open, in the listing's order. Each has a reason: `:not_indexed` or `:stale`, whatever the range, or `:might_hold`. Both endpoints count, in either order. |
-| `archive.save()` | Returns the whole index as bytes, with a checksum. The format is at the top of index/saved.stet. |
+| `archive.save()` | Returns the whole index as bytes, with a checksum. The format is at the top of index/format/index.stet. |
 | `Index.load(saved)` | Reads those bytes. If it fails with an `index.LoadError`, start from an empty index, in which every file is not indexed. |
 
 demo/main.stet searches an archive of 200 station files for one minute, and again as they change:

@@ -5,7 +5,7 @@
 
 pub module
 
-part index/saved
+part index/format/index
 
 import crc
 import cursor { Cursor }

@@ -10,13 +10,7 @@
 //
 //   name      a varint for its size, and then its bytes
 //   stamp     the same
-//   segments  a varint for their number, and for each a varint for its size and then its first and
-//             last times and its trie, as in a saved filter
-//   waiting   a varint for the number of times that aren't in a segment, and 8 bytes for each
-//
-// If a trim has moved a segment's start past its first time, the segment comes after a varint of 8
-// and that start in 8 bytes. No segment is that short, so an index from before there were trims is
-// in this same format, and a release from then refuses one that has a start.
+//   timeline  its times, as index/format/timeline.stet describes
 part of index
 
 const magic = "TRMX"
