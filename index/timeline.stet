@@ -55,6 +55,10 @@ pub spec fn Timeline.raises_alarm(self, early: Int, late: Int) -> Bool {
 // keeps their sum low for a file of 5,000 events.
 const min_segment_size = 256
 
+// Segments get longer as a file grows, since each has a few KB of overhead in memory. The next one
+// waits for this many times for each that the file already has.
+const segment_size_step = 8
+
 pub fn Timeline.of(times: [Int], extra_bits: ExtraBits) -> Timeline fails OutOfOrder {
   claim fails == not times.is_sorted()
   claim if succeeds {
@@ -99,22 +103,21 @@ pub fn Timeline.append(edit self, times: [Int], extra_bits: ExtraBits) {
   // Times that are in order with their neighbours are in order with all the rest.
   proof sorted_is_rising(times)
   @waiting.extend(times)
-
-  // Segments get longer as a file grows, since each has a few KB of overhead in memory.
-  if @waiting.size >= max(min_segment_size, 8 * @segments.size) {
+  if @waiting.size >= max(min_segment_size, segment_size_step * @segments.size) {
     @segments.push(segment_of(@waiting, extra_bits))
     @waiting = []
   }
 }
 
-// It keeps one more bit than a lone filter would. With the default 4, that takes the false alarms
-// of short ranges among evenly spaced events from 6% down to 3%.
+// It keeps one more bit than a lone filter would, unless that already keeps them all. With the
+// default 4, that takes the false alarms of short ranges among evenly spaced events from 6% to 3%.
 fn segment_of(times: [Int], extra_bits: ExtraBits) -> Segment {
   proved require times.size > 0 and times.is_sorted()
   claim result.start == times[0] and result.last() == times[times.size - 1]
   claim every time in times { result.has_time(time) }
 
-  filter = tremor.build(times, min(extra_bits + 1, 56)) catch _ { never }
+  kept_bits = ExtraBits.of(extra_bits + 1) else extra_bits
+  filter = tremor.build(times, kept_bits) catch _ { never }
   Segment.new(filter.events else never)
 }
 
