@@ -6,7 +6,6 @@
 
 part format/timeline
 
-import ../model/forks
 import ../tremor { ExtraBits, OutOfOrder }
 import ./segment { Segment }
 
@@ -15,7 +14,7 @@ pub type Timeline { segments: List<Segment>, waiting: List<Int> }
 
 // No segment or waiting time starts before an earlier one ends.
 spec fn is_ordered(segments: [Segment], waiting: [Int]) -> Bool {
-  are_in_turn(segments) and is_rising(waiting) and every segment in segments {
+  are_in_turn(segments) and is_sorted_pairwise(waiting) and every segment in segments {
     every time in waiting { segment.last() <= time }
   }
 }
@@ -26,15 +25,17 @@ spec fn are_in_turn(segments: [Segment]) -> Bool {
   }
 }
 
-spec fn is_rising(times: [Int]) -> Bool {
+// This is `is_sorted` in the form that the proofs here need, for any two times and not just
+// neighbours.
+spec fn is_sorted_pairwise(times: [Int]) -> Bool {
   every late in 0..times.size {
     every early in 0..late { times[early] <= times[late] }
   }
 }
 
-proof fn sorted_is_rising(times: [Int]) {
-  require forks.is_in_order(times)
-  claim is_rising(times)
+proof fn sorted_is_pairwise(times: [Int]) {
+  require times.is_sorted()
+  claim is_sorted_pairwise(times)
 }
 
 pub spec fn Timeline.has_time(self, time: Int) -> Bool {
@@ -101,7 +102,7 @@ pub fn Timeline.append(edit self, times: [Int], extra_bits: ExtraBits) {
   if times.is_empty() { return }
 
   // Times that are in order with their neighbours are in order with all the rest.
-  proof sorted_is_rising(times)
+  proof sorted_is_pairwise(times)
   @waiting.extend(times)
   if @waiting.size >= max(min_segment_size, segment_size_step * @segments.size) {
     @segments.push(segment_of(@waiting, extra_bits))

@@ -1,12 +1,8 @@
 // Where each of a file's sorted keys leaves its neighbours, which decides the trie's shape. A key's
 // bytes are numbered from 0, the lowest. This is only for proofs.
 
-pub spec fn is_in_order(items: [Int]) -> Bool {
-  every index in 1..items.size { items[index - 1] <= items[index] }
-}
-
 pub proof fn order_carries(items: [Int], early: Int, late: Int) {
-  require is_in_order(items)
+  require items.is_sorted()
   decreases late - early
   claim if 0 <= early <= late < items.size { items[early] <= items[late] }
 

@@ -5,9 +5,7 @@
 part proofs/keys
 
 import masks
-import ../model/forks {
-  byte_width, fork_ahead, fork_before, fork_of, is_in_order, key_at, repeats_look_ahead,
-}
+import ../model/forks { byte_width, fork_ahead, fork_before, fork_of, key_at, repeats_look_ahead }
 
 // Keys are handled in groups, with a bit of a mask for each.
 pub const group_size = 64
@@ -85,7 +83,7 @@ pub inline fn has_child(fork: u8, byte: Byte) -> Bool { fork & 15 <= u8(byte) }
 pub inline fn group_at(times: [Int], first: Int, at: Size, edit is_sorted: Bool) -> Group {
   require at < times.size
   claim is_sorted == (old is_sorted and has_no_fall(times, at, at + group_size))
-  claim if is_in_order(times) { result.is_of(keys_of(times, first), at) }
+  claim if times.is_sorted() { result.is_of(keys_of(times, first), at) }
   claim every lane in times.size - at..group_size { result.forks[lane] == 0 }
 
   end = min(at + group_size, times.size)
@@ -115,7 +113,7 @@ inline fn group_of(
 ) -> Group {
   require window.size == group_size + 1
   proved require 1 <= last_after <= 9
-  claim is_sorted == (old is_sorted and is_in_order(window))
+  claim is_sorted == (old is_sorted and window.is_sorted())
   claim result.is_of_window(keys_of(window, first), is_first, last_after)
 
   spec keys = keys_of(window, first)
@@ -219,7 +217,7 @@ const high_widths: [u8; 16] = [0, 5, 6, 6, 7, 7, 7, 7, 8, 8, 8, 8, 8, 8, 8, 8]
 inline fn fork_after(times: [Int], first: Int, end: Size) -> u8 {
   proved require 0 < end <= times.size
   claim 1 <= result <= 8
-  claim if is_in_order(times) { result == fork_ahead(keys_of(times, first), end - 1) }
+  claim if times.is_sorted() { result == fork_ahead(keys_of(times, first), end - 1) }
 
   last = times[end - 1]
   next = if end < times.size and times[end] > last {
@@ -228,7 +226,7 @@ inline fn fork_after(times: [Int], first: Int, end: Size) -> u8 {
     end + times[end..].partition_point(time => time <= last)
   }
 
-  proof if is_in_order(times) {
+  proof if times.is_sorted() {
     prove every index in end - 1..next { times[index] == last }
 
     repeats_look_ahead(keys_of(times, first), end - 1, next - 1)

@@ -5,7 +5,7 @@ part proofs/piece
 import masks
 import ../model/fields { packed }
 import ../model/flags { is_set, positions, set_bits }
-import ../model/forks { cut_off, fork_before, fork_of, is_in_order, key_at }
+import ../model/forks { cut_off, fork_before, fork_of, key_at }
 import ../model/plain { Rows, edge_flags, keys_at, leaf_flags, rows_of }
 import ./bits { Bits }
 import ./keys {
@@ -80,7 +80,7 @@ pub fn shares_of(
   proved require start < times.size
   spec stop = min(start + piece_size, times.size)
   claim (result is not none) == has_no_fall(times, start, start + piece_size)
-  claim if is_in_order(times) and result is some(shares) {
+  claim if times.is_sorted() and result is some(shares) {
     are_shares(shares, keys_of(times, first), root, extra_bits, start, stop)
   }
 
@@ -90,7 +90,7 @@ pub fn shares_of(
   spec all = keys_of(times, first)
   spec filled = drafts
   prove every byte in 0..root + 1 {
-    if is_in_order(times) {
+    if times.is_sorted() {
       filled[byte].rows(byte, extra_bits) == rows_of(all, byte, extra_bits, start, end)
         and (filled[byte].edges > 0 or rows_of(all, byte, extra_bits, start, end) == Rows {})
     }
@@ -127,7 +127,7 @@ simd fn add_keys(
   claim result == has_no_fall(times, start, end)
   claim every draft in drafts { draft.has_room() }
   claim every byte, draft in drafts {
-    not is_in_order(times) or draft.is_of(all, byte, extra_bits, start, end)
+    not times.is_sorted() or draft.is_of(all, byte, extra_bits, start, end)
   }
 
   var is_sorted = true
@@ -139,7 +139,7 @@ simd fn add_keys(
     invariant is_sorted == has_no_fall(times, start, done)  // No fall so far has been missed.
     invariant every draft in drafts { draft.has_room() }
     invariant every byte, draft in drafts {
-      not is_in_order(times) or draft.is_of(all, byte, extra_bits, start, done)
+      not times.is_sorted() or draft.is_of(all, byte, extra_bits, start, done)
     }
 
     for line in 0..8 { times.prefetch(at + lookahead + 8 * line) }
@@ -151,9 +151,9 @@ simd fn add_keys(
 
     spec done = min(at + group_size, times.size)
     prove every byte, draft in drafts {
-      not is_in_order(times) or draft.is_of(all, byte, extra_bits, start, done)
+      not times.is_sorted() or draft.is_of(all, byte, extra_bits, start, done)
     } by {
-      if is_in_order(times) {
+      if times.is_sorted() {
         draft_moves_on(before[byte], draft, group, all, byte, extra_bits, start, at)
       }
     }
