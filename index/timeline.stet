@@ -10,10 +10,10 @@ import ../tremor { ExtraBits, OutOfOrder }
 import ./segment { Segment }
 
 pub type Timeline { segments: List<Segment>, waiting: List<Int> }
-  claim is_ordered(@segments, @waiting)
+  claim is_chronological(@segments, @waiting)
 
 // No segment or waiting time starts before an earlier one ends.
-spec fn is_ordered(segments: [Segment], waiting: [Int]) -> Bool {
+spec fn is_chronological(segments: [Segment], waiting: [Int]) -> Bool {
   are_in_turn(segments) and is_sorted_pairwise(waiting) and every segment in segments {
     every time in waiting { segment.last() <= time }
   }

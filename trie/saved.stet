@@ -45,14 +45,14 @@ spec fn level_bytes(level: Level) -> [u8] {
 spec fn labels_bytes(labels: Labels) -> [u8] {
   opaque
 
-  with_length(listed_labels(labels)) + row_of(labels).encoding()
+  with_length(listed_labels(labels)) + label_row(labels).encoding()
 }
 
 spec fn listed_labels(labels: Labels) -> [u8] {
   if labels is :sparse(sparse) { sparse.labels() } else { [] }
 }
 
-spec fn row_of(labels: Labels) -> Bits {
+spec fn label_row(labels: Labels) -> Bits {
   match labels {
     :dense(dense) => dense.bitmaps.bits
     :sparse(sparse) => sparse.starts.bits
@@ -245,7 +245,7 @@ fn read_labels(edit input: Cursor, node_count: Size) -> Labels {
     }
   } by {
     unfold labels_bytes(saved)
-    agrees_by_parts(old input.rest, with_length(listed_labels(saved)), row_of(saved).encoding())
+    agrees_by_parts(old input.rest, with_length(listed_labels(saved)), label_row(saved).encoding())
     if succeeds { same_labels(result, saved) }
   }
 

@@ -114,7 +114,7 @@ inline fn paths_below(level: Level, paths: [u64], edit leaves: List<Stretch>) ->
   var below = List<u64>(), edge = 0
   below.reserve(level.targets.has_child.ones)
   for index, word in bitmaps_of(level).words {
-    invariant edge == rank_of(row_of(level), 64 * index)
+    invariant edge == rank_of(bitmap_flags(level), 64 * index)
       and below == child_paths(level, paths, 64 * index)
     invariant leaves == old leaves + stretches(level, paths, 64 * index)
 
@@ -126,7 +126,8 @@ inline fn paths_below(level: Level, paths: [u64], edit leaves: List<Stretch>) ->
         has_bit(labels, k) == (64 * index + k >= from and has_bit(word, k))
       }
 
-      invariant edge == rank_of(row_of(level), from) and below == child_paths(level, paths, from)
+      invariant edge == rank_of(bitmap_flags(level), from)
+        and below == child_paths(level, paths, from)
       invariant leaves == old leaves + stretches(level, paths, from)
 
       bit = 64 * index + masks.first_set_bit(labels)

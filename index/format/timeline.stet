@@ -59,12 +59,12 @@ pub fn Timeline.read(edit input: Cursor) -> Timeline {
 
   segments = read_segments(edit input)
   waiting = read_times(edit input)
-  if not are_in_order(segments, waiting) { fail Malformed {} }
+  if not fit_together(segments, waiting) { fail Malformed {} }
   Timeline { segments, waiting }
 }
 
-fn are_in_order(segments: [Segment], waiting: [Int]) -> Bool {
-  claim result == is_ordered(segments, waiting)
+fn fit_together(segments: [Segment], waiting: [Int]) -> Bool {
+  claim result == is_chronological(segments, waiting)
 
   for at in 1..segments.size {
     invariant are_in_turn(segments.first_items(at))

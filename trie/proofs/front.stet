@@ -63,14 +63,14 @@ spec fn nodes_before(paths: [u64], bitmap: Int) -> Int {
   count + Int(count < paths.size and paths[count] == bitmap - 1)
 }
 
-spec fn is_node(paths: [u64], bitmap: Int) -> Bool {
+spec fn is_node_bitmap(paths: [u64], bitmap: Int) -> Bool {
   nodes_before(paths, bitmap) < paths.size and paths[nodes_before(paths, bitmap)] == bitmap
 }
 
 spec fn spread_word(nodes: [u64], paths: [u64], index: Int) -> u64 {
   opaque
 
-  if is_node(paths, index / 4) {
+  if is_node_bitmap(paths, index / 4) {
     nodes.get(4 * nodes_before(paths, index / 4) + index % 4) else 0
   } else {
     0
@@ -213,22 +213,22 @@ proof fn bitmap_is_node(words: [u64], nodes: Bits, paths: [u64], bitmap: Int, co
   spec slots = unpacked(words, 64 * words.size)
   spec start = 256 * nodes_before(paths, bitmap)
   claim rank_of(slots, 256 * bitmap + count) - rank_of(slots, 256 * bitmap)
-    == if is_node(paths, bitmap) {
+    == if is_node_bitmap(paths, bitmap) {
       rank_of(nodes.flags(), start + count) - rank_of(nodes.flags(), start)
     } else {
       0
     }
 
-  claim if count < 256 and is_node(paths, bitmap) {
+  claim if count < 256 and is_node_bitmap(paths, bitmap) {
     is_set(slots, 256 * bitmap + count) == is_set(nodes.flags(), start + count)
   }
 
   prove every slot in 256 * bitmap..256 * bitmap + 256 {
     is_set(slots, slot)
-      == (is_node(paths, bitmap) and is_set(nodes.flags(), slot - 256 * bitmap + start))
+      == (is_node_bitmap(paths, bitmap) and is_set(nodes.flags(), slot - 256 * bitmap + start))
   }
 
-  if is_node(paths, bitmap) {
+  if is_node_bitmap(paths, bitmap) {
     flags.same_ranks(slots, 256 * bitmap, nodes.flags(), start, count)
   }
 }
@@ -255,15 +255,16 @@ proof fn spread_keeps_nodes(words: [u64], nodes: Bits, paths: [u64], count: Int)
   spread_keeps_nodes(words, nodes, paths, count - 1)
   (from, node) = (4 * count - 4, nodes_before(paths, count - 1))
   prove every index in from..from + 4 {
-    words[index] == if is_node(paths, count - 1) { nodes.words[4 * node + index - from] } else { 0 }
+    words[index]
+      == if is_node_bitmap(paths, count - 1) { nodes.words[4 * node + index - from] } else { 0 }
   }
 
-  if is_node(paths, count - 1) { prove not is_empty(nodes.words, node) }
+  if is_node_bitmap(paths, count - 1) { prove not is_empty(nodes.words, node) }
 }
 
 proof fn leaf_is_no_node(leaves: [Stretch], paths: [u64], shift: Shift, bitmap: Int) {
   require are_clear(leaves, paths, shift + 8)
-  claim not (is_node(paths, bitmap) and has_leaf(leaves, shift, bitmap))
+  claim not (is_node_bitmap(paths, bitmap) and has_leaf(leaves, shift, bitmap))
 
   prove every leaf in leaves {
     path_of(leaf.low, shift + 8) == path_of(leaf.low, shift) / 256

@@ -70,15 +70,15 @@ proof fn top_has_its_bytes(top: Top, levels: [Level], lower: [Level], largest_ke
 
   bytes_around(levels, top.above.size)
   labels = levels[top.above.size].labels
-  prove row_of(labels).size % 256 == 0
-  prove row_of(labels).encoding() == bytes_of(row_of(labels).whole_words())
+  prove label_row(labels).size % 256 == 0
+  prove label_row(labels).encoding() == bytes_of(label_row(labels).whole_words())
   unfold level_bytes(levels[top.above.size])
 }
 
 proof fn same_labels(a: Labels, b: Labels) {
   require (a is :dense(_)) == (b is :dense(_)),
     listed_labels(a) == listed_labels(b),
-    row_of(a) == row_of(b)
+    label_row(a) == label_row(b)
   claim a == b
 
   if a is :sparse(one) and b is :sparse(other) { sparse.saved_parts_decide(one, other) }

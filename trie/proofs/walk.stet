@@ -1,14 +1,14 @@
 // What a walk has found after the first `count` bits of a dense level, and why it loses no key.
 part of walk
 
-spec fn row_of(level: Level) -> [Bool] {
+spec fn bitmap_flags(level: Level) -> [Bool] {
   if level.labels is :dense(dense) { dense.bitmaps.bits.flags() } else { [] }
 }
 
 spec fn can_walk(level: Level, paths: [u64]) -> Bool {
   level.labels is :dense(_)
-    and row_of(level).size == 256 * paths.size
-    and flags.ones_in(row_of(level)) == level.targets.edge_count()
+    and bitmap_flags(level).size == 256 * paths.size
+    and flags.ones_in(bitmap_flags(level)) == level.targets.edge_count()
     and are_paths(paths, level.targets.cut.shift + 8)
 }
 
@@ -26,15 +26,15 @@ spec fn path_at(paths: [u64], bit: Int) -> u64 {
 }
 
 spec fn is_child(level: Level, bit: Int) -> Bool {
-  is_set(level.targets.has_child.bits.flags(), rank_of(row_of(level), bit))
+  is_set(level.targets.has_child.bits.flags(), rank_of(bitmap_flags(level), bit))
 }
 
 spec fn children_before(level: Level, bit: Int) -> Int {
-  rank_of(level.targets.has_child.bits.flags(), rank_of(row_of(level), bit))
+  rank_of(level.targets.has_child.bits.flags(), rank_of(bitmap_flags(level), bit))
 }
 
 spec fn leaf_at(level: Level, bit: Int) -> Int {
-  rank_of(row_of(level), bit) - children_before(level, bit)
+  rank_of(bitmap_flags(level), bit) - children_before(level, bit)
 }
 
 spec fn stretch_at(level: Level, paths: [u64], bit: Int) -> Stretch {
@@ -51,7 +51,7 @@ spec fn child_paths(level: Level, paths: [u64], count: Int) -> [u64] {
 
   if count <= 0 { return [] }
   before = child_paths(level, paths, count - 1)
-  if is_set(row_of(level), count - 1) and is_child(level, count - 1) {
+  if is_set(bitmap_flags(level), count - 1) and is_child(level, count - 1) {
     before + [path_at(paths, count - 1)]
   } else {
     before
@@ -63,7 +63,7 @@ spec fn stretches(level: Level, paths: [u64], count: Int) -> [Stretch] {
 
   if count <= 0 { return [] }
   before = stretches(level, paths, count - 1)
-  if is_set(row_of(level), count - 1) and not is_child(level, count - 1) {
+  if is_set(bitmap_flags(level), count - 1) and not is_child(level, count - 1) {
     before + [stretch_at(level, paths, count - 1)]
   } else {
     before
@@ -79,10 +79,10 @@ proof fn skips_to(level: Level, paths: [u64], index: Int, from: Int, to: Int) {
   require every k in from - 64 * index..to - 64 * index { not has_bit(word, k) }
   decreases to - from
 
-  claim rank_of(row_of(level), to) == rank_of(row_of(level), from)
+  claim rank_of(bitmap_flags(level), to) == rank_of(bitmap_flags(level), from)
   claim child_paths(level, paths, to) == child_paths(level, paths, from)
   claim stretches(level, paths, to) == stretches(level, paths, from)
-  claim if has_bit(word, to - 64 * index) { is_set(row_of(level), to) }
+  claim if has_bit(word, to - 64 * index) { is_set(bitmap_flags(level), to) }
 
   if from < to { skips_to(level, paths, index, from, to - 1) }
 }
@@ -97,21 +97,21 @@ proof fn path_fits(paths: [u64], shift: Int, bit: Int) {
 }
 
 proof fn takes_edge(level: Level, paths: [u64], bit: Int) {
-  require can_walk(level, paths), is_set(row_of(level), bit)
+  require can_walk(level, paths), is_set(bitmap_flags(level), bit)
 
   spec path = path_at(paths, bit)
   claim path == 256 * paths[bit / 256] + bit % 256
-  claim rank_of(row_of(level), bit) < level.targets.edge_count()
+  claim rank_of(bitmap_flags(level), bit) < level.targets.edge_count()
   claim if not is_child(level, bit) {
     0 <= leaf_at(level, bit) < level.targets.leaf_count()
       and stretch_at(level, paths, bit)
         == stretch_of(level.targets.cut, path, level.targets.extra_at(leaf_at(level, bit)))
   }
 
-  flags.rank_grows(row_of(level), bit, row_of(level).size)
+  flags.rank_grows(bitmap_flags(level), bit, bitmap_flags(level).size)
   flags.rank_grows(
     level.targets.has_child.bits.flags(),
-    rank_of(row_of(level), bit) + 1,
+    rank_of(bitmap_flags(level), bit) + 1,
     level.targets.edge_count(),
   )
 }
@@ -161,7 +161,7 @@ proof fn children_rise(level: Level, paths: [u64], count: Int) {
 
 proof fn leaf_is_on_path(level: Level, paths: [u64], bit: Int) {
   require can_walk(level, paths)
-  claim if is_set(row_of(level), bit) and not is_child(level, bit) {
+  claim if is_set(bitmap_flags(level), bit) and not is_child(level, bit) {
     is_on_path(stretch_at(level, paths, bit), path_at(paths, bit), level.targets.cut.shift)
   } by {
     takes_edge(level, paths, bit)
@@ -296,7 +296,7 @@ pub proof fn dense_edge_leads(levels: [Level], node: Int, key: u64) {
 }
 
 proof fn edge_is_kept(level: Level, paths: [u64], bit: Int, count: Int) {
-  require is_set(row_of(level), bit), bit < count
+  require is_set(bitmap_flags(level), bit), bit < count
   decreases count
   claim if is_child(level, bit) {
     child_paths(level, paths, count).get(children_before(level, bit)) == path_at(paths, bit)
