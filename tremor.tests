@@ -29,7 +29,7 @@ test "times that are out of order are refused" {
   expect "{OutOfOrder { index: 3 }}" == "the time at index 3 is earlier than the one before it"
 }
 
-test "a large file's first time that's out of order is reported, whichever run it's in" {
+test "a large file's first time that's out of order is reported, whichever piece it's in" {
   index = each(1, 8191, 8192, 8193, 16_384, 19_999)
   var times = List.filled_by(20_000, at => at << 20)
   times[19_999] = 0

@@ -21,12 +21,12 @@ test "thousands of events are saved as the plain writer saves them" {
   expect_plain_bytes(samples.bursts(scale, 3000, scale), each(0, 3, 4, 8, 11))
 }
 
-test "a file that's built in several runs is saved as the plain writer saves it" {
+test "a file that's built in several pieces is saved as the plain writer saves it" {
   (scale, count) = each((1, 16_384), (20, 8193), (40, 20_000))
   expect_plain_bytes(samples.bursts(scale, count, scale), each(4, 11))
 }
 
-test "a run that only repeats the key before it adds nothing" {
+test "a piece that only repeats the key before it adds nothing" {
   var times: List<Int> = [0, 5]
   times.grow_by(20_000, 1 << 30)
   times.push((1 << 30) + 1)

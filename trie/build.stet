@@ -1,4 +1,4 @@
-// Builds a trie by joining the shares that runs of its keys have in each level.
+// Builds a trie by joining the shares that pieces of its keys have in each level.
 part proofs/build
 
 import parallel

@@ -1,4 +1,4 @@
-// Lays out a run of keys for vector code, which builds a level from one byte of each.
+// Lays out a group of keys for vector code, which builds a level from one byte of each.
 //
 // A key's bytes are numbered from 0, the lowest, so a byte's number is its level's shift over 8.
 

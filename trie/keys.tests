@@ -34,7 +34,7 @@ test "a tile has each byte of each key" (first: i32, steps: List<u32>) {
   }
 }
 
-test "a time that's out of order is seen by its own run, wherever it is" {
+test "a time that's out of order is seen by its own piece, wherever it is" {
   for index in 1..200 {
     var times = List.filled_by(200, at => at)
     times[index] = Int.min_value()

@@ -1,4 +1,5 @@
-// Builds what one run of a file's keys adds to each level of the trie.
+// A file's keys are cut into pieces, which can be built side by side. This builds what one piece
+// adds to each level of the trie.
 
 part proofs/piece
 
@@ -14,10 +15,10 @@ import ./keys {
 import ./rows
 import ./sparse
 
-// The most keys in a run. Its drafts then stay in the cache until they're packed.
+// The most keys in a piece. Its drafts then stay in the cache until they're packed.
 pub const piece_size = 8192
 
-// A run's part of a level, in the sparse form. Its first node may have begun in an earlier run.
+// A piece's part of a level, in the sparse form. Its first node may have begun in an earlier piece.
 pub data Share { labels: List<u8>, starts: Bits, has_child: Bits, extras: Bits }
 
 pub spec fn Share.rows(self) -> Rows {
@@ -68,8 +69,8 @@ const packings: List<[Lane; 16]> = List.filled_by(256, mask => packing_of(mask))
 // How many times ahead to fetch, so that memory is read while the groups before are worked on.
 const lookahead = 256
 
-// Returns a share of each level from the root down to the last that the run reaches, or none if the
-// times are out of order.
+// Returns a share of each level from the root down to the last that the piece reaches, or none if
+// the times are out of order.
 pub fn shares_of(
   times: [Int],
   first: Int,

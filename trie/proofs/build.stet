@@ -1,4 +1,4 @@
-// Why the runs' shares join into the plain levels, and why the finished levels hold every key.
+// Why the pieces' shares join into the plain levels, and why the finished levels hold every key.
 part of build
 
 spec fn is_piece(shares: [Share], number: Int, all: [u64], root: Byte, extra_bits: Size) -> Bool {
