@@ -132,9 +132,9 @@ and is nearly 3% if they're 4 s apart on average, or 6% if they're exactly that,
 ranges. Events that all come in near-identical pairs need longer paths, and can cost about 4 bytes
 each saved, and 4.5 in memory.
 
-    stet build bench/archive.stet -o tmp/archive && tmp/archive
+    stet build bench/lone_filters.stet -o tmp/lone_filters && tmp/lone_filters
 
-That times an archive's work, ten times over, with ranges of a second to an hour. Half are within a
+That times lone filters, ten times over, with ranges of a second to an hour. Half are within a
 minute of an event. One round takes about 170 ms:
 
 | | A catalog of ten million events | 2,000 files of 5,000 over a year |

@@ -1,4 +1,4 @@
-// A caller that uses every call, and claims the package's main rule as its own.
+// A caller that uses every call of a lone filter, and claims the package's main rule as its own.
 import tremor
 
 fn must_open(times: [Int], from: Int, to: Int) -> Bool {

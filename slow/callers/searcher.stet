@@ -1,4 +1,4 @@
-// A caller that only loads and asks, and claims not to panic whatever bytes it's given.
+// A caller that only loads a filter and asks it, and claims not to panic whatever bytes it's given.
 import tremor
 
 fn must_open(saved: [u8], from: Int, to: Int) -> Bool {

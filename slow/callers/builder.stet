@@ -1,4 +1,4 @@
-// A caller that only builds and saves, with the extra bits that it's told to keep.
+// A caller that only builds and saves a filter, with the extra bits that it's told to keep.
 import tremor { ExtraBits }
 
 data BadArgument {}

@@ -1,5 +1,5 @@
-// Times an archive's work: one large catalog, and a year of station files that are searched
-// together. Each filter is built, saved, reloaded and asked, and it's all done ten times over.
+// Times lone filters, with no index: one for a large catalog, and one for each of a year's station
+// files, which are asked together. Each is built, saved, reloaded and asked, ten times over.
 import random
 import tremor { Filter }
 import ./catalog { day, minute, second }
