@@ -39,11 +39,6 @@ pub proof fn loaded_bit(bytes: [u8], at: Int, k: Int) {
   prove byte_of(bytes.load_le64(at), k / 8) == bytes[at + k / 8]
 }
 
-pub proof fn bit_of_byte(word: u64, byte: Int, k: Int) {
-  require 0 <= byte < 8, 0 <= k < 8
-  claim has_bit(byte_of(word, byte), k) == has_bit(word, 8 * byte + k)
-}
-
 // The bytes of some words, with the lowest first.
 pub spec fn bytes_of(words: [u64]) -> [u8] {
   opaque

@@ -81,21 +81,3 @@ pub proof fn rows_join(keys: [u64], byte: Int, extra_bits: Size, from: Int, midd
   width = min(extra_bits, 8 * byte)
   fields.packed_join(early, late, 8 * byte - width, width)
 }
-
-pub proof fn leaves_are_edges(keys: [u64], byte: Int, from: Int, to: Int) {
-  decreases to - from
-  claim positions(leaf_flags(keys, byte), from, to).size
-    <= positions(edge_flags(keys, byte), from, to).size
-
-  if from < to { leaves_are_edges(keys, byte, from, to - 1) }
-}
-
-pub proof fn rows_need_edges(keys: [u64], byte: Int, extra_bits: Size, from: Int, to: Int) {
-  require 0 <= byte < 8
-
-  spec rows = rows_of(keys, byte, extra_bits, from, to)
-  claim rows.labels.size == positions(edge_flags(keys, byte), from, to).size
-  claim if rows.labels.size == 0 { rows == Rows {} }
-
-  unfold rows_of(keys, byte, extra_bits, from, to)
-}

@@ -53,7 +53,8 @@ pub spec fn high_bits(items: [u8], width: Size) -> [Bool] {
   packed(items.map(item => u64(item)), 8 - width, width)
 }
 
-// Moves the high bits of the first `count` bytes to the front.
+// Moves the high bits of the first `_count` bytes to the front. The code works on whole words and
+// never reads `_count`, but the claims need it to say where the row ends.
 inline fn squeeze_all(edit words: [u8], _count: Size, width: Size) {
   require width <= 8
   proved require words.size == _count.round_up(8)
