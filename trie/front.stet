@@ -69,6 +69,10 @@ pub fn bitmap_count(largest_key: u64, shift: Shift) -> Size { Int(largest_key >>
 
 // Lays out the level at `depth`, which has to be dense, as do those above it. Returns none if they
 // have an empty node or a path past the largest key, as only a forged filter could.
+//
+// Neither this nor what it calls may build or edit a value whose type has claims, or share a
+// function that has a `proved require` with a search or a save (see `Trie.is_remade`). Some callers
+// couldn't be released, which only slow/ shows, so run slow/release_libraries.sh after a change.
 pub simd fn Front.of(levels: [Level], depth: Size, largest_key: u64) -> Front? {
   proved require is_dense_to(levels, depth)
     and path_of(largest_key, levels[0].targets.cut.shift + 8) == 0

@@ -68,9 +68,14 @@ pub fn Trie.new(take levels: List<Level>, largest_key: u64) -> Trie {
 
 // It's what `new` makes of its levels, so saving those loses nothing.
 //
-// A type claims this, which limits the code that it calls. That mustn't build or edit a value whose
+// A type claims this, which limits the code that it reaches. That's `front_for` and all that it
+// calls, such as `front_depth`, `Front.of` and `walk_down`, and also `root_byte`,
+// `Front.slot_count` and `directory.is_worth_having`. None of it may build or edit a value whose
 // type has claims, nor share a function that has a `proved require` with a search or a save. If it
 // did, Stet would refuse to release a caller that uses a trie and never makes one.
+//
+// `stet prove` and `stet test` can't tell, so run slow/release_libraries.sh after changing that
+// code.
 pub spec fn Trie.is_remade(self) -> Bool { is_top_for(@top, @levels, @lower, @largest_key) }
 
 // Takes the front and the levels above it, if there's a front, and leaves those below.
@@ -94,6 +99,10 @@ fn take_top(edit levels: List<Level>, largest_key: u64) -> Top? {
 }
 
 // Returns the front and its depth, if there's to be one.
+//
+// Neither this nor what it calls may build or edit a value whose type has claims, or share a
+// function that has a `proved require` with a search or a save (see `Trie.is_remade`). Some callers
+// couldn't be released, which only slow/ shows, so run slow/release_libraries.sh after a change.
 fn front_for(levels: [Level], largest_key: u64) -> (Size, Front)? {
   proved require is_trie(levels, largest_key)
   claim never panics

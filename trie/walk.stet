@@ -53,6 +53,10 @@ pub spec fn is_dense_to(levels: [Level], depth: Int) -> Bool {
 }
 
 // Returns the path to each node of the level at `depth`, and the leaves of the levels above it.
+//
+// Neither this nor what it calls may build or edit a value whose type has claims, or share a
+// function that has a `proved require` with a search or a save (see `Trie.is_remade`). Some callers
+// couldn't be released, which only slow/ shows, so run slow/release_libraries.sh after a change.
 pub inline fn walk_down(levels: [Level], depth: Size) -> (List<u64>, List<Stretch>) {
   proved require is_dense_to(levels, depth)
   spec top = levels[0].targets.cut.shift + 8
