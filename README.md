@@ -1,9 +1,17 @@
 # tremor
-A compact filter that tells a seismic archive which files certainly hold no tremors between two
-instants, so they can stay unopened. It takes about two bytes an event. It sometimes raises a false
-alarm, but it never calls a range empty that has a tremor in it or on an endpoint.
+This package tells a seismic archive which files certainly hold no tremors between two instants, so
+that they can stay unopened. It takes about two bytes an event. It sometimes raises a false alarm,
+which gets a file opened for nothing, but it never calls a range empty that has a tremor.
 
-Add it to a program with `stet add PATH/TO/THIS/FOLDER seismic/tremor`, and then:
+Use **a lone filter** for a file that never changes, and keep it beside that file. Use **the index**
+to search many files at once, or if they gain and drop events, since it notices a file that has
+changed and a lone filter can't.
+
+Add the package to a program with `stet add PATH/TO/THIS/FOLDER seismic/tremor`. A time is any Int,
+such as nanoseconds since 1970, and you have to ask in the unit that you built in. A file's times have
+to be in order, and may repeat. A range includes both of its endpoints, which can come in either order.
+
+## Using a lone filter
 
     import seismic/tremor
 
@@ -16,21 +24,15 @@ Add it to a program with `stet add PATH/TO/THIS/FOLDER seismic/tremor`, and then
       Console.print("{filter.might_hold(100_000, 8_000_000)}") // false: it certainly has none
     }
 
-A time is any Int, such as nanoseconds since 1970. Ask a filter in the unit that it was built in, and
-build it again if its file changes, or else use the index below.
+`build` fails with `OutOfOrder` if the times aren't sorted. If `load` fails with a `LoadError`, open
+the file or build its filter again.
 
-| Call | What it does |
-|-|-|
-| `build(times, extra_bits = 4)` | Builds a filter. Times may repeat, and it fails with `OutOfOrder` if they aren't sorted. Each extra bit, up to 56, about halves the false alarms and costs up to a bit an event. |
-| `filter.might_hold(from, to)` | Returns false only if the range is certainly empty. Both endpoints count, in either order. |
-| `filter.save()` | Returns the filter as bytes, with a checksum. The format is at the top of tremor.stet. |
-| `load(saved)` | Reads those bytes. If it fails with a `LoadError`, open the file or build its filter again. |
-| `filter.memory_size()` | Returns how many bytes its trie takes in memory. That leaves out 1 to 3 KB of overhead, which is most of a small filter. The figures below leave it out too. |
+`build` and `Index.new` also take `extra_bits`, from 0 to 56, which is 4 by default. Each extra bit
+about halves the false alarms, and costs up to a bit an event.
 
-## An index for a whole archive
-A lone filter can't tell that its file has changed. An index keeps every file under a name and a
-stamp, such as its size and date, and takes a file's new times without its old ones. A file can also
-drop its oldest.
+## Using the index
+The index keeps each file under a name and a stamp, such as its size and date. Both are any text, and
+are compared exactly. It opens no files itself.
 
     import seismic/tremor/index { Index, Listed }
 
@@ -51,10 +53,18 @@ drop its oldest.
       }
     }
 
-Names and stamps are any text, and are compared exactly. A file's stamp has to change whenever its
-times do, and never to one that it had with other times. Give the index a stamp only with a call that
-leaves it holding every time that the file has under that stamp. It may also hold some that the file
-has dropped. The index opens no files, and a call that's refused leaves it as it was.
+| Call | What it does |
+|-|-|
+| `put(name, stamp, times)` | It replaces whatever the name had, or fails with `OutOfOrder`. |
+| `append(name, previous_stamp, stamp, times)` | It adds just the new times, which may equal the file's last. It fails with `:unknown_name`, `:wrong_stamp`, `:out_of_order(position)` or `:before_last`. |
+| `trim(name, previous_stamp, stamp, instant)` | It drops any events before the instant, and keeps one that's at it. A file with none left is like one that was put with no times. It fails with `:unknown_name` or `:wrong_stamp`. |
+| `remove(name)` | It forgets the name, if it's known. |
+| `search(from, to, listing)` | It returns the listed files to open, in the listing's order. Each has a reason, which is `:not_indexed`, `:stale` or `:might_hold`. |
+| `save()`, `Index.load(saved)` | They turn the whole index into bytes and back. If loading fails with an `index.LoadError`, start from an empty index. |
+
+**The rule on stamps.** A file's stamp has to change whenever its times do, and never to one that it
+had with other times. Give the index a stamp only with a call that leaves it holding every time that
+the file has under that stamp. It may also hold some that the file has dropped.
 
 **When one change both gains and drops events, append first, to the new stamp. Then trim, keeping
 that stamp,** at an instant no later than the first event that the file now has. Say that F held
@@ -70,184 +80,75 @@ trim, and the file is stale until it's put again.
 from 1 to 2 is then refused, and a search at 4000 leaves F out. The index can't tell that from a
 change that only dropped events.
 
-| Call | What it does |
-|-|-|
-| `Index.new(extra_bits = 4)` | Makes an empty index. The extra bits are as for a filter. |
-| `archive.put(name, stamp, times)` | Replaces whatever the name had. It fails with `OutOfOrder` as `build` does. Until it gains or drops times, the file answers exactly as a lone filter would. |
-| `archive.append(name, previous_stamp, stamp, times)` | Adds just the new times, which may repeat or equal the file's last. With none, only the stamp changes. It fails with the first `AppendError` that applies: `:unknown_name`, `:wrong_stamp`, `:out_of_order(position)` or `:before_last`. |
-| `archive.trim(name, previous_stamp, stamp, instant)` | Drops the file's events before the instant, if it has any, and keeps one at it. They no longer get the file opened for a range that ends before the instant, though false alarms may fall between it and the first event left. With none left, it's like a file that was put with no times. It fails with the first `TrimError` that applies: `:unknown_name` or `:wrong_stamp`. |
-| `archive.remove(name)` | Forgets a name, if it's known. |
-| `archive.search(from, to, listing)` | Returns the listed files to open, in the listing's order. Each has a reason: `:not_indexed` or `:stale`, whatever the range, or `:might_hold`. Both endpoints count, in either order. |
-| `archive.save()` | Returns the whole index as bytes, with a checksum. The format is at the top of index/format/index.stet. |
-| `Index.load(saved)` | Reads those bytes. If it fails with an `index.LoadError`, start from an empty index, in which every file is not indexed. |
-
-demo/main.stet searches an archive of 200 station files for one minute, and again as they change:
-
-    stet build demo/main.stet -o tmp/demo && tmp/demo
-
-## How it works
-Each time, less the file's first, is a byte string in a trie, cut off once it differs from its
-neighbours. Its leaf keeps a few extra bits of the rest. A level is a 256-bit bitmap for each node as
-long as that costs about as little as packed labels would, and from the first level where it doesn't,
-they're all packed labels. There are no pointers, as rank and select find a node's children. This is
-the design of SuRF (Zhang and others, 2018). The code is in trie/.
-
-Three things make it fast:
-- **A search starts at the front,** a dense level whose bits are found by a shift, so one word rules
-  out most ranges in a quiet file. A small file may spend a byte an event on its front, up to 8 KB.
-- **A directory** keeps select's answers for the level below the front, if its nodes are wide. It's
-  worked out on loading, and isn't saved.
-- **The builder takes 64 times at once,** with vector code. A file of more than 8,192 events is built
-  on several cores, and a large directory is too. `STET_CORES=1` keeps a program to one.
-
-A filter can't be added to, so an index keeps a file that grows as a row of filters. Its latest times
-wait in a plain list until there are 256 of them, or more in a long file, and then become a filter
-with one more extra bit than was asked for. A search asks just one of a file's filters, or that list.
-
-Nor can a filter be cut. A trim throws away the filters whose events have all gone, and notes where
-the next one now starts. The code is in index.stet and index/.
-
-## Size, speed and false alarms
-    stet build bench/main.stet -o tmp/bench && tmp/bench
-
-That compares the filter with a plain sorted list, on ten million made-up events in nanoseconds, one
-a minute on average. These are its figures with 4 extra bits, on four cores of a shared server. Times
-there about double when it's busy.
-
-| | Steady events | With aftershocks |
-|-|-:|-:|
-| Bytes an event, saved | 1.81 | 1.90 |
-| Bytes an event, in memory (the list takes 8) | 1.99 | 2.10 |
-| Building | 10 ms | 10 ms |
-| A million queries anywhere (the list takes about 100 ms) | 40 ms | 40 ms |
-| A million just after an event (the list takes 100 to 150 ms) | 90 ms | 110 to 150 ms |
-| False alarms, for an empty second anywhere | 0.42% | 0.33% |
-| The same, with 0 extra bits | 6.7% | 5.2% |
-| The same, with 8 extra bits | 0.03% | 0.02% |
-| False alarms, for an empty second that starts 1 ms after an event | 94% | 84% |
-
-As the last row shows, a range that just misses an event is usually a false alarm, since the event's
-last bits were cut off. The rate also depends on where the usual gap between events falls in a byte,
-and is nearly 3% if they're 4 s apart on average, or 6% if they're exactly that, and more for long
-ranges. Events that all come in near-identical pairs need longer paths, and can cost about 4 bytes
-each saved, and 4.5 in memory.
-
-    stet build bench/lone_filters.stet -o tmp/lone_filters && tmp/lone_filters
-
-That times lone filters, ten times over, with ranges of a second to an hour. Half are within a
-minute of an event. One round takes about 170 ms:
-
-| | A catalog of ten million events | 2,000 files of 5,000 over a year |
-|-|-:|-:|
-| Building | 12 ms, or 30 on one core | 36 ms |
-| Saving and loading | 11 ms | 9 ms |
-| Asking | 52 ms for a million ranges | 50 ms for 1,000 ranges of every file |
-| Bytes an event, saved | 1.90 | 2.19 |
-| Bytes an event, in memory | 2.10 | 2.47 |
-
-    stet build bench/index.stet -o tmp/index && tmp/index
-
-That measures an index with 4 extra bits, on events with aftershocks. Each search is for one second,
-placed at random, and lists every file:
-
-| | 2,000 files of 5,000, put whole | The same, appended one at a time | One file of a million, appended one at a time |
-|-|-:|-:|-:|
-| Bytes an event, saved | 2.20 | 2.46 | 1.98 |
-| False alarms | 0.47% | 0.22% | 0.15% |
-| Putting or appending | 60 ms | 500 ms | 30 ms |
-| Saving and loading | 40 ms | 80 ms | 2 ms |
-| Searching | 0.2 s for 1,000 | 1.1 s for 1,000 | 0.14 s for a million |
-
-A file that grew costs more in memory than one that was put, as each of its filters has its own
-overhead. An index of 2,000 such files of 5,000 takes about 75 MB. Putting a file again makes it one
-filter.
-
-A file that keeps its latest 5,000 events, gaining and losing one at a time, usually saves in 10 to
-13 KB. A trim takes a few microseconds. Dropped events keep their space until the last of their
-filter goes, so a file that was put whole stays that large until then. One that grew long before it
-was first trimmed has longer filters, and a longer list of latest times that's only packed when it
-next gains one. Trimmed to 5,000, a file of 100,000 can take 20 KB until then, and 14 KB after.
-One of a million can take 40 KB, and then about 20 KB until it has dropped a few thousand more.
-
-Two kinds of catalog do worse than the figures above:
-- **A sparse one with many aftershocks within a second of each other** can take over 3 bytes an
-  event. One in milliseconds peaked at 16.3 KB for 5,000 events.
-- **Evenly or nearly evenly spaced events** can raise far more than 4% false alarms, when ranges are
-  long beside the gap. With an event every hour, in microseconds, 15% of empty 50-minute ranges were
-  false alarms in a grown file, and 31% in one that was put. With 6 extra bits, those were 4% and 8%.
-
-The 3 bytes an event also leave out a long name or stamp, and a file of under 5,000 events.
-
-A filter that's altered and given a new checksum may load, and hide tremors. One in four billion of an
-earlier release's filters passes for an empty one if it's cut to exactly 9 bytes.
-
-## What's proved, and what's tested
-Proved of the code that ships, for every input:
-- **A range that has a tremor in it or on an endpoint is never called empty,** whichever way round
-  its instants come, and with any number of extra bits.
-- A range that's wholly before or after a file's events is called empty, as is any range if it has
-  none.
-- `build` refuses exactly the lists that are out of order, and names the first time that is.
-- A filter that this release saves always loads, and gives the same answers.
-- It's refused if it's cut short anywhere, or if any one byte is changed. `load` only accepts bytes
-  whose checksum is right.
-- Building, saving, loading any bytes and asking never panic, and always end. That holds for a filter
-  that's forged with the right checksum too, though its answers may be wrong.
-
-And of the index:
-- **A search never leaves out a listed file that has a tremor in the range or on an endpoint,** after
-  any puts, appends, trims, removals, refusals and reloads. That's so long as the file has just one
-  list of times under each stamp, and no call leaves out one of its new stamp's times. A change that's
-  recorded by appending and then trimming meets that, even between the two calls, or if they're
-  refused. Trimming first doesn't.
+## What's proved, and what's only tested
+These rules are proved of the code that ships, for every input:
+- **A filter never calls a range empty that has a tremor in it or on an endpoint.**
+- **A search never leaves out a listed file that has such a tremor,** after any calls, refusals and
+  reloads, if you keep the rule on stamps. Appending and then trimming keeps it, even between the two
+  calls, or if they're refused.
 - A search returns every listed file that's unknown or stale, with that reason, and no unlisted file.
-- A range that's wholly after a file's last event is never a false alarm. Nor is one that's wholly
-  before its first, unless the file was trimmed.
-- **After a trim, a range that ends before its instant never gives the file as might hold,** unless
-  a later put or append gives the file a time that early.
-- **A trim adds no false alarm** to a range that left the file out before it. Gaining times may.
-- An append with no times changes nothing but the stamp, and so no answer.
-- `put` refuses exactly the lists that are out of order. `append` refuses for just its four reasons,
-  and `trim` for its two, with the first that applies. A refusal changes nothing, and no call
+- There's no false alarm for a file with no events, or wholly after a file's last event. There's none
+  wholly before its first either, unless it was trimmed.
+- After a trim, a range that ends before its instant never gives the file as might hold, unless a
+  later put or append gives the file a time that early.
+- A trim adds no false alarm, though gaining times may. An append with no times changes only the stamp.
+- `build`, `put`, `append` and `trim` refuse for just the reasons above, with the first that applies.
+  `build` and `append` name the first time that's out of order. A refusal changes nothing, and no call
   changes another name's file.
-- A saved index always loads. It then gives the same answers as the original, and goes on doing so
-  after the same puts, appends, trims and removals.
-- A saved index is refused if it's cut short anywhere, added to, or has any one byte changed. It
-  never loads as a filter, nor a saved filter as an index.
+- A filter or an index that this release saves always loads, and gives the same answers. A reloaded
+  index goes on doing so after further calls.
+- Saved bytes are refused if they're cut short, if any one byte is changed, or if their checksum is
+  wrong. An index is also refused if it's added to, and neither kind loads as the other.
 - No call panics, and each one ends, even for bytes that are forged with the right checksum.
 
 That a trim adds no false alarm, and that a reload or an empty append changes no answer, are proved
-for a search that lists one file. The other rules about a search are proved for any listing.
+for a search that lists one file. The proofs don't cover running out of memory. They trust the claims
+of Stet's own libraries, and assume that the code which a claim calls returns. The rules are stated in
+proved.stet, tremor.stet and index.stet.
 
-The proofs don't cover running out of memory, and they trust the claims of Stet's own libraries.
-`stet prove` says it assumes that the code which the claims call returns. Every guard is proved too,
-though some are still tested at run time.
+These are only tested:
+- A filter rules out ranges between its first and last events just as a plain model of it does. A file
+  that was put answers as a lone filter does, and with 56 extra bits no file has any false alarms.
+- A search keeps the listing's order.
+- The saved formats stay the same, so what earlier releases saved still loads with the same answers.
+- A filter with a byte added is refused. Damage to several bytes is left to the CRC-32.
+- Ten million made-up events take under 2.25 bytes each, and under 3% of empty ranges placed at random
+  are false alarms.
+- A file that's appended one event at a time takes at most 3 saved bytes each from the 5,000th on, with
+  under 4% false alarms, even if it's reloaded between appends. One that grows to 5,000, and then gains
+  and loses one at a time, stays within 15,000 bytes. Both are tried on steady, clustered and evenly
+  spaced events in nanoseconds, from a second to a day apart, with ranges a tenth of a gap long.
+- Building ten million events and asking a million times takes under 10 s. So do a million appends,
+  and 1,000 searches of 2,000 files.
 
-Only tested:
-- That any range between a file's first and last events is ever called empty. The answers have to
-  equal those of a plain model of the cut-off keys, on generated events and at every instant where an
-  answer could change.
-- That the format stays the same from one release to the next. Saved bytes have to equal those of a
-  plain writer, and files from the first release still load, with the same answers.
-- That a filter with a byte added is refused. Damage to several bytes is left to the CRC-32.
-- On six made-up catalogs of ten million random events, the size stays under 2.25 bytes each, false
-  alarms for ranges placed at random under 3%, and building with a million queries under 10 s
-  (test/ten_million.stet).
-- That an index's search keeps the listing's order, that a file that was put answers as a lone filter
-  does, and that there are no false alarms with 56 extra bits, even after trims. The index's format
-  is checked against examples that are worked by hand, and one from before there were trims.
-- That a file which is appended one event at a time takes at most 3 bytes each from the 5,000th on,
-  with under 4% false alarms. That's tried on steady, clustered and evenly spaced events, in
-  nanoseconds, at gaps from a second to a day, with ranges a tenth of a gap long. Neither figure holds
-  for every catalog, as the two above show. A million appends, and 1,000 searches of 2,000 files,
-  each have to take under 10 s (test/grown_index.stet).
-- That dropped events give back their space. On the same kinds of events, a file that starts empty,
-  grows to 5,000, and then gains and loses one at a time has to stay within 15,000 bytes. One that's
-  put with its first 5,000 can reach 20 KB before they've gone.
+## Limits
+These can hide tremors:
+- A lone filter can't tell that its file has changed, or that it's beside the wrong one.
+- Bytes that are altered and given a new checksum may load.
+- One in four billion of an earlier release's filters passes for an empty one if it's cut to exactly
+  9 bytes.
 
-The rules are stated in proved.stet, tremor.stet and index.stet. Behind them, model/ says in plain lists what
-each level should hold. The builder is proved to make those levels, those to have a path for every
-key, and the search to follow any such path. A module's longer lemmas are in proofs/ beside it.
+These raise more false alarms:
+- A range that just misses an event is usually a false alarm. For a second that starts 1 ms after one,
+  that's 84 to 94% of the time, and still 78 to 89% with 8 extra bits.
+- Evenly or nearly evenly spaced events can raise far more than 4%, when ranges are long beside the
+  gap. With an event every hour, in microseconds, 15% of empty 50-minute ranges were false alarms in a
+  grown file, and 31% in one that was put. With 6 extra bits, those were 4% and 8%.
+- False alarms may fall between a trim's instant and the first event that's left.
+
+These take more space:
+- Events that all come in near-identical pairs can cost about 4 bytes each saved, and 4.5 in memory.
+- The 3 bytes an event don't cover a long name or stamp, a file of under 5,000 events, or a sparse
+  catalog with many aftershocks within a second of each other. One of those took 16.3 KB for 5,000.
+- Dropped events keep their space until the last of their filter goes (see "How it works"). A file
+  that was put whole stays that large until then, so one that's put with 5,000 and keeps its latest
+  5,000 can reach 20 KB.
+- A file that grew long before its first trim shrinks slowly. Trimmed to 5,000 events, a file of
+  100,000 can take 20 KB until it next gains one. A file of a million can take 40 KB, and then about
+  20 KB until it has dropped a few thousand more.
+- `filter.memory_size()` counts only the trie. It leaves out 1 to 3 KB of overhead, which is most of a
+  small filter. A file that grew pays that for each of its filters, so 2,000 such files of 5,000 take
+  about 75 MB. Putting a file again makes it one filter.
 
 ## Releasing a program or a library that uses it
 Either can be released, whichever calls it makes, and a library can be published. A first release or
@@ -263,7 +164,47 @@ Stet refuses to release a caller that says `must not panic`, as that line can't 
 proofs. Write `must only panic explicitly` instead, and to cover the package's code too, give the
 calling function `claim never panics except ["deep recursion"]`. A search goes at most 8 levels deep.
 
-A proof that passes here can still fail in a caller. So after changing one, run
-slow/release_callers.sh, which releases both examples above and seven other programs, and
-slow/release_libraries.sh, which releases and publishes a library for each call. They take about 15
-minutes each.
+## Size and speed
+These figures are for made-up events with aftershocks and 4 extra bits, on four cores of a shared
+server. False alarms are for an empty second, placed at random and checked against a sorted list.
+
+| | A lone filter of ten million events | An index of 2,000 files of 5,000, put whole | The same, appended one at a time |
+|-|-:|-:|-:|
+| Bytes an event, saved | 1.90 | 2.20 | 2.46 |
+| False alarms | 0.33% | 0.47% | 0.22% |
+| Building | 10 ms | 60 ms | 500 ms |
+| Asking | 40 ms for a million ranges | 0.2 s for 1,000 searches | 1.1 s for 1,000 searches |
+
+The first column is from `stet build bench/main.stet -o tmp/bench && tmp/bench`, and the others are
+from bench/index.stet. Both print more, as does bench/lone_filters.stet, which times many small filters.
+
+## How it works
+Each time, less the file's first, is a byte string in a trie, cut off once it differs from its
+neighbours. Its leaf keeps the extra bits. The busy levels near the root are bitmaps, the rest are
+packed labels, and rank and select find a node's children. This is the design of SuRF (Zhang and
+others, 2018). A search starts at the front, a dense level where one word rules out most ranges, and
+a small file may spend up to 8 KB on that. A file of more than 8,192 events is built on several cores,
+unless you set `STET_CORES=1`.
+
+A filter can't be added to or cut, so the index keeps a file as a row of filters. Appended times wait
+in a plain list until there are 256 of them, or more in a long file, and then become a filter. A trim
+throws away the filters whose events have all gone, and notes where the next one now starts.
+
+## What each folder is for
+Callers import tremor.stet for a lone filter, and index.stet for the index.
+
+| Folder | What it holds |
+|-|-|
+| trie/ | The filter's trie, with its longer lemmas in trie/proofs/. The saved format starts in tremor.stet. |
+| index/ | The rules for growing and trimming a file. The index's saved format is in index/format/. |
+| model/ | Plain lists that say what each level of the trie should hold, which only the proofs use. |
+| proofs/ | The lemmas for tremor.stet, and the proofs that Stet has saved. |
+| tests/ | Tests of the public calls, which `stet test` runs along with those beside each module. |
+| test/ | Programs that check size and speed at full scale. `stet test --scripts` looks for this name. |
+| slow/ | Scripts that release programs and libraries that use the package. |
+| bench/ | The benchmarks, and the made-up catalogs and helpers that they share with the tests. |
+| demo/ | A search of 200 station files as they change: `stet build demo/main.stet -o tmp/demo && tmp/demo`. |
+
+A proof that passes here can still fail in a caller. So after changing one, or the code in trie/, run
+slow/release_callers.sh and slow/release_libraries.sh. The first also runs this page's two programs.
+They take about 15 minutes each, so CI doesn't run them.
