@@ -108,7 +108,8 @@ proved.stet, tremor.stet and index.stet.
 
 These are only tested:
 - A filter rules out ranges between its first and last events just as a plain model of it does. A file
-  that was put answers as a lone filter does, and with 56 extra bits no file has any false alarms.
+  that was put answers as a lone filter does, until it gains or drops times. With 56 extra bits, no
+  file has any false alarms.
 - A search keeps the listing's order.
 - The saved formats stay the same, so what earlier releases saved still loads with the same answers.
 - A filter with a byte added is refused. Damage to several bytes is left to the CRC-32.
@@ -131,9 +132,10 @@ These can hide tremors:
 These raise more false alarms:
 - A range that just misses an event is usually a false alarm. For a second that starts 1 ms after one,
   that's 84 to 94% of the time, and still 78 to 89% with 8 extra bits.
-- Evenly or nearly evenly spaced events can raise far more than 4%, when ranges are long beside the
-  gap. With an event every hour, in microseconds, 15% of empty 50-minute ranges were false alarms in a
-  grown file, and 31% in one that was put. With 6 extra bits, those were 4% and 8%.
+- Evenly or nearly evenly spaced events can raise 6% in a lone filter, and far more in any file when
+  ranges are long beside the gap. With an event every hour, in microseconds, 15% of empty 50-minute
+  ranges were false alarms in a grown file, and 31% in one that was put. With 6 extra bits, those were
+  4% and 8%.
 - False alarms may fall between a trim's instant and the first event that's left.
 
 These take more space:
