@@ -17,7 +17,7 @@ part proofs/tremor
 import crc
 import cursor
 import ./model/fields { agrees, agrees_by_parts }
-import ./model/forks
+import ./model/forks { is_sorted }
 import ./trie/bits { put_words }
 import ./trie/build { trie_of }
 import ./trie/keys { key_of }
@@ -95,7 +95,7 @@ pub fn build(times: [Int], extra_bits: ExtraBits = default_extra_bits) -> Filter
 
   if times.is_empty() { return Filter { events: none } }
   (first, last) = (times[0], times[times.size - 1])
-  proof if times.is_sorted() { forks.order_carries(times, 0, times.size - 1) }
+  proof if is_sorted(times) { forks.order_carries(times, 0, times.size - 1) }
   if last < first { fail first_out_of_order(times) }
   trie = trie_of(times, first, extra_bits) else fail first_out_of_order(times)
 
@@ -103,11 +103,11 @@ pub fn build(times: [Int], extra_bits: ExtraBits = default_extra_bits) -> Filter
 }
 
 internal spec fn is_first_fall(times: [Int], index: Int) -> Bool {
-  0 < index < times.size and times[index] < times[index - 1] and times[..index].is_sorted()
+  0 < index < times.size and times[index] < times[index - 1] and is_sorted(times[..index])
 }
 
 internal fn first_out_of_order(times: [Int]) -> OutOfOrder {
-  proved require not times.is_sorted()
+  proved require not is_sorted(times)
   claim is_first_fall(times, result.index)
 
   for index in 1..times.size {

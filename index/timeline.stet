@@ -6,6 +6,7 @@
 
 part format/timeline
 
+import ../model/forks
 import ../tremor { ExtraBits, OutOfOrder }
 import ./segment { Segment }
 
@@ -34,7 +35,7 @@ spec fn is_sorted_pairwise(times: [Int]) -> Bool {
 }
 
 proof fn sorted_is_pairwise(times: [Int]) {
-  require times.is_sorted()
+  require forks.is_sorted(times)
   claim is_sorted_pairwise(times)
 }
 

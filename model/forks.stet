@@ -1,8 +1,14 @@
 // Where each of a file's sorted keys leaves its neighbours, which decides the trie's shape. A key's
 // bytes are numbered from 0, the lowest. This is only for proofs.
 
+// This means what a list's own `is_sorted` does. A lemma can't call that one, since a proof's lists
+// may hold numbers too large for an Int. It would pass here, and fail in a caller's release.
+pub spec fn is_sorted(items: [Int]) -> Bool {
+  every index in 1..items.size { items[index - 1] <= items[index] }
+}
+
 pub proof fn order_carries(items: [Int], early: Int, late: Int) {
-  require items.is_sorted()
+  require is_sorted(items)
   decreases late - early
   claim if 0 <= early <= late < items.size { items[early] <= items[late] }
 

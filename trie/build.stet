@@ -4,7 +4,7 @@ part proofs/build
 import parallel
 import ../model/edges { node_of }
 import ../model/flags { ones_in }
-import ../model/forks
+import ../model/forks { is_sorted }
 import ../model/plain { Rows, rows_of }
 import ../model/shape { are_keys, is_level, level_rows }
 import ./bits { Bits }
@@ -20,7 +20,7 @@ import ./trie { Trie, is_small_front }
 // Returns the trie of each time less `first`, or none if they're out of order. They may repeat.
 pub fn trie_of(times: [Int], first: Int, extra_bits: Size) -> Trie? {
   proved require times.size > 0 and first <= times[0]
-  claim (result is not none) == times.is_sorted()
+  claim (result is not none) == is_sorted(times)
   claim if result is some(trie) {
     trie.largest_key == key_of(times[times.size - 1], first)
       and trie.is_remade()
@@ -35,7 +35,7 @@ fn levels_of(times: [Int], first: Int, extra_bits: Size) -> List<Level>? {
   proved require first <= times[0]
   spec all = keys_of(times, first)
   spec top = root_byte(key_of(times[times.size - 1], first))
-  claim (result is not none) == times.is_sorted()
+  claim (result is not none) == is_sorted(times)
   claim if result is some(levels) { are_complete(levels, 1, 8 * top, extra_bits) }
   claim if result is some(levels) {
     every key in all { holds(levels, 0, key) }
@@ -55,7 +55,7 @@ fn levels_of(times: [Int], first: Int, extra_bits: Size) -> List<Level>? {
 fn all_shares(times: [Int], first: Int, root: Byte, extra_bits: Size) -> List<Share>? {
   proved require times.size > 0
   spec all = keys_of(times, first)
-  claim (result is not none) == times.is_sorted()
+  claim (result is not none) == is_sorted(times)
   claim if result is some(shares) { are_shares(shares, all, root, extra_bits, 0, all.size) }
 
   if times.size <= piece_size { return shares_of(times, first, 0, root, extra_bits) }
@@ -77,7 +77,7 @@ fn all_shares(times: [Int], first: Int, root: Byte, extra_bits: Size) -> List<Sh
 
 fn pieces_of(times: [Int], first: Int, root: Byte, extra_bits: Size) -> List<List<Share>>? {
   spec all = keys_of(times, first)
-  claim (result is not none) == times.is_sorted()
+  claim (result is not none) == is_sorted(times)
   claim if result is some(pieces) { are_pieces(pieces, all, root, extra_bits) }
 
   found = parallel.filled_by(times.size.ceil_div(piece_size), number => {
@@ -88,7 +88,7 @@ fn pieces_of(times: [Int], first: Int, root: Byte, extra_bits: Size) -> List<Lis
   for number, piece in take found {
     invariant pieces.size == number and has_no_fall(times, 0, number * piece_size)
     invariant every done, shares in pieces {
-      not times.is_sorted() or is_piece(shares, done, all, root, extra_bits)
+      not is_sorted(times) or is_piece(shares, done, all, root, extra_bits)
     }
 
     pieces.push(try piece)

@@ -5,7 +5,9 @@
 part proofs/keys
 
 import masks
-import ../model/forks { byte_width, fork_ahead, fork_before, fork_of, key_at, repeats_look_ahead }
+import ../model/forks {
+  byte_width, fork_ahead, fork_before, fork_of, is_sorted, key_at, repeats_look_ahead,
+}
 
 // Keys are handled in groups, with a bit of a mask for each.
 pub const group_size = 64
@@ -79,18 +81,18 @@ pub inline fn starts_node(fork: u8, byte: Byte) -> Bool { fork >= u8(16 * (byte 
 pub inline fn has_child(fork: u8, byte: Byte) -> Bool { fork & 15 <= u8(byte) }
 
 // Returns the keys of the 64 times from `at`, repeating the file's last if there are fewer. Sets
-// `is_sorted` to false if one of those times is earlier than the time before it.
-pub inline fn group_at(times: [Int], first: Int, at: Size, edit is_sorted: Bool) -> Group {
+// `sorted_so_far` to false if one of those times is earlier than the time before it.
+pub inline fn group_at(times: [Int], first: Int, at: Size, edit sorted_so_far: Bool) -> Group {
   require at < times.size
-  claim is_sorted == (old is_sorted and has_no_fall(times, at, at + group_size))
-  claim if times.is_sorted() { result.is_of(keys_of(times, first), at) }
+  claim sorted_so_far == (old sorted_so_far and has_no_fall(times, at, at + group_size))
+  claim if is_sorted(times) { result.is_of(keys_of(times, first), at) }
   claim every lane in times.size - at..group_size { result.forks[lane] == 0 }
 
   end = min(at + group_size, times.size)
   last_after = fork_after(times, first, end)
   if 0 < at and at + group_size <= times.size {
     window = times[at - 1..at + group_size]
-    group = group_of(window, first, false, last_after, edit is_sorted)
+    group = group_of(window, first, false, last_after, edit sorted_so_far)
     proof window_is_right(group, window, times, first, at, last_after)
     return group
   }
@@ -98,7 +100,7 @@ pub inline fn group_at(times: [Int], first: Int, at: Size, edit is_sorted: Bool)
   var padded = [times[end - 1]; 65]
   padded[0] = times[max(at - 1, 0)]
   padded[1..end - at + 1].copy_from(times[at..end])
-  group = group_of(padded, first, at == 0, last_after, edit is_sorted)
+  group = group_of(padded, first, at == 0, last_after, edit sorted_so_far)
   proof window_is_right(group, padded, times, first, at, last_after)
   group
 }
@@ -109,11 +111,11 @@ inline fn group_of(
   first: Int,
   is_first: Bool,
   last_after: u8,
-  edit is_sorted: Bool,
+  edit sorted_so_far: Bool,
 ) -> Group {
   require window.size == group_size + 1
   proved require 1 <= last_after <= 9
-  claim is_sorted == (old is_sorted and window.is_sorted())
+  claim sorted_so_far == (old sorted_so_far and is_sorted(window))
   claim result.is_of_window(keys_of(window, first), is_first, last_after)
 
   spec keys = keys_of(window, first)
@@ -128,7 +130,7 @@ inline fn group_of(
     changes[tile] = fill_tile(edit tiles[tile], window, first, 8 * tile, edit falls)
   }
 
-  is_sorted = is_sorted & are_zeros(falls)
+  sorted_so_far = sorted_so_far & are_zeros(falls)
   var befores = widths_of(changes)
   if is_first { befores[0] = above_root }
   prove befores == befores_in(keys, is_first)
@@ -217,7 +219,7 @@ const high_widths: [u8; 16] = [0, 5, 6, 6, 7, 7, 7, 7, 8, 8, 8, 8, 8, 8, 8, 8]
 inline fn fork_after(times: [Int], first: Int, end: Size) -> u8 {
   proved require 0 < end <= times.size
   claim 1 <= result <= 8
-  claim if times.is_sorted() { result == fork_ahead(keys_of(times, first), end - 1) }
+  claim if is_sorted(times) { result == fork_ahead(keys_of(times, first), end - 1) }
 
   last = times[end - 1]
   next = if end < times.size and times[end] > last {
@@ -226,7 +228,7 @@ inline fn fork_after(times: [Int], first: Int, end: Size) -> u8 {
     end + times[end..].partition_point(time => time <= last)
   }
 
-  proof if times.is_sorted() {
+  proof if is_sorted(times) {
     prove every index in end - 1..next { times[index] == last }
 
     repeats_look_ahead(keys_of(times, first), end - 1, next - 1)

@@ -1,8 +1,11 @@
 // Returns none if the times from `start` to `end` are out of order.
 fn groups_of(times: [Int], start: Size, end: Size) -> List<Group>? {
-  var groups = List<Group>(), is_sorted = true
-  for at in start..end by 64 { groups.push(group_at(times, times[0], at, edit is_sorted)) }
-  if is_sorted { groups } else { none }
+  var groups = List<Group>(), sorted_so_far = true
+  for at in start..end by 64 {
+    groups.push(group_at(times, times[0], at, edit sorted_so_far))
+  }
+
+  if sorted_so_far { groups } else { none }
 }
 
 fn forks_in(times: [Int]) -> List<u8> {

@@ -6,7 +6,7 @@ part proofs/piece
 import masks
 import ../model/fields { packed }
 import ../model/flags { is_set, positions, set_bits }
-import ../model/forks { cut_off, fork_before, fork_of, key_at }
+import ../model/forks { cut_off, fork_before, fork_of, is_sorted, key_at }
 import ../model/plain { Rows, edge_flags, keys_at, leaf_flags, rows_of }
 import ./bits { Bits }
 import ./keys {
@@ -81,7 +81,7 @@ pub fn shares_of(
   proved require start < times.size
   spec stop = min(start + piece_size, times.size)
   claim (result is not none) == has_no_fall(times, start, start + piece_size)
-  claim if times.is_sorted() and result is some(shares) {
+  claim if is_sorted(times) and result is some(shares) {
     are_shares(shares, keys_of(times, first), root, extra_bits, start, stop)
   }
 
@@ -91,7 +91,7 @@ pub fn shares_of(
   spec all = keys_of(times, first)
   spec filled = drafts
   prove every byte in 0..root + 1 {
-    if times.is_sorted() {
+    if is_sorted(times) {
       filled[byte].rows(byte, extra_bits) == rows_of(all, byte, extra_bits, start, end)
         and (filled[byte].edges > 0 or rows_of(all, byte, extra_bits, start, end) == Rows {})
     }
@@ -128,23 +128,23 @@ simd fn add_keys(
   claim result == has_no_fall(times, start, end)
   claim every draft in drafts { draft.has_room() }
   claim every byte, draft in drafts {
-    not times.is_sorted() or draft.is_of(all, byte, extra_bits, start, end)
+    not is_sorted(times) or draft.is_of(all, byte, extra_bits, start, end)
   }
 
-  var is_sorted = true
+  var sorted_so_far = true
   for index in start..min(start + lookahead, end) by 8 { times.prefetch(index) }
 
   spec var done = start
   for at in start..end by group_size {
     invariant done == at and (at - start) % group_size == 0
-    invariant is_sorted == has_no_fall(times, start, done)  // No fall so far has been missed.
+    invariant sorted_so_far == has_no_fall(times, start, done)  // No fall so far has been missed.
     invariant every draft in drafts { draft.has_room() }
     invariant every byte, draft in drafts {
-      not times.is_sorted() or draft.is_of(all, byte, extra_bits, start, done)
+      not is_sorted(times) or draft.is_of(all, byte, extra_bits, start, done)
     }
 
     for line in 0..8 { times.prefetch(at + lookahead + 8 * line) }
-    group = keys.group_at(times, first, at, edit is_sorted)
+    group = keys.group_at(times, first, at, edit sorted_so_far)
     spec before = drafts
     for byte in 0..drafts.size {
       add_group(edit drafts[byte], group, times, first, at, end - at, byte, extra_bits)
@@ -152,15 +152,15 @@ simd fn add_keys(
 
     spec done = min(at + group_size, times.size)
     prove every byte, draft in drafts {
-      not times.is_sorted() or draft.is_of(all, byte, extra_bits, start, done)
+      not is_sorted(times) or draft.is_of(all, byte, extra_bits, start, done)
     } by {
-      if times.is_sorted() {
+      if is_sorted(times) {
         draft_moves_on(before[byte], draft, group, all, byte, extra_bits, start, at)
       }
     }
   }
 
-  is_sorted
+  sorted_so_far
 }
 
 inline fn add_group(

@@ -80,7 +80,7 @@ spec fn shows(built: Level, rows: Rows) -> Bool {
 }
 
 proof fn keys_are_sorted(times: [Int], first: Int) {
-  require times.size > 0, first <= times[0], times.is_sorted()
+  require times.size > 0, first <= times[0], is_sorted(times)
 
   // A lemma's numbers have no limit, but `key_of` takes Ints.
   require Int.min_value() <= first <= times[times.size - 1] <= Int.max_value()

@@ -78,7 +78,7 @@ proof fn window_is_right(
   require group.is_of_window(keys_of(window, first), at == 0, last_after)
 
   spec all = keys_of(times, first)
-  claim window.is_sorted() == has_no_fall(times, at, at + group_size)
+  claim is_sorted(window) == has_no_fall(times, at, at + group_size)
   claim if last_after == fork_ahead(all, at + 63) { group.is_of(all, at) }
   claim every lane in times.size - at..group_size { group.forks[lane] == 0 }
 
